@@ -1,0 +1,50 @@
+// All that a rider can know of a walker: where they've just been, and what that suggests.
+import ./road { tick_seconds }
+import ./vector { Vector }
+
+// A speed is judged over one glance, and riders remember a few glances, or 1.6 seconds in all.
+const glance_ticks = 8
+const glances = 6
+const remembered_ticks = glance_ticks * glances
+
+// `earlier` has a footprint for each recent tick, with the oldest first.
+pub type Trail { pub readonly here: Vector, pub readonly earlier: List<Vector> }
+
+pub fn Trail.new(here: Vector) -> Trail { Trail { here, earlier: [] } }
+
+pub fn Trail.extend(edit self, to: Vector) {
+  // A trail only ever holds places where its walker has really stood.
+  claim identical(@here, to)
+  claim identical(@earlier, old @earlier + [old @here])
+    or identical(@earlier, (old @earlier + [old @here])[1..])
+
+  @earlier.push(@here)
+  if @earlier.size > remembered_ticks { _ = @earlier.remove(0) }
+  @here = to
+}
+
+// Before a trail begins, its walker is taken to have been standing still.
+pub fn Trail.ticks_ago(self, ticks: Int) -> Vector {
+  if ticks == 0 or @earlier.is_empty() { @here } else { @earlier[max(0, @earlier.size - ticks)] }
+}
+
+fn Trail.velocity(self, glances_ago: Int) -> Vector {
+  ticks = glances_ago * glance_ticks
+  (@ticks_ago(ticks) - @ticks_ago(ticks + glance_ticks)) / (F64(glance_ticks) * tick_seconds)
+}
+
+// `doubt` runs from 0, for someone whose pace hasn't changed, to 1, for someone unreadable.
+pub data Sighting { position: Vector, velocity: Vector, doubt: F64 }
+
+pub fn Trail.sighting(self) -> Sighting {
+  velocity = @velocity(0)
+  var change = 0.0
+  for glance in 1..glances {
+    change = max(change, velocity.distance_to(@velocity(glance)))
+  }
+
+  Sighting { position: @here, velocity, doubt: min(change, 1.0) }
+}
+
+// Riders expect everyone to keep going as they are.
+pub fn Sighting.expected_in(self, seconds: F64) -> Vector { @position + @velocity * seconds }
