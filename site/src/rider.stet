@@ -49,6 +49,7 @@ pub data Rider {
   lane: F64,
   aim: F64,
   drift: F64 = 0.0,
+  ticks_since_look: Int = 0,
   horn: Int = 0,
   is_braking: Bool = false,
 }

@@ -1,0 +1,150 @@
+// The river of vehicles. Whatever a rider would like to do, they only move onto clear ground.
+import random { Rng }
+import ./rider { Flow, Rider, Vehicle, as_speed }
+import ./road { Body, are_apart, person_at, tick_seconds }
+import ./steering { choose_line, choose_pace, innermost_line, outermost_line }
+import ./trail { Sighting }
+import ./vector { Vector }
+
+// A rider looks for a new line only this often, which is why a sudden move takes them by surprise.
+const reaction_ticks = 12
+
+pub const bus_line = 2.2
+const bus_speed = 4.0
+
+// `walker` is the position, among the sightings, of whoever was honked at.
+pub data Honk { walker: Int, rider: Rider }
+
+// The traffic has random numbers of its own, so that a walker's thoughts can't even disturb those.
+// `honks` has the horns that began in the latest tick.
+pub type Traffic {
+  pub readonly riders: List<Rider> = [],
+  pub readonly honks: List<Honk> = [],
+  rng: Rng,
+  next_id: Int = 0,
+}
+  // No vehicle ever touches another.
+  claim every i in 0..@riders.size {
+    every j in 0..@riders.size { i == j or are_apart(@riders[i].body(), @riders[j].body()) }
+  }
+
+pub fn Traffic.new(seed: Int) -> Traffic { Traffic { rng: random.new(seed) } }
+
+pub fn Traffic.is_clear_of(self, body: Body) -> Bool {
+  @riders.all(rider => are_apart(rider.body(), body))
+}
+
+pub spec fn touches_nobody(riders: [Rider], walkers: [Sighting]) -> Bool {
+  every rider in riders {
+    every walker in walkers { are_apart(rider.body(), person_at(walker.position)) }
+  }
+}
+
+// What's trying to join the street in one tick. `scooters` is how many a second, each way.
+pub data Demand { scooters: F64, bus: Flow? = none }
+
+// Returns the traffic one tick later. It's a pure function, so this is all that riders go by.
+pub fn Traffic.advanced(take self, walkers: [Sighting], demand: Demand) -> Traffic {
+  claim if touches_nobody(old @riders, walkers) { touches_nobody(result.riders, walkers) }
+
+  spec was_safe = touches_nobody(@riders, walkers)
+  @honks.clear()
+  for i in 0..@riders.size {
+    invariant if was_safe { touches_nobody(@riders, walkers) }
+
+    @steer(i, walkers)
+    @roll(i, walkers)
+  }
+
+  @forget_one_who_left()
+  if @newcomer(:east, demand) is some(rider) { @admit(rider, walkers) }
+  if @newcomer(:west, demand) is some(rider) { @admit(rider, walkers) }
+  self
+}
+
+fn Traffic.steer(edit self, i: Int, walkers: [Sighting]) {
+  claim if touches_nobody(old @riders, walkers) { touches_nobody(@riders, walkers) }
+
+  @riders[i].ticks_since_look += 1
+  if @riders[i].ticks_since_look >= reaction_ticks {
+    @riders[i].ticks_since_look = 0
+    @riders[i].aim = choose_line(@riders[i], walkers, @riders)
+  }
+
+  @riders[i].lean()
+}
+
+// Moves a rider as far as they safely can: as they're leaning, or else straight on, or else just
+// sideways. If there's no way forward they stop dead.
+fn Traffic.roll(edit self, i: Int, walkers: [Sighting]) {
+  claim if touches_nobody(old @riders, walkers) { touches_nobody(@riders, walkers) }
+
+  var rider = @riders[i]
+  pace = choose_pace(rider, walkers, @riders)
+  if pace is :conflict(walker) and rider.horn == 0 { @honks.push(Honk { walker, rider }) }
+  rider.set_pace(pace)
+
+  step = rider.velocity() * tick_seconds
+  for attempt in [step, Vector { x: step.x }, Vector { y: step.y }, Vector {}] {
+    to = rider.position + attempt
+    if not @has_room(rider.body_at(to), walkers, except: i) { continue }
+    rider.position = to
+    if attempt.x == 0.0 { rider.speed = 0.0 }
+    if attempt.y == 0.0 { rider.drift = 0.0 }
+    @riders[i] = rider
+    return
+  }
+}
+
+fn Traffic.has_room(self, body: Body, walkers: [Sighting], except: Int? = none) -> Bool {
+  claim result
+    == ((every walker in walkers { are_apart(body, person_at(walker.position)) })
+      and every j in 0..@riders.size { except == j or are_apart(body, @riders[j].body()) })
+
+  for j, other in @riders {
+    if except != j and not are_apart(body, other.body()) { return false }
+  }
+
+  walkers.all(walker => are_apart(body, person_at(walker.position)))
+}
+
+fn Traffic.forget_one_who_left(edit self) {
+  claim every rider in @riders {
+    any before in old @riders { identical(rider, before) }
+  }
+
+  gone = @riders.find_where(rider => rider.has_left()) else return
+  _ = @riders.swap_remove(gone)
+}
+
+// A rider who has no room to join goes another way.
+pub fn Traffic.admit(edit self, rider: Rider, walkers: [Sighting]) {
+  claim if touches_nobody(old @riders, walkers) { touches_nobody(@riders, walkers) }
+
+  if @has_room(rider.body(), walkers) { @riders.push(rider) }
+}
+
+// Scooters hold back while a bus is due, so that it finds room.
+fn Traffic.newcomer(edit self, flow: Flow, demand: Demand) -> Rider? {
+  claim identical(@riders, old @riders)
+
+  if demand.bus == flow {
+    if @riders.any(rider => rider.vehicle == :bus and rider.flow == flow) { return none }
+    return @at_entrance(:bus, flow, bus_line, bus_speed)
+  }
+
+  if not @rng.chance(demand.scooters * tick_seconds) { return none }
+
+  // The quickest ride nearest the middle.
+  share = @rng.float()
+  line = innermost_line + (outermost_line - innermost_line) * share
+  cruise = 5.2 - 1.4 * share + 0.6 * @rng.float()
+  @at_entrance(:scooter, flow, line, cruise)
+}
+
+fn Traffic.at_entrance(edit self, vehicle: Vehicle, flow: Flow, line: F64, cruise: F64) -> Rider {
+  @next_id += 1
+  lane = flow.line(line)
+  position = Vector { x: flow.entrance(), y: lane }
+  Rider { id: @next_id, vehicle, flow, position, cruise, speed: as_speed(cruise), lane, aim: lane }
+}
