@@ -3,6 +3,7 @@ import ./vector { Vector }
 
 pub const street_length = 32.0
 pub const street_width = 18.0
+pub const road_width = 12.0
 pub const center_line = 9.0
 
 // The street moves in ticks of a fixed length, so that it behaves the same on every screen.

@@ -1,0 +1,69 @@
+// What a walker means to do, and how they feel about it. Riders never see any of this.
+import ./vector { Vector }
+
+// `party_limit` is the largest party that someone can lead, counting themselves.
+pub table Temper | is_calm: Bool | pace: F64 | party_limit: Int {
+  calm           | true          | 1.05      | 3
+  elder          | true          | 0.8       | 5
+  freezer        | false         | 1.05      | 1
+  bolter         | false         | 1.05      | 1
+}
+
+// A follower's `place` is how far along the street they walk from their leader.
+pub type Plan = wait(spot: Vector) | cross(route: List<Vector>) | follow(leader: Int, place: F64)
+
+// Every mood but `steady` passes after its ticks, and scales a walker's pace until then.
+pub table Mood | ticks: Int | haste: F64 | is_panic: Bool {
+  steady       | 0          | 1.0        | false
+  listening    | 24         | 0.0        | false
+  frozen       | 60         | 0.0        | true
+  bolting      | 27         | 3.0        | true
+}
+
+// A nervous walker panics when `fear` reaches 1.
+pub type Mind {
+  pub readonly temper: Temper,
+  pub readonly plan: Plan,
+  pub readonly mood: Mood = :steady,
+  pub readonly fear: F64 = 0.0,
+  ticks_in_mood: Int = 0,
+}
+  // Nobody who's calm, or who has someone's hand to hold, ever freezes or bolts.
+  claim if @mood is :frozen | :bolting { not @temper.is_calm and @plan is not :follow(_, _) }
+
+pub fn Mind.new(temper: Temper, spot: Vector) -> Mind { Mind { temper, plan: :wait(spot) } }
+
+fn Mind.set_mood(edit self, mood: Mood) {
+  proved require not mood.is_panic or (not @temper.is_calm and @plan is :cross(_))
+
+  @mood = mood
+  @ticks_in_mood = 0
+}
+
+pub fn Mind.follow(edit self, leader: Int, place: F64) {
+  @set_mood(:steady)
+  @plan = :follow(leader, place)
+}
+
+// Someone who's already on their way stops to hear the new route. That stop, which riders can see,
+// is how a correction surprises them. It doesn't cut a panic short.
+pub fn Mind.cross(edit self, take route: List<Vector>) {
+  if @plan is :cross(_) and not @mood.is_panic { @set_mood(:listening) }
+  @plan = :cross(route)
+}
+
+// Lets one tick pass, with this much to be afraid of.
+pub fn Mind.feel(edit self, fright: F64) {
+  if @mood != :steady {
+    @ticks_in_mood += 1
+    if @ticks_in_mood >= @mood.ticks { @set_mood(:steady) }
+    return
+  }
+
+  if @temper.is_calm or @plan is not :cross(_) { return }
+  @fear += fright
+  if @fear >= 1.0 {
+    @fear = 0.0
+    @set_mood(if @temper == :freezer { :frozen } else { :bolting })
+  }
+}
