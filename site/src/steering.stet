@@ -1,7 +1,7 @@
 // How a rider picks a line and a pace. These functions only propose, and traffic.stet has the last
 // word on where anyone goes. They're given sightings and never walkers, so they can't see a route.
 import ./rider { Pace, Rider }
-import ./road { person_radius }
+import ./road { Side, person_radius }
 import ./trail { Sighting }
 
 const sight = 13.0
@@ -67,7 +67,8 @@ fn walker_cost(rider: Rider, line: F64, walker: Sighting) -> F64 {
   room = 1.25 + 0.6 * walker.doubt
   on_arrival = reached(rider, line, pass.seconds + 0.1)
   crowding = squeeze(pass.gap_to(on_arrival), room) + 0.5 * squeeze(pass.gap_to(line), room)
-  40.0 * crowding / (1.0 + pass.seconds)
+  cuts_across = (on_arrival < pass.low) != (line < pass.low)
+  40.0 * (crowding + if cuts_across { 0.5 } else { 0.0 }) / (1.0 + pass.seconds)
 }
 
 fn neighbor_cost(rider: Rider, line: F64, other: Rider) -> F64 {
@@ -88,9 +89,13 @@ fn gap_behind(rider: Rider, other: Rider) -> F64 {
 pub fn choose_pace(rider: Rider, walkers: [Sighting], riders: [Rider]) -> Pace {
   var speed = rider.cruise
   for i, walker in walkers {
-    if not (0.0 < rider.distance_to(walker.position) < sight) { continue }
-    if is_in_the_way(rider, walker) { return :conflict(i) }
+    // A rider who's already alongside keeps going, or each would wait for the other for ever.
+    gap = gap_before(rider, walker)
+    if not (0.0 < gap < sight) { continue }
     speed = min(speed, wary_speed(rider, walker))
+    if not is_in_the_way(rider, walker) { continue }
+    if gap < stopping_distance(rider) { return :conflict(i) }
+    if gives_way(rider, walker) { speed = min(speed, (gap - 0.7) * 0.9) }
   }
 
   for other in riders {
@@ -100,19 +105,40 @@ pub fn choose_pace(rider: Rider, walkers: [Sighting], riders: [Rider]) -> Pace {
   :ride(speed)
 }
 
-// Whether it's too late to steer round someone, and nearly too late to stop.
+fn gap_before(rider: Rider, walker: Sighting) -> F64 {
+  rider.distance_to(walker.position) - rider.vehicle.half_length - person_radius
+}
+
+// Whether it's too late to steer round someone. At speed, an unreadable walker counts as wider.
 fn is_in_the_way(rider: Rider, walker: Sighting) -> Bool {
-  gap = rider.distance_to(walker.position) - rider.vehicle.half_length - person_radius
-  if gap > 0.4 + rider.speed * rider.speed / 13.0 { return false }
   pass = passing(rider, walker)
-  pass.gap_to(reached(rider, rider.aim, pass.seconds)) < rider.vehicle.half_width + person_radius
+  margin = if is_readable(walker) { 0.0 } else { 0.06 * rider.speed }
+  width = rider.vehicle.half_width + person_radius + margin
+  is_edging_past = rider.speed < 1.5 and pass.gap_to(rider.position.y) >= width
+  not is_edging_past and pass.gap_to(reached(rider, rider.aim, pass.seconds)) < width
+}
+
+fn stopping_distance(rider: Rider) -> F64 { 0.4 + rider.speed * rider.speed / 13.0 }
+
+// A scooter that's boxed in slows down early for someone it can read, and has no need to honk.
+fn gives_way(rider: Rider, walker: Sighting) -> Bool {
+  rider.vehicle == :scooter and is_readable(walker)
+}
+
+// It's no surprise that someone by the curb has just started walking.
+pub fn is_readable(walker: Sighting) -> Bool {
+  walker.doubt < 0.5 or Side.all.any(side => side.depth_of(walker.position) < 1.0)
 }
 
 // Riders ease off near someone they can't read.
 fn wary_speed(rider: Rider, walker: Sighting) -> F64 {
   is_near =
     rider.distance_to(walker.position) < 7.0 and (walker.position.y - rider.position.y).abs() < 2.0
-  if is_near { rider.cruise * (1.0 - 0.3 * walker.doubt) } else { rider.cruise }
+  if is_near and not is_readable(walker) {
+    rider.cruise * (1.0 - 0.3 * walker.doubt)
+  } else {
+    rider.cruise
+  }
 }
 
 fn following_speed(rider: Rider, other: Rider) -> F64 {

@@ -35,3 +35,8 @@ test "a rider slows behind a stopped scooter, and pulls out to pass it" {
   expect choose_pace(scooter, [], [stopped]) is :ride(speed) and speed < 1.0
   expect (choose_line(scooter, [], [stopped]) - 11.9).abs() > 0.6
 }
+
+test "a rider who's boxed in eases off for a steady walker, but not once they're alongside" {
+  expect choose_pace(scooter, [seen_at(5.0, 11.9)], []) is :ride(speed) and speed < 3.0
+  expect choose_pace(scooter, [seen_at(0.8, 11.25, speed: 1.0)], []) == :ride(5.0)
+}

@@ -1,6 +1,6 @@
 // The river of vehicles. Whatever a rider would like to do, they only move onto clear ground.
 import random { Rng }
-import ./rider { Flow, Rider, Vehicle, as_speed }
+import ./rider { Flow, Pace, Rider, Vehicle, as_speed }
 import ./road { Body, are_apart, person_at, tick_seconds }
 import ./steering { choose_line, choose_pace, innermost_line, outermost_line }
 import ./trail { Sighting }
@@ -8,6 +8,9 @@ import ./vector { Vector }
 
 // A rider looks for a new line only this often, which is why a sudden move takes them by surprise.
 const reaction_ticks = 12
+
+// This is farther than any vehicle goes in a tick.
+const bumper_gap = 0.35
 
 pub const bus_line = 2.2
 const bus_speed = 4.0
@@ -74,26 +77,50 @@ fn Traffic.steer(edit self, i: Int, walkers: [Sighting]) {
   @riders[i].lean()
 }
 
-// Moves a rider as far as they safely can: as they're leaning, or else straight on, or else just
-// sideways. If there's no way forward they stop dead.
+fn is_at_bumper(rider: Rider, walker: Sighting) -> Bool {
+  ahead = rider.position + Vector { x: bumper_gap * rider.flow.sign }
+  not are_apart(rider.body_at(ahead), person_at(walker.position))
+}
+
+fn Traffic.pace_of(self, rider: Rider, walkers: [Sighting]) -> Pace {
+  // However a rider has judged things, someone right in front of them is a conflict.
+  claim if any walker in walkers { is_at_bumper(rider, walker) } { result is :conflict(_) }
+
+  in_front = walkers.find_where(walker => is_at_bumper(rider, walker))
+  if in_front is some(walker) { :conflict(walker) } else { choose_pace(rider, walkers, @riders) }
+}
+
 fn Traffic.roll(edit self, i: Int, walkers: [Sighting]) {
   claim if touches_nobody(old @riders, walkers) { touches_nobody(@riders, walkers) }
 
+  // A rider who has a conflict ends the tick honking, and slower or stopped.
+  claim if old @pace_of(@riders[i], walkers) is :conflict(_) {
+    @riders[i].horn > 0 and (@riders[i].speed < old @riders[i].speed or @riders[i].speed == 0.0)
+  }
+
   var rider = @riders[i]
-  pace = choose_pace(rider, walkers, @riders)
+  pace = @pace_of(rider, walkers)
   if pace is :conflict(walker) and rider.horn == 0 { @honks.push(Honk { walker, rider }) }
   rider.set_pace(pace)
 
+  to = @farthest_safe_place(i, rider, walkers) else rider.position
+  if to.x == rider.position.x { rider.speed = 0.0 }
+  if to.y == rider.position.y { rider.drift = 0.0 }
+  rider.position = to
+  @riders[i] = rider
+}
+
+// A rider goes the way that they're leaning, or else straight on, or else just sideways.
+fn Traffic.farthest_safe_place(self, i: Int, rider: Rider, walkers: [Sighting]) -> Vector? {
+  claim if result is some(place) { @has_room(rider.body_at(place), walkers, except: i) }
+
   step = rider.velocity() * tick_seconds
-  for attempt in [step, Vector { x: step.x }, Vector { y: step.y }, Vector {}] {
+  for attempt in [step, Vector { x: step.x }, Vector { y: step.y }] {
     to = rider.position + attempt
-    if not @has_room(rider.body_at(to), walkers, except: i) { continue }
-    rider.position = to
-    if attempt.x == 0.0 { rider.speed = 0.0 }
-    if attempt.y == 0.0 { rider.drift = 0.0 }
-    @riders[i] = rider
-    return
+    if @has_room(rider.body_at(to), walkers, except: i) { return to }
   }
+
+  none
 }
 
 fn Traffic.has_room(self, body: Body, walkers: [Sighting], except: Int? = none) -> Bool {
@@ -135,7 +162,7 @@ fn Traffic.newcomer(edit self, flow: Flow, demand: Demand) -> Rider? {
 
   if not @rng.chance(demand.scooters * tick_seconds) { return none }
 
-  // The quickest ride nearest the middle.
+  // The quickest ride in_front the middle.
   share = @rng.float()
   line = innermost_line + (outermost_line - innermost_line) * share
   cruise = 5.2 - 1.4 * share + 0.6 * @rng.float()

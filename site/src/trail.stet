@@ -37,13 +37,18 @@ fn Trail.velocity(self, glances_ago: Int) -> Vector {
 pub data Sighting { position: Vector, velocity: Vector, doubt: F64 }
 
 pub fn Trail.sighting(self) -> Sighting {
-  velocity = @velocity(0)
-  var change = 0.0
-  for glance in 1..glances {
-    change = max(change, velocity.distance_to(@velocity(glance)))
+  Sighting { position: @here, velocity: @velocity(0), doubt: min(@unsteadiness(), 1.0) }
+}
+
+// The greatest difference between any two of the velocities that are remembered.
+fn Trail.unsteadiness(self) -> F64 {
+  velocities = List.filled_by(glances, glance => @velocity(glance))
+  var greatest = 0.0
+  for i, velocity in velocities {
+    for other in velocities[..i] { greatest = max(greatest, velocity.distance_to(other)) }
   }
 
-  Sighting { position: @here, velocity, doubt: min(change, 1.0) }
+  greatest
 }
 
 // Riders expect everyone to keep going as they are.

@@ -10,7 +10,7 @@ fn doorway(side: Side, x: F64) -> Vector {
   Vector { x, y: if side == :north { -0.5 } else { street_width + 0.5 } }
 }
 
-const waiting_depth = -0.8
+const waiting_depth = -0.9
 const hurry_pace = 4.0
 const catching_up_pace = 1.6
 

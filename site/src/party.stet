@@ -1,0 +1,71 @@
+// Who walks with whom. A walker is known by their position in the street's list, which never
+// changes, and a party is known by its leader.
+import ./walker { Walker }
+
+const arms_length = 0.8
+
+pub fn leader_of(walkers: [Walker], id: Int) -> Int {
+  if walkers[id].mind.plan is :follow(leader, _) { leader } else { id }
+}
+
+// Everyone in this walker's party, counting them.
+pub fn members_with(walkers: [Walker], id: Int) -> List<Int> {
+  leader = leader_of(walkers, id)
+  var members = List<Int>()
+  for other in 0..walkers.size {
+    if leader_of(walkers, other) == leader { members.push(other) }
+  }
+
+  members
+}
+
+pub fn is_waiting(walkers: [Walker], id: Int) -> Bool {
+  walkers[leader_of(walkers, id)].mind.plan is :wait(_)
+}
+
+pub type Refusal = already_together | already_crossing | other_curb | nobody_calm | too_many
+
+// Says who would lead if one walker's party joined another's, or fails with why they can't.
+pub fn leader_if_joined(walkers: [Walker], guest: Int, host: Int) -> Int fails Refusal {
+  claim if succeeds { walkers[result].mind.temper is :calm | :elder }
+
+  (a, b) = (leader_of(walkers, guest), leader_of(walkers, host))
+  if a == b { fail Refusal.already_together }
+  if not is_waiting(walkers, a) or not is_waiting(walkers, b) { fail Refusal.already_crossing }
+  if walkers[a].home != walkers[b].home { fail Refusal.other_curb }
+
+  is_guest_abler = walkers[a].mind.temper.party_limit > walkers[b].mind.temper.party_limit
+  leader = if is_guest_abler { a } else { b }
+  temper = walkers[leader].mind.temper
+  if not temper.is_calm { fail Refusal.nobody_calm }
+  size = members_with(walkers, a).size + members_with(walkers, b).size
+  if size > temper.party_limit { fail Refusal.too_many }
+  leader
+}
+
+// Gives each follower a place in a row with the leader in the middle. The row lies along the
+// street, so that to a rider a whole party is no wider than one person.
+pub fn line_up(walkers: [Walker], leader: Int, members: [Int]) -> List<(Int, F64)> {
+  followers = members.filter(id => id != leader).sorted_by(id => walkers[id].position().x)
+  on_the_left = followers.count(id => walkers[id].position().x < walkers[leader].position().x)
+  left = if on_the_left * 2 > followers.size {
+    followers.size.ceil_div(2)
+  } else {
+    followers.size / 2
+  }
+
+  List.filled_by(followers.size, i => {
+    steps = if i < left { i - left } else { i - left + 1 }
+    (followers[i], F64(steps) * arms_length)
+  })
+}
+
+// Whether someone is still on their way to this leader's side.
+pub fn is_gathering(walkers: [Walker], leader: Int) -> Bool {
+  here = walkers[leader].position()
+  walkers.any(walker => {
+    walker.mind.plan is :follow(followed, place)
+      and followed == leader
+      and (here.x + place - walker.position().x).hypot(here.y - walker.position().y) > 0.3
+  })
+}

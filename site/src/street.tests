@@ -1,0 +1,109 @@
+import ./mind { Temper }
+import ./party { Refusal }
+import ./road { Side }
+
+const rush = Demand { scooters: 2.6 }
+
+fn run(edit street: Street, seconds: Int, demand: Demand = rush) {
+  for _ in 0..seconds * 30 { street.tick(demand) }
+}
+
+// A busy street, with these people waiting 3 meters apart on the north curb.
+fn street_with(tempers: [Temper], seed: Int = 1) -> Street {
+  var street = Street(seed)
+  for i, temper in tempers { street.welcome(Walker(temper, :north, 10.0 + 3.0 * F64(i))) }
+  run(edit street, 8)
+  street
+}
+
+// Counts the honks in 20 crossings by one party, whose route is corrected this often.
+fn honks_at(tempers: [Temper], ticks_between_corrections: Int = 9999) -> Int {
+  var honks = 0
+  for seed in 0..20 {
+    var street = street_with(tempers, seed: seed)
+    for guest in 1..tempers.size { street.join(guest, 0) }
+    for tick in 0..900 {
+      if street.walkers.all(walker => walker.award is not none) { break }
+      if tick % ticks_between_corrections == 0 { street.send(0, []) }
+      street.tick(rush)
+      honks += street.traffic.honks.size
+    }
+
+    expect street.walkers.all(walker => walker.award is not none)
+  }
+
+  honks
+}
+
+test "riders do just the same for two routes, until the walkers visibly part ways" {
+  var straight = street_with([:calm])
+  var turning = copy straight
+  bend = Vector { x: 10.0, y: 8.0 }
+  straight.send(0, [bend])
+  turning.send(0, [bend, Vector { x: 22.0, y: 15.0 }])
+  while straight.walkers[0].position() == turning.walkers[0].position() {
+    straight.tick(rush)
+    turning.tick(rush)
+    expect straight.traffic.riders == turning.traffic.riders
+  }
+
+  expect straight.walkers[0].position().y > 7.5
+  run(edit straight, 4)
+  run(edit turning, 4)
+  expect straight.traffic.riders != turning.traffic.riders
+}
+
+test "a party that's sent at once gathers first, crosses abreast and scores once each" {
+  var street = street_with([:freezer, :bolter, :calm])
+  street.join(0, 2)
+  street.join(2, 1)
+  street.send(0, [])
+  run(edit street, 7, demand: Demand { scooters: 0.0 })
+  expect street.walkers.map(walker => walker.position().x.round_to(1)) == [15.2, 16.8, 16.0]
+  expect street.walkers.all(walker => walker.depth().is_near(street.walkers[2].depth(), 0.1))
+  expect street.score() == 0
+
+  run(edit street, 9)
+  score = street.score()
+  expect street.walkers.all(walker => walker.award is not none)
+  street.send(0, [Vector { x: 3.0, y: 3.0 }])
+  run(edit street, 9)
+  expect street.score() == score and street.walkers.all(walker => walker.is_indoors())
+}
+
+test "a party needs a calm leader with hands to spare, on the same curb" {
+  var street = street_with([:freezer, :bolter, :calm, :freezer, :elder, :calm])
+  street.welcome(Walker(:calm, :south, 10.0))
+  expect street.join(0, 1) fails Refusal.nobody_calm
+  expect street.join(0, 6) fails Refusal.other_curb
+  street.join(0, 2)
+  expect street.join(2, 0) fails Refusal.already_together
+  street.join(1, 0)
+  expect street.join(3, 2) fails Refusal.too_many
+
+  street.join(4, 1)
+  street.join(3, 2)
+  expect members_with(street.walkers, 0) == [0, 1, 2, 3, 4] and leader_of(street.walkers, 2) == 4
+  expect street.join(5, 4) fails Refusal.too_many
+  street.send(5, [])
+  expect street.join(0, 5) fails Refusal.already_crossing
+}
+
+test "steady walkers draw far fewer honks than nervous or corrected ones" {
+  set_time_limit(120s)
+  expect honks_at([:calm]) <= 6
+  expect honks_at([:calm, :freezer, :bolter]) <= 8
+  expect honks_at([:freezer]) >= 12
+  expect honks_at([:bolter]) >= 16
+  expect honks_at([:calm], ticks_between_corrections: 120) >= 16
+}
+
+test "even a correction to the same route makes riders doubt a walker" {
+  var street = street_with([each(Temper.calm, Temper.elder)])
+  street.send(0, [])
+  run(edit street, 6)
+  expect street.sightings()[0].doubt < 0.05
+  street.send(0, [])
+  run(edit street, 1)
+  expect street.sightings()[0].doubt > 0.5
+}
