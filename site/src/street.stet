@@ -93,15 +93,22 @@ fn Street.rattle(edit self, id: Int) {
   for member in members_with(@walkers, id) { @walkers[member].was_honked_at = true }
 }
 
-// A walker whose way is blocked by a vehicle waits for it to pass.
 fn Street.walk(edit self, id: Int) {
   claim keeps_awards(old @walkers, @walkers) and identical(@traffic, old @traffic)
 
-  here = @walkers[id].position()
-  wanted = @wanted_step(id)
+  to = @safe_step(@walkers[id].position(), @wanted_step(id))
   fright = @fright_of(@walkers[id])
-  @walkers[id].step_to(if @traffic.is_clear_of(person_at(wanted)) { wanted } else { here })
+  @walkers[id].step_to(to)
   @walkers[id].mind.feel(fright)
+}
+
+// A walker who can't go on a slant edges straight past the vehicle's nose, since it's waiting for
+// them. One who's blocked by its side waits for it to pass.
+fn Street.safe_step(self, here: Vector, wanted: Vector) -> Vector {
+  claim identical(result, here) or @traffic.is_clear_of(person_at(result))
+
+  straight = Vector { x: here.x, y: wanted.y }
+  [wanted, straight].first_where(place => @traffic.is_clear_of(person_at(place))) else here
 }
 
 fn Street.wanted_step(self, id: Int) -> Vector {

@@ -1,6 +1,5 @@
 import ./mind { Temper }
 import ./party { Refusal }
-import ./road { Side }
 
 const rush = Demand { scooters: 2.6 }
 

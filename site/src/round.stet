@@ -1,0 +1,79 @@
+// One evening on the street: its clock, who turns up when, and how it ends.
+import random { Rng }
+import ./crowd { newcomer }
+import ./party { is_waiting }
+import ./rider { Flow }
+import ./road { Side, ticks_a_second }
+import ./street { Street }
+import ./traffic { Demand }
+import ./vector { Vector }
+
+const round_ticks = 120 * ticks_a_second
+
+// Whoever has set out by nightfall has this long to finish.
+const overtime_ticks = 45 * ticks_a_second
+
+const arrival_ticks = 70
+const first_arrivals = 3
+const warm_up_ticks = 12 * ticks_a_second
+
+// A bus sets out once in each period, and keeps trying to join the street for a moment.
+const bus_period = 22 * ticks_a_second
+const bus_ticks = 2 * ticks_a_second
+
+pub type Round { pub readonly street: Street, pub readonly ticks: Int = 0, rng: Rng }
+
+pub fn Round.new(seed: Int) -> Round {
+  var round = Round { street: Street(seed), rng: random.stream(seed, 1) }
+  for _ in 0..first_arrivals {
+    for side in Side.all { round.welcome(side) }
+  }
+
+  for _ in 0..warm_up_ticks { round.street.tick(round.demand()) }
+  round
+}
+
+// This goes from 0, at the start, to 1 at nightfall.
+pub fn Round.dusk(self) -> F64 { min(F64(@ticks) / F64(round_ticks), 1.0) }
+
+pub fn Round.seconds_left(self) -> Int { max(round_ticks - @ticks, 0).ceil_div(ticks_a_second) }
+pub fn Round.is_night(self) -> Bool { @ticks >= round_ticks }
+
+pub fn Round.is_over(self) -> Bool {
+  is_anyone_out = @street.walkers.any(walker => {
+    walker.is_on_road() or (walker.mind.plan is :cross(_) and walker.award is none)
+  })
+
+  @is_night() and (not is_anyone_out or @ticks >= round_ticks + overtime_ticks)
+}
+
+// After nightfall nobody new sets out, but those who have can still be steered.
+pub fn Round.can_steer(self, id: Int) -> Bool {
+  @street.walkers[id].award is none and not (@is_night() and is_waiting(@street.walkers, id))
+}
+
+pub fn Round.send(edit self, id: Int, stroke: [Vector]) {
+  if @can_steer(id) { @street.send(id, stroke) }
+}
+
+pub fn Round.join(edit self, guest: Int, host: Int) { @street.join(guest, host) }
+
+pub fn Round.tick(edit self) {
+  @ticks += 1
+  if @ticks % arrival_ticks == 0 and not @is_night() {
+    @welcome(Side.all[@ticks / arrival_ticks % 2])
+  }
+
+  @street.tick(@demand())
+}
+
+fn Round.welcome(edit self, side: Side) {
+  if newcomer(edit @rng, side, @street.walkers) is some(walker) { @street.welcome(walker) }
+}
+
+// The traffic thickens as night falls.
+fn Round.demand(self) -> Demand {
+  is_bus_due = @ticks >= bus_period and @ticks % bus_period < bus_ticks and not @is_night()
+  bus = if is_bus_due { some(Flow.all[@ticks / bus_period % 2]) } else { none }
+  Demand { scooters: 2.4 + 1.6 * @dusk(), bus }
+}

@@ -1,0 +1,64 @@
+import ./autoplay
+
+test "left alone, the curbs fill up and the round ends at two minutes with no score" {
+  var round = Round(1)
+  expect round.street.walkers.size == 6 and round.seconds_left() == 120
+  var buses = Set<Int>()
+  while not round.is_over() {
+    round.tick()
+    for rider in round.street.traffic.riders {
+      if rider.vehicle == :bus { buses.add(rider.id) }
+    }
+
+    expect round.street.traffic.honks.is_empty()
+  }
+
+  expect round.ticks == 3600 and round.street.score() == 0 and buses.size == 5
+  for side in Side.all {
+    expect round.street.walkers.count(walker => walker.home == side) == 8
+    expect round.street.walkers.any(walker => walker.home == side and walker.mind.temper.is_calm)
+  }
+}
+
+test "whoever set out before nightfall gets to finish, and nobody sets out after it" {
+  var round = Round(1)
+  for _ in 0..3599 { round.tick() }
+  round.send(0, [])
+  round.tick()
+  round.send(1, [])
+  while not round.is_over() { round.tick() }
+  expect round.street.walkers[0].award is not none and is_waiting(round.street.walkers, 1)
+}
+
+test "endless corrections can't keep a round going" {
+  var round = Round(1)
+  while not round.is_over() {
+    round.send(0, [])
+    round.tick()
+  }
+
+  expect round.ticks == 165 * 30
+}
+
+test "the street never locks up, whether it's played with care or everyone's sent alone" {
+  set_time_limit(120s)
+  is_careful = each(true, false)
+  var round = Round(each(0..8))
+  while not round.is_over() {
+    if is_careful {
+      autoplay.play(edit round)
+    } else if round.ticks % 700 == 0 {
+      for id in 0..round.street.walkers.size {
+        round.send(id, autoplay.obvious_stroke(round.street.walkers, id))
+      }
+    }
+
+    round.tick()
+    for rider in round.street.traffic.riders {
+      expect 3.0 < rider.body().top and rider.body().bottom < 15.0
+    }
+  }
+
+  expect round.ticks < 150 * 30
+  expect round.street.walkers.count(walker => walker.award is not none) >= 40
+}
