@@ -68,6 +68,11 @@ pub fn Rider.has_left(self) -> Bool {
   (@position.x - @flow.entrance()).abs() > street_length + approach * 1.5
 }
 
+pub fn Rider.is_bus_to_watch(self) -> Bool {
+  middle = Vector { x: street_length / 2.0 }
+  @vehicle == :bus and @distance_to(middle) > @vehicle.half_length - street_length / 2.0
+}
+
 pub fn Rider.set_pace(edit self, pace: Pace) {
   // A conflict always brings out the brakes and the horn.
   claim if pace is :conflict(_) { @horn > 0 and (@speed < old @speed or @speed == 0.0) }

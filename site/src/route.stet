@@ -3,10 +3,10 @@ import ./road { Side, road_width, street_length }
 import ./vector { Vector }
 
 // Each leg gains at least this much ground, which smooths out an unsteady hand.
-const shortest_leg = 1.0
+pub const shortest_leg = 1.0
 
 // A leg goes at most this far along the street for each meter across it.
-const steepest_slant = 2.0
+pub const steepest_slant = 2.0
 
 const end_depth = road_width + 0.3
 

@@ -1,0 +1,47 @@
+// The sentence under the street, which says whatever is most useful just now.
+import ./drag { Intent }
+import ./party { Refusal }
+import ./round { Round }
+
+pub table explain(refusal: Refusal) -> Str {
+  :already_together => "They're already together."
+  :already_crossing => "It's too late to join them. They've set out."
+  :other_curb       => "They're on different curbs."
+  :nobody_calm      => "Two nervous people can't steady each other. Find a straw hat."
+  :too_many         => "That's too many. A calm walker leads two others, and an elder four."
+}
+
+pub fn about_drag(intent: Intent) -> Text {
+  match intent {
+    :nothing => "Draw a line toward the far curb, or let go to change nothing."
+    :send => "Let go to start them across. Riders can't see this line."
+    :correct => "Let go to correct them. They'll stop to listen, and surprise the traffic."
+    :join(_) => "Let go to have them hold hands."
+    :refused(_, why) => explain(why)
+  }
+}
+
+pub fn about_round(round: Round) -> Text {
+  walkers = round.street.walkers
+  if round.is_night() {
+    return "Night has fallen. Those who have set out can finish."
+  }
+
+  if walkers.any(walker => walker.mind.mood.is_panic) {
+    return "Someone has panicked! Next time, drag them onto a straw hat first."
+  }
+
+  if round.street.traffic.riders.any(rider => rider.is_bus_to_watch()) {
+    return "A bus is coming, and it can't swerve. Keep its lane clear."
+  }
+
+  if not walkers.any(walker => walker.mind.plan is :cross(_)) {
+    return "Drag someone in a straw hat across the road."
+  }
+
+  if not walkers.any(walker => walker.mind.plan is :follow(_, _)) {
+    return "Drag a nervous person onto a straw hat, and then send them together."
+  }
+
+  "Walk slowly. Keep going. The scooters will find the gap."
+}

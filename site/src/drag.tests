@@ -1,0 +1,35 @@
+// Drags the first walker, who's on the north curb, through these offsets from where they stand.
+fn dragged(round: Round, offsets: [(F64, F64)]) -> Drag {
+  start = round.street.walkers[0].position()
+  var drag = Drag.begin(round, start) else panic("nobody was picked up")
+  for (x, y) in offsets { drag.move_to(start + Vector { x, y }) }
+  drag
+}
+
+test "a drag that starts on the empty road picks up nobody" {
+  expect Drag.begin(Round(1), Vector { x: 16.0, y: 9.0 }) is none
+}
+
+test "a drag sends someone only if it ends beyond the curb" {
+  round = Round(1)
+  expect dragged(round, []).intent(round) == :nothing
+  expect dragged(round, [(0.0, 3.0)]).intent(round) == :send
+  expect dragged(round, [(0.0, 3.0), (0.0, -0.8)]).intent(round) == :nothing
+}
+
+test "someone who's crossing is corrected by a drag ahead, and not by a tap or a drag back" {
+  var round = Round(1)
+  round.send(0, [])
+  for _ in 0..150 { round.tick() }
+  expect dragged(round, [(1.0, 3.0)]).intent(round) == :correct
+  expect dragged(round, [(0.1, 0.2)]).intent(round) == :nothing
+  expect dragged(round, [(0.0, -3.0)]).intent(round) == :nothing
+}
+
+test "a bend is kept until the pointer goes back over it" {
+  round = Round(1)
+  expect dragged(round, [(3.0, 5.0), (0.0, 9.0)]).stroke().size == 3
+  expect dragged(round, [(3.0, 5.0), (0.0, 0.0), (0.0, 9.0)])
+    .stroke()
+    .all(point => { point.x == round.street.walkers[0].position().x })
+}
