@@ -7,25 +7,115 @@
   --radius: 10px;
 }
 
-body { background: #12101c; }
-
 /* The street is as large as the window allows, after the bars above and below it. */
 .game {
   --shape: 16 / 9;
   --bars: 7.5rem;
   display: grid;
-  grid-template-columns: min(100% - 1rem, (100dvh - var(--bars)) * var(--shape));
-  place-content: center;
+  --street: min(100% - 1rem, (100dvh - var(--bars)) * var(--shape));
+  grid-template-columns: 100%;
+  align-content: center;
+  justify-items: center;
   min-height: 100dvh;
+  background: #12101c;
+  color: #f4ecdf;
 }
 
 .game.tall { --shape: 9 / 16; }
 
-.stage { position: relative; }
+.stage { position: relative; width: var(--street); }
 
 canvas {
   display: block;
   width: 100%;
   aspect-ratio: var(--shape);
   border-radius: var(--radius);
+}
+
+.is-playing canvas { cursor: grab; touch-action: none; user-select: none; }
+.is-playing canvas.holding { cursor: grabbing; }
+
+h1 { font-weight: 500; }
+h1 em { color: #ffc53d; }
+
+/* The bars above and below the street */
+
+.bar {
+  display: flex;
+  align-items: center;
+  justify-content: center;
+  gap: 0.5rem;
+  width: max(var(--street), min(100% - 1rem, 44rem));
+  min-height: 3.5rem;
+}
+
+.bar h1 { margin-right: auto; font-size: 1.5rem; }
+.bar [role=status] { font-size: 1.1rem; text-align: center; }
+
+.figures { display: flex; gap: 0.5rem; margin: 0; text-align: center; }
+.figures > div { display: block; min-width: 4.2rem; }
+.figures dt { color: #a9a1b8; font-size: 0.65rem; letter-spacing: 0.08em; text-transform: uppercase; }
+.figures dd { margin: 0; font-size: 1.4rem; font-variant-numeric: tabular-nums; line-height: 1.1; }
+.figures > :first-child dd { color: #ffc53d; font-weight: 700; }
+
+/* The cards */
+
+.title-card, .pause-card {
+  display: grid;
+  gap: 1.1rem;
+  padding: 1.75rem;
+  border-radius: 16px;
+  background: rgb(18 16 28 / 0.92);
+  box-shadow: 0 1rem 3rem rgb(0 0 0 / 0.4);
+}
+
+.title-card {
+  position: absolute;
+  top: 50%;
+  left: 3%;
+  width: 26rem;
+  max-width: calc(100vw - 2rem);
+  max-height: 96dvh;
+  overflow-y: auto;
+  translate: 0 -50%;
+}
+
+.title-card h1 { font-size: 3rem; line-height: 1; }
+.title-card .primary { min-height: 2.75rem; font-size: 1.05rem; }
+.pause-card > * { margin: 0; }
+
+.how-to { display: grid; gap: 0.8rem; margin: 0; padding: 0; color: #c9c1d4; }
+.how-to li { display: grid; grid-template-columns: 4.2rem 1fr; gap: 0.8rem; align-items: center; margin: 0; }
+.how-to span { display: flex; justify-content: center; }
+.how-to b { color: #f4ecdf; }
+
+.person {
+  width: 2.1rem;
+  height: 1.4rem;
+  border-radius: 50%;
+  background: radial-gradient(circle, var(--head), var(--shirt) 0);
+}
+
+.calm, .elder { --head: #b08f4d 10%, #f6e3ad 0 55%; }
+.freezer, .bolter { --head: #241a1e 35%; }
+.calm { --shirt: #3fe0c0; }
+.elder { --shirt: #9db8ff; }
+.freezer { --shirt: #ffc53d; }
+.bolter { --shirt: #ff7aa8; }
+
+.horn {
+  padding: 0.1rem 0.6rem;
+  border-radius: 1rem;
+  background: #ff8a70;
+  color: #1b1626;
+  font-style: normal;
+  font-weight: 700;
+}
+
+@media (max-width: 720px), (max-height: 520px) {
+  .bar h1 { display: none; }
+  .bar [role=status] { font-size: 0.95rem; }
+  .figures > div { min-width: 3.4rem; }
+  .title-card { left: 50%; gap: 0.8rem; padding: 1.25rem; translate: -50% -50%; }
+  .title-card h1 { font-size: 2.1rem; }
 }

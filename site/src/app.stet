@@ -1,7 +1,44 @@
+import icons { Icon }
+import ./cards { PauseCard, TitleCard }
+import ./game
 import ./stage { Stage }
 
 view Page() {
-  <main class="dark game" class.tall={stage.camera == :tall}>
-    <div class="stage"><Stage/></div>
+  <main class="dark game is-{game.phase.name}" class.tall={stage.camera == :tall}>
+    <header class="bar">
+      if game.phase != :title { <Scoreboard/> }
+    </header>
+    <div class="stage">
+      <Stage/>
+      if game.phase == :title { <TitleCard/> }
+    </div>
+    <footer class="bar">
+      match game.phase {
+        :title => {}
+        :playing | :paused => <p role="status">{game.hint}</p>
+        :finished => <button class="primary" on.click={game.start(game.any_evening())}>
+          "Another evening"
+        </button>
+      }
+    </footer>
+    if game.phase == :paused { <PauseCard/> }
   </main>
+}
+
+view Scoreboard() {
+  live awards = game.round.street.walkers.filter_map(walker => walker.award)
+  live seconds = game.round.seconds_left()
+
+  <h1>"Walk Slowly, " <em>"Keep Going"</em></h1>
+  <dl class="figures">
+    <div><dt>"Score"</dt><dd>{game.round.street.score()}</dd></div>
+    <div><dt>"Across"</dt><dd>{@awards.size}</dd></div>
+    <div><dt>"Quietly"</dt><dd>{@awards.count(award => award.is_quiet)}</dd></div>
+    <div><dt>"Daylight"</dt><dd>"{@seconds / 60}:{(@seconds % 60).zero_pad(2)}"</dd></div>
+  </dl>
+  if game.phase != :finished {
+    <button class="ghost icon" aria-label="Pause" on.click={game.pause()}>
+      <Icon name={icons.pause}/>
+    </button>
+  }
 }

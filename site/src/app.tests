@@ -1,6 +1,15 @@
 import test_tabs { css, open_tab, wait }
+import ./pages {
+  bakery, bolter, calm, drag_between, figures, freezer, hex_at, hint, hold, pixel_of, point_at,
+  start_evening,
+}
+import ./round { Round }
+import ./vector { Vector }
 
 with test_tabs
+
+const first_hint = "Drag someone in a straw hat across the road."
+const hat_tip = "#b08f4d"
 
 test "the traffic is moving as soon as the page opens" {
   tab = open_tab("/")
@@ -11,4 +20,106 @@ test "the traffic is moving as soon as the page opens" {
   after =
     List.filled_by(30, i => tab.color_at(css("#street"), F64(i) * 40.0, 140.0 + F64(i) * 13.0))
   expect List.filled_by(30, i => (before[i].r - after[i].r).abs()).any(change => change > 30)
+}
+
+test "a walker who's dragged to their stall scores once, on arriving, on a wide or a tall screen" {
+  (width, height) = each((1280, 800), (390, 800))
+  tab = start_evening(width: width, height: height)
+  expect figures(tab) == ["0", "0", "0", "2:00"] and hint(tab) == first_hint
+  drag_between(tab, calm, bakery)
+  wait(11s)
+  expect figures(tab) == ["0", "0", "0", "1:49"]
+  wait(3s)
+  expect figures(tab) == ["25", "1", "1", "1:46"]
+  drag_between(tab, bakery + Vector { y: 1.0 }, calm)
+  wait(15s)
+  expect figures(tab) == ["25", "1", "1", "1:31"]
+  expect not tab.overflows_horizontally(css("html"))
+}
+
+test "nervous people who hold a calm hand cross quietly, and each of them scores" {
+  tab = start_evening()
+  drag_between(tab, freezer, calm)
+  drag_between(tab, bolter, calm)
+  drag_between(tab, calm, bakery)
+  wait(18s)
+  expect figures(tab) == ["70", "3", "3", "1:42"]
+}
+
+test "a nervous person who's sent alone panics, is honked at, and still arrives" {
+  tab = start_evening()
+  drag_between(tab, bolter, bolter + Vector { y: 3.0 })
+  expect test_tabs.becomes_true(9s, () => hint(tab).starts_with("Someone has panicked!"))
+  wait(10s)
+  expect figures(tab)[..3] == ["10", "1", "0"]
+}
+
+test "two nervous people can't be paired, and the page says why for a while" {
+  tab = start_evening()
+  drag_between(tab, freezer, bolter)
+  expect hint(tab).starts_with("Two nervous people")
+  wait(4s)
+  expect hint(tab) == first_hint
+}
+
+test "a route is shown as it's drawn, and dragging back to the pavement calls it off" {
+  tab = start_evening()
+  hold(tab, calm, bakery)
+  wait(250ms)
+  expect hex_at(tab, (calm + bakery) / 2.0) == "#ffffff"
+  point_at(tab, calm)
+  tab.pointer_up()
+  wait(1s)
+  expect hint(tab) == first_hint and hex_at(tab, calm) == hat_tip
+}
+
+test "a correction takes a walker somewhere else" {
+  tab = start_evening()
+  drag_between(tab, calm, calm + Vector { y: 3.0 })
+  wait(4s)
+  hold(tab, calm + Vector { y: 4.0 }, Vector { x: 23.0, y: 15.0 })
+  expect hint(tab).starts_with("Let go to correct them.")
+  tab.pointer_up()
+  wait(15s)
+
+  // Going straight on would have reached the bakery, for 5 more.
+  expect figures(tab)[..3] == ["20", "1", "1"]
+}
+
+test "a second finger can't end a drag, and an interrupted one sends nobody" {
+  tab = start_evening()
+  (from, to) = (pixel_of(tab, calm), pixel_of(tab, bakery))
+  tab.finger_down(css("canvas"), from.x, from.y)
+  tab.finger_move(css("canvas"), to.x, to.y)
+  tab.finger_down(css("canvas"), 50.0, 300.0, finger: 2)
+  tab.finger_up(finger: 2)
+  expect hint(tab).starts_with("Let go to start them across.")
+  tab.cancel_touch()
+  expect hint(tab) == first_hint
+}
+
+test "pausing stops the clock" {
+  tab = start_evening()
+  tab.click("Pause")
+  wait(5s)
+  tab.click("Keep going")
+  wait(1s)
+  expect figures(tab)[3] == "1:59"
+}
+
+test "walkers and scooters are drawn where the rules have them" {
+  tab = open_tab("/?evening=2")
+  tab.click("Step off the curb")
+  tab.click("Pause")
+  wait(100ms)
+  street = Round(2).street
+  for walker in street.walkers {
+    expect hex_at(tab, walker.position())
+      == if walker.mind.temper.is_calm { hat_tip } else { "#241a1e" }
+  }
+
+  helmets = ["#d8d4cf", "#b5524a", "#6d8fc0", "#1d1c24"]
+  in_view = street.traffic.riders.filter(rider => 1.0 < rider.position.x < 31.0)
+  expect in_view.size > 15
+  for rider in in_view { expect hex_at(tab, rider.position) == helmets[rider.id % 4] }
 }

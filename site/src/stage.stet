@@ -1,9 +1,10 @@
-// The canvas, and the loop that keeps it moving.
+// The canvas, the loop that keeps it moving, and the pointer that's on it.
 import browser
 import ./camera { Camera }
 import ./draw/brush { Brush }
 import ./draw/scene { paint_scene }
 import ./game
+import ./vector { Vector }
 
 // After a longer gap than this between frames, the street slows down and doesn't jump.
 const longest_frame_ms = 250.0
@@ -24,7 +25,7 @@ fn animate(canvas: HTMLCanvasElement) {
   var last_frame = await Window.next_frame()
   loop {
     fit(canvas)
-    paint_scene(Brush(pen, @camera), game.round, game.lag)
+    paint_scene(Brush(pen, @camera), game.round, game.held, game.lag)
     now = await Window.next_frame()
     game.pass_time(min(now - last_frame, longest_frame_ms) / 1000.0)
     last_frame = now
@@ -41,11 +42,29 @@ fn fit(canvas: HTMLCanvasElement) {
   }
 }
 
+fn point_of(event: PointerEvent) -> Vector {
+  @camera.street_point(event.x / event.width, event.y / event.height)
+}
+
 pub view Stage() {
+  // A drag belongs to the finger that began it, so a second one can't bend or end it.
+  var finger = 0
+
+  fn press(event: PointerEvent) {
+    if event.button != 0 or (game.held is not none and event.id != @finger) { return }
+    @finger = event.id
+    game.grab(point_of(event))
+  }
+
   <canvas
     id="street"
     role="img"
     aria-label="A wide street full of scooters, with people waiting at both curbs"
+    class.holding={game.held is not none}
     on.mount={await animate(element)}
+    on.pointerdown={press(event)}
+    on.pointermove={if event.id == @finger { game.drag_to(point_of(event)) }}
+    on.pointerup={if event.id == @finger { game.release() }}
+    on.pointercancel={if event.id == @finger { game.cancel_drag() }}
   ></canvas>
 }

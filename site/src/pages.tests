@@ -1,0 +1,54 @@
+// Helpers for page tests, which give positions in the street's meters.
+import test_tabs { BrowserTab, TestColor, css, open_tab, role, wait }
+import ./vector { Vector }
+
+// These people are waiting on the north curb when evening 2 begins. The first two want bread.
+pub const calm = Vector { x: 17.9, y: 2.1 }
+pub const freezer = Vector { x: 6.5, y: 2.1 }
+pub const bolter = Vector { x: 10.3, y: 2.1 }
+pub const bakery = Vector { x: 16.0, y: 15.3 }
+
+pub fn start_evening(width: Int = 1280, height: Int = 800) -> BrowserTab {
+  tab = open_tab("/?evening=2")
+  tab.resize(width, height)
+  tab.set_frame_rate(4)
+  tab.click("Step off the curb")
+  wait(250ms)
+  tab
+}
+
+pub fn pixel_of(tab: BrowserTab, point: Vector) -> Vector {
+  box = tab.bounding_box(css("canvas"))
+  if box.width > box.height { return point * (box.width / 32.0) }
+  Vector { x: 18.0 - point.y, y: point.x } * (box.width / 18.0)
+}
+
+pub fn point_at(tab: BrowserTab, point: Vector) {
+  pixel = pixel_of(tab, point)
+  tab.point_at(css("canvas"), pixel.x, pixel.y)
+}
+
+pub fn hold(tab: BrowserTab, from: Vector, to: Vector) {
+  point_at(tab, from)
+  tab.pointer_down()
+  point_at(tab, to)
+}
+
+pub fn drag_between(tab: BrowserTab, from: Vector, to: Vector) {
+  hold(tab, from, to)
+  tab.pointer_up()
+}
+
+pub fn color_at(tab: BrowserTab, point: Vector) -> TestColor {
+  pixel = pixel_of(tab, point)
+  tab.color_at(css("canvas"), pixel.x, pixel.y)
+}
+
+// The color as it's written in CSS.
+pub fn hex_at(tab: BrowserTab, point: Vector) -> Text {
+  color = color_at(tab, point)
+  "#{color.r.hex(2)}{color.g.hex(2)}{color.b.hex(2)}"
+}
+
+pub fn figures(tab: BrowserTab) -> List<Text> { tab.texts(css(".figures dd")) }
+pub fn hint(tab: BrowserTab) -> Text { tab.texts(role(:status)).join("") }
