@@ -35,7 +35,7 @@ canvas {
 .is-playing canvas { cursor: grab; touch-action: none; user-select: none; }
 .is-playing canvas.holding { cursor: grabbing; }
 
-h1 { font-weight: 500; }
+h1 { margin: 0; font-weight: 500; }
 h1 em { color: #ffc53d; }
 
 /* The bars above and below the street */
@@ -91,13 +91,18 @@ h1 em { color: #ffc53d; }
 
 .person {
   width: 2.1rem;
-  height: 1.4rem;
+  height: 2.1rem;
+  background:
+    radial-gradient(circle closest-side, var(--head), transparent 0),
+    linear-gradient(transparent 30%, var(--shirt) 0 70%, transparent 0),
+    color-mix(in srgb, var(--shirt) 30%, transparent);
   border-radius: 50%;
-  background: radial-gradient(circle, var(--head), var(--shirt) 0);
+  rotate: -20deg;
+  scale: 0.9;
 }
 
 .calm, .elder { --head: #b08f4d 10%, #f6e3ad 0 55%; }
-.freezer, .bolter { --head: #241a1e 35%; }
+.freezer, .bolter { --head: #241a1e 38%; }
 .calm { --shirt: #3fe0c0; }
 .elder { --shirt: #9db8ff; }
 .freezer { --shirt: #ffc53d; }

@@ -31,7 +31,7 @@ pub fn about_round(round: Round) -> Text {
     return "Someone has panicked! Next time, drag them onto a straw hat first."
   }
 
-  if round.street.traffic.riders.any(rider => rider.is_bus_to_watch()) {
+  if round.bus_warning() is not none {
     return "A bus is coming, and it can't swerve. Keep its lane clear."
   }
 

@@ -4,8 +4,8 @@ test "the advice moves on as the player learns, and warns of the first bus" {
   calm = round.street.walkers.find_where(walker => walker.mind.temper.is_calm) else panic("none")
   round.send(calm, [])
   expect about_round(round).starts_with("Drag a nervous person")
-  for _ in 0..24 * 30 { round.tick() }
+  for _ in 0..20 * 30 { round.tick() }
   expect about_round(round).starts_with("A bus is coming")
-  for _ in 0..12 * 30 { round.tick() }
+  for _ in 0..20 * 30 { round.tick() }
   expect about_round(round).starts_with("Drag a nervous person")
 }

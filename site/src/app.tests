@@ -123,3 +123,23 @@ test "walkers and scooters are drawn where the rules have them" {
   expect in_view.size > 15
   for rider in in_view { expect hex_at(tab, rider.position) == helmets[rider.id % 4] }
 }
+
+test "a rider who honks is shown honking" {
+  var round = Round(2)
+  round.send(4, [bolter + Vector { y: 3.0 }])
+  while round.street.traffic.honks.is_empty() { round.tick() }
+  (id, honked_at) = (round.street.traffic.honks[0].rider.id, round.ticks)
+
+  // The label is over the place where the rider has got to half a second later.
+  for _ in 0..15 { round.tick() }
+  rider = round.street.traffic.riders.first_where(other => other.id == id) else panic("gone")
+  label = rider.position + Vector { y: -0.98 }
+
+  tab = open_tab("/?evening=2")
+  tab.click("Step off the curb")
+  drag_between(tab, bolter, bolter + Vector { y: 3.0 })
+  wait(1s * (honked_at - 6) / 30)
+  expect hex_at(tab, label) != "#ff8a70"
+  wait(700ms)
+  expect hex_at(tab, label) == "#ff8a70"
+}

@@ -18,8 +18,11 @@ const first_arrivals = 3
 const warm_up_ticks = 12 * ticks_a_second
 
 // A bus sets out once in each period, and keeps trying to join the street for a moment.
-const bus_period = 22 * ticks_a_second
+const bus_period = 26 * ticks_a_second
 const bus_ticks = 2 * ticks_a_second
+
+// This is about how long it takes to walk to the far bus lane.
+const bus_warning_ticks = 7 * ticks_a_second
 
 pub type Round { pub readonly street: Street, pub readonly ticks: Int = 0, rng: Rng }
 
@@ -71,9 +74,24 @@ fn Round.welcome(edit self, side: Side) {
   if newcomer(edit @rng, side, @street.walkers) is some(walker) { @street.welcome(walker) }
 }
 
+fn flow_of_bus(number: Int) -> Flow {
+  if number % 2 == 0 { :east } else { :west }
+}
+
+// The way that a bus is going, if it's due soon or hasn't yet gone by.
+pub fn Round.bus_warning(self) -> Flow? {
+  if @street.traffic.riders.first_where(rider => rider.is_bus_to_watch()) is some(bus) {
+    return bus.flow
+  }
+
+  soon = @ticks + bus_warning_ticks
+  is_due = bus_period <= soon < round_ticks and soon % bus_period < bus_warning_ticks + bus_ticks
+  if is_due { flow_of_bus(soon / bus_period) } else { none }
+}
+
 // The traffic thickens as night falls.
 fn Round.demand(self) -> Demand {
   is_bus_due = @ticks >= bus_period and @ticks % bus_period < bus_ticks and not @is_night()
-  bus = if is_bus_due { some(Flow.all[@ticks / bus_period % 2]) } else { none }
+  bus = if is_bus_due { some(flow_of_bus(@ticks / bus_period)) } else { none }
   Demand { scooters: 2.4 + 1.6 * @dusk(), bus }
 }

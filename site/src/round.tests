@@ -13,7 +13,7 @@ test "left alone, the curbs fill up and the round ends at two minutes with no sc
     expect round.street.traffic.honks.is_empty()
   }
 
-  expect round.ticks == 3600 and round.street.score() == 0 and buses.size == 5
+  expect round.ticks == 3600 and round.street.score() == 0 and buses.size == 4
   for side in Side.all {
     expect round.street.walkers.count(walker => walker.home == side) == 8
     expect round.street.walkers.any(walker => walker.home == side and walker.mind.temper.is_calm)
@@ -61,4 +61,18 @@ test "the street never locks up, whether it's played with care or everyone's sen
 
   expect round.ticks < 150 * 30
   expect round.street.walkers.count(walker => walker.award is not none) >= 40
+}
+
+test "each bus is announced, in its own lane, at least six seconds before it sets out" {
+  var round = Round(1), warnings = List<Flow?>(), buses = Set<Int>()
+  while not round.is_over() {
+    warnings.push(round.bus_warning())
+    round.tick()
+    bus = round.street.traffic.riders.first_where(rider => rider.vehicle == :bus) else continue
+    if not buses.has(bus.id) {
+      expect warnings[round.ticks - 180..].all(flow => flow == bus.flow)
+    }
+
+    buses.add(bus.id)
+  }
 }

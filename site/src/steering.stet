@@ -92,7 +92,7 @@ pub fn choose_pace(rider: Rider, walkers: [Sighting], riders: [Rider]) -> Pace {
     // A rider who's already alongside keeps going, or each would wait for the other for ever.
     gap = gap_before(rider, walker)
     if not (0.0 < gap < sight) { continue }
-    speed = min(speed, wary_speed(rider, walker))
+    if is_startled_by(rider, walker) { speed = min(speed, rider.cruise * 0.7) }
     if not is_in_the_way(rider, walker) { continue }
     if gap < stopping_distance(rider) { return :conflict(i) }
     if gives_way(rider, walker) { speed = min(speed, (gap - 0.7) * 0.9) }
@@ -126,19 +126,15 @@ fn gives_way(rider: Rider, walker: Sighting) -> Bool {
 }
 
 // It's no surprise that someone by the curb has just started walking.
-pub fn is_readable(walker: Sighting) -> Bool {
+fn is_readable(walker: Sighting) -> Bool {
   walker.doubt < 0.5 or Side.all.any(side => side.depth_of(walker.position) < 1.0)
 }
 
-// Riders ease off near someone they can't read.
-fn wary_speed(rider: Rider, walker: Sighting) -> F64 {
-  is_near =
-    rider.distance_to(walker.position) < 7.0 and (walker.position.y - rider.position.y).abs() < 2.0
-  if is_near and not is_readable(walker) {
-    rider.cruise * (1.0 - 0.3 * walker.doubt)
-  } else {
-    rider.cruise
-  }
+// Whether a rider is bearing down on someone they can't read.
+pub fn is_startled_by(rider: Rider, walker: Sighting) -> Bool {
+  not is_readable(walker)
+    and 0.0 < gap_before(rider, walker) < 6.0
+    and (walker.position.y - rider.position.y).abs() < 2.0
 }
 
 fn following_speed(rider: Rider, other: Rider) -> F64 {

@@ -48,3 +48,18 @@ fn paint_offer(brush: Brush, walkers: [Walker], guest: Walker, host: Int, color:
   brush.dotted_line([guest.position(), walkers[host].position()], 0.16, color)
   ring_party(brush, walkers, host, color)
 }
+
+// Until someone has been sent, a ghostly pointer shows how it's done.
+pub fn paint_suggestion(brush: Brush, round: Round, seconds: F64) {
+  walkers = round.street.walkers
+  if round.is_night() or walkers.any(walker => walker.mind.plan is :cross(_)) { return }
+  first = walkers.first_where(walker => walker.mind.temper.is_calm) else return
+  share = (seconds / 2.5).floor_mod(1.0)
+  start = first.home.point(first.position().x, -0.2)
+  tip = first.home.point(start.x, 8.0 * share)
+  brush.faded(4.0 * share * (1.0 - share), () => {
+    brush.dotted_line([start, tip], 0.14, "#fff")
+    brush.ring(first.position(), 0.7, 0.07, "#fff")
+    brush.ring(tip, 0.35, 0.1, "#fff")
+  })
+}

@@ -3,17 +3,21 @@ import ../drag { Drag }
 import ../road { tick_seconds }
 import ../round { Round }
 import ./brush { Brush }
+import ./cues { paint_ground_cues, paint_overhead_cues }
 import ./people { paint_people }
-import ./plans { paint_drag, paint_routes }
+import ./plans { paint_drag, paint_routes, paint_suggestion }
 import ./scenery { paint_canopy, paint_scenery }
 import ./vehicles { paint_vehicles }
 
 pub fn paint_scene(brush: Brush, round: Round, held: Drag?, lag: F64) {
   seconds = F64(round.ticks) * tick_seconds - lag
   paint_scenery(brush, round.dusk())
+  paint_ground_cues(brush, round, lag)
   paint_routes(brush, round.street.walkers)
   paint_vehicles(brush, round.street.traffic.riders, round.dusk(), lag)
   if held is some(drag) { paint_drag(brush, round, drag) }
   paint_people(brush, round.street.walkers, seconds, lag)
   paint_canopy(brush, round.dusk())
+  paint_overhead_cues(brush, round.street, seconds, lag)
+  if held is none { paint_suggestion(brush, round, seconds) }
 }

@@ -1,0 +1,98 @@
+// Signs of what people are thinking: what riders expect, who's startled, and who wants what.
+import browser
+import ../rider { Flow, Rider, Vehicle }
+import ../road { road_width, street_length }
+import ../round { Round }
+import ../steering { is_startled_by }
+import ../street { Street }
+import ../traffic { bus_line }
+import ../trail { Sighting }
+import ../vector { Vector }
+import ../walker { Walker }
+import ./brush { Brush }
+import ./people { color_of, shown_at }
+import ./scenery { symbol_of }
+
+pub fn paint_ground_cues(brush: Brush, round: Round, lag: F64) {
+  street = round.street
+  if round.bus_warning() is some(flow) { paint_bus_lane(brush, flow, street.traffic.riders) }
+  for walker in street.walkers {
+    if walker.is_on_road() {
+      paint_expectation(brush, shown_at(walker, lag), walker.trail.sighting())
+    }
+  }
+}
+
+// Marks the part of its lane that a bus has yet to pass over, more brightly as it gets near.
+fn paint_bus_lane(brush: Brush, flow: Flow, riders: [Rider]) {
+  bus = riders.first_where(rider => rider.is_bus_to_watch())
+  (back, wing) = (Vector { x: -0.55 * flow.sign }, Vector { y: Vehicle.bus.half_width })
+  y = flow.line(bus_line)
+  for i in 0..20 {
+    tip = Vector { x: (F64(i) + 0.5) * street_length / 20.0, y }
+    ahead = bus?.distance_to(tip) else street_length
+    if ahead < 0.0 { continue }
+    brush.faded(max(0.55 - ahead / 80.0, 0.15), () => {
+      brush.line([tip + back - wing, tip, tip + back + wing], 0.14, "#ffc53d")
+    })
+  }
+
+  if bus is none {
+    brush.tag("Bus soon", Vector { x: street_length / 2.0 - 14.2 * flow.sign, y }, "#ffc53d")
+  }
+}
+
+// A fan that points where riders expect a walker to go. Doubt makes it wide and red.
+fn paint_expectation(brush: Brush, at: Vector, sighting: Sighting) {
+  pen = brush.pen
+  reach = (sighting.velocity.length() * 2.4).clamp(1.7, 3.2)
+  spread = 0.2 + 2.9 * sighting.doubt.powi(2)
+  hue = (170.0 - 165.0 * sighting.doubt).to_fixed(0)
+  brush.placed(at, sighting.velocity.angle(), () => {
+    light = pen.create_radial_gradient(0, 0, 0, 0, 0, reach)
+    light.add_color_stop(0, "hsl({hue} 95% 68% / 0.6)")
+    light.add_color_stop(1, "hsl({hue} 95% 68% / 0)")
+    pen.fill_style = light
+    pen.begin_path()
+    pen.move_to(0, 0)
+    pen.arc(0, 0, reach, -spread, spread)
+    pen.fill()
+  })
+}
+
+pub fn paint_overhead_cues(brush: Brush, street: Street, seconds: F64, lag: F64) {
+  sightings = street.sightings()
+  for rider in street.traffic.riders {
+    at = rider.position - rider.velocity() * lag
+    if rider.horn > 0 {
+      paint_horn(brush, rider, at, seconds)
+    } else if sightings.any(walker => is_startled_by(rider, walker)) {
+      brush.tag("!", at + Vector { y: -0.6 }, "#fff4df")
+    }
+  }
+
+  for walker in street.walkers { paint_thought(brush, walker, shown_at(walker, lag)) }
+}
+
+fn paint_horn(brush: Brush, rider: Rider, at: Vector, seconds: F64) {
+  nose = at + Vector { x: rider.vehicle.half_length * rider.flow.sign }
+  ripple = (seconds * 2.5).floor_mod(1.0)
+  brush.faded(1.0 - ripple, () => brush.ring(nose, 0.3 + ripple, 0.06, "#ff8a70"))
+  words = if rider.vehicle == :bus { "HOONK!" } else { "beep!" }
+  brush.tag(words, nose + Vector { x: -1.3 * rider.flow.sign, y: -0.7 }, "#ff8a70")
+}
+
+fn paint_thought(brush: Brush, walker: Walker, at: Vector) {
+  behind = at - Vector { y: walker.home.forward * 0.85 }
+  if walker.award is some(award) {
+    beyond = walker.depth() - road_width
+    color = if award.is_quiet { "#8dffd9" } else { "#f4ecdf" }
+    brush.faded(2.4 - beyond, () => brush.write("+{walker.points()}", behind, 0.42, color))
+  } else if walker.mind.mood.is_panic {
+    words = if walker.mind.mood == :frozen { "I can't!" } else { "Run!" }
+    brush.tag(words, behind, color_of(walker.mind.temper))
+  } else if walker.errand is some(stall) {
+    brush.disc(behind.x, behind.y, 0.37, "#fff4df")
+    brush.write(symbol_of(stall), behind, 0.46, "#000")
+  }
+}
