@@ -43,5 +43,9 @@ pub fn about_round(round: Round) -> Text {
     return "Drag a nervous person onto a straw hat, and then send them together."
   }
 
+  if walkers.count(walker => walker.is_on_road() and walker.mind.plan is :cross(_)) > 3 {
+    return "The scooters are running out of room. Send fewer parties, and larger ones."
+  }
+
   "Walk slowly. Keep going. The scooters will find the gap."
 }

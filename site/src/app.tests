@@ -83,7 +83,7 @@ test "a correction takes a walker somewhere else" {
   wait(15s)
 
   // Going straight on would have reached the bakery, for 5 more.
-  expect figures(tab)[..3] == ["20", "1", "1"]
+  expect figures(tab)[..3] == ["10", "1", "0"]
 }
 
 test "a second finger can't end a drag, and an interrupted one sends nobody" {

@@ -28,7 +28,7 @@ pub type Speed = F64 where 0.0 <= it <= 10.0
 
 // These are the changes of speed in one tick.
 const throttle = 0.09
-const easing = 0.16
+const easing = 0.22
 const hard_braking = 0.3
 
 pub const horn_ticks = 24

@@ -93,5 +93,5 @@ pub fn Round.bus_warning(self) -> Flow? {
 fn Round.demand(self) -> Demand {
   is_bus_due = @ticks >= bus_period and @ticks % bus_period < bus_ticks and not @is_night()
   bus = if is_bus_due { some(flow_of_bus(@ticks / bus_period)) } else { none }
-  Demand { scooters: 2.4 + 1.6 * @dusk(), bus }
+  Demand { scooters: 2.4 + @dusk(), bus }
 }

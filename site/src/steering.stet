@@ -64,7 +64,7 @@ fn squeeze(gap: F64, room: F64) -> F64 { max(0.0, 1.0 - gap / room).powi(2) }
 // The ground that a walker is about to leave costs nothing, so riders aim for it.
 fn walker_cost(rider: Rider, line: F64, walker: Sighting) -> F64 {
   pass = passing(rider, walker)
-  room = 1.25 + 0.6 * walker.doubt
+  room = 1.25 + 0.4 * walker.doubt
   on_arrival = reached(rider, line, pass.seconds + 0.1)
   crowding = squeeze(pass.gap_to(on_arrival), room) + 0.5 * squeeze(pass.gap_to(line), room)
   cuts_across = (on_arrival < pass.low) != (line < pass.low)
@@ -94,7 +94,7 @@ pub fn choose_pace(rider: Rider, walkers: [Sighting], riders: [Rider]) -> Pace {
     if not (0.0 < gap < sight) { continue }
     if is_startled_by(rider, walker) { speed = min(speed, rider.cruise * 0.7) }
     if not is_in_the_way(rider, walker) { continue }
-    if gap < stopping_distance(rider) { return :conflict(i) }
+    if gap < stopping_distance(rider, walker) { return :conflict(i) }
     if gives_way(rider, walker) { speed = min(speed, (gap - 0.7) * 0.9) }
   }
 
@@ -112,13 +112,17 @@ fn gap_before(rider: Rider, walker: Sighting) -> F64 {
 // Whether it's too late to steer round someone. At speed, an unreadable walker counts as wider.
 fn is_in_the_way(rider: Rider, walker: Sighting) -> Bool {
   pass = passing(rider, walker)
-  margin = if is_readable(walker) { 0.0 } else { 0.06 * rider.speed }
+  margin = if is_readable(walker) { 0.0 } else { 0.08 * rider.speed }
   width = rider.vehicle.half_width + person_radius + margin
   is_edging_past = rider.speed < 1.5 and pass.gap_to(rider.position.y) >= width
   not is_edging_past and pass.gap_to(reached(rider, rider.aim, pass.seconds)) < width
 }
 
-fn stopping_distance(rider: Rider) -> F64 { 0.4 + rider.speed * rider.speed / 13.0 }
+// A rider who's taken by surprise needs longer to stop than one who's already giving way.
+fn stopping_distance(rider: Rider, walker: Sighting) -> F64 {
+  thinking = if gives_way(rider, walker) { 0.0 } else { 0.18 * rider.speed }
+  0.25 + thinking + rider.speed * rider.speed / 18.0
+}
 
 // A scooter that's boxed in slows down early for someone it can read, and has no need to honk.
 fn gives_way(rider: Rider, walker: Sighting) -> Bool {

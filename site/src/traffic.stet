@@ -7,7 +7,7 @@ import ./trail { Sighting }
 import ./vector { Vector }
 
 // A rider looks for a new line only this often, which is why a sudden move takes them by surprise.
-const reaction_ticks = 12
+const reaction_ticks = 9
 
 // This is farther than any vehicle goes in a tick.
 const bumper_gap = 0.35
