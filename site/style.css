@@ -50,13 +50,32 @@ h1 em { color: #ffc53d; }
 }
 
 .bar h1 { margin-right: auto; font-size: 1.5rem; }
-.bar [role=status] { font-size: 1.1rem; text-align: center; }
+.bar [role=status] { margin: 0; font-size: 1.1rem; text-align: center; }
 
 .figures { display: flex; gap: 0.5rem; margin: 0; text-align: center; }
 .figures > div { display: block; min-width: 4.2rem; }
 .figures dt { color: #a9a1b8; font-size: 0.65rem; letter-spacing: 0.08em; text-transform: uppercase; }
 .figures dd { margin: 0; font-size: 1.4rem; font-variant-numeric: tabular-nums; line-height: 1.1; }
 .figures > :first-child dd { color: #ffc53d; font-weight: 700; }
+
+/* The picture at the end */
+
+#photograph {
+  border-radius: 2px;
+  outline: 6px solid #f4ecdf;
+  outline-offset: -5px;
+}
+
+.is-finished footer { flex-wrap: wrap; }
+.bar .caption { margin-right: auto; }
+
+@media (prefers-reduced-motion: no-preference) {
+  #photograph { animation: develop 2.5s ease-out; }
+}
+
+@keyframes develop {
+  from { filter: brightness(0.1) saturate(0) blur(6px); }
+}
 
 /* The cards */
 
@@ -120,6 +139,8 @@ h1 em { color: #ffc53d; }
 @media (max-width: 720px), (max-height: 520px) {
   .bar h1 { display: none; }
   .bar [role=status] { font-size: 0.95rem; }
+  .bar .caption { width: 100%; margin-top: 0.4rem; }
+  .is-finished { --bars: 9rem; }
   .figures > div { min-width: 3.4rem; }
   .title-card { left: 50%; gap: 0.8rem; padding: 1.25rem; translate: -50% -50%; }
   .title-card h1 { font-size: 2.1rem; }

@@ -1,5 +1,6 @@
 import icons { Icon }
 import ./cards { PauseCard, TitleCard }
+import ./ending { Farewell, Photograph }
 import ./game
 import ./stage { Stage }
 
@@ -9,16 +10,14 @@ view Page() {
       if game.phase != :title { <Scoreboard/> }
     </header>
     <div class="stage">
-      <Stage/>
+      if game.phase == :finished { <Photograph/> } else { <Stage/> }
       if game.phase == :title { <TitleCard/> }
     </div>
     <footer class="bar">
       match game.phase {
         :title => {}
         :playing | :paused => <p role="status">{game.hint}</p>
-        :finished => <button class="primary" on.click={game.start(game.any_evening())}>
-          "Another evening"
-        </button>
+        :finished => <Farewell/>
       }
     </footer>
     if game.phase == :paused { <PauseCard/> }

@@ -143,3 +143,39 @@ test "a rider who honks is shown honking" {
   wait(700ms)
   expect hex_at(tab, label) == "#ff8a70"
 }
+
+fn brightness(color: test_tabs.TestColor) -> Int { color.r + color.g + color.b }
+
+test "a round ends in a picture of its crossings, which can be saved, and the best score is kept" {
+  set_time_limit(180s)
+  tab = start_evening(width: 960, height: 600)
+  drag_between(tab, calm, calm + Vector { y: 3.0 })
+  drag_between(tab, bolter, bolter + Vector { y: 3.0 })
+  wait(121s)
+  expect figures(tab) == ["35", "2", "1", "0:00"]
+  expect hint(tab) == "Evening no. 2. 1 honk. Your best score is 35."
+  expect tab.name_of(css("canvas")) == "A long exposure of the traffic parting around 2 crossings"
+
+  // The strip beside the curb is lit only where someone crossed it.
+  unlit = brightness(pages.color_at(tab, Vector { x: 20.0, y: 3.25 }))
+  for x in [calm.x, bolter.x] {
+    expect brightness(pages.color_at(tab, Vector { x, y: 3.25 })) > unlit + 40
+  }
+
+  tab.click("Save")
+
+  // The browser encodes the picture in real time, which a screenshot takes and a wait doesn't.
+  for _ in 0..100 {
+    if tab.downloads().is_empty() { tab.screenshot("ending") }
+  }
+
+  file = tab.downloads()[0]
+  expect file.name == "walk-slowly-evening-2.png" and file.body[1..4] == "PNG".bytes
+
+  tab.click("Retry")
+  expect figures(tab) == ["0", "0", "0", "2:00"]
+  wait(121s)
+  expect hint(tab) == "Evening no. 2. 0 honks. Your best score is 35."
+  expect tab.name_of(css("canvas")) == "A long exposure of the traffic parting around 0 crossings"
+  expect tab.stored(:local, "best-score") == "35"
+}

@@ -1,8 +1,10 @@
 // What the page remembers about the round that's being played, and all the ways that it changes.
 import router
+import storage
 import ./advice
 import ./autoplay
 import ./drag { Drag }
+import ./exposure { Exposure }
 import ./party { Refusal }
 import ./road { tick_seconds }
 import ./round { Round }
@@ -15,6 +17,10 @@ pub var phase = Phase.title
 // An evening's number decides who turns up in it. A link can name one, as in `?evening=7`.
 pub var evening = router.query("evening")?.to_int() else any_evening()
 pub var round = demonstration()
+pub var exposure = Exposure()
+
+live record = storage.slot("best-score", 0)
+pub live best_score = @record.value
 
 // How far the latest tick is ahead of the screen's clock, in seconds.
 pub var lag = 0.0
@@ -46,6 +52,7 @@ fn demonstration() -> Round {
 pub fn start(number: Int) {
   @evening = number
   @round = Round(number)
+  @exposure = Exposure()
   @lag = 0.0
   @refusal = none
   @phase = :playing
@@ -81,12 +88,15 @@ fn tick_demonstration() {
 
 fn tick_round() {
   @round.tick()
+  @exposure.record(@round.street, @round.ticks)
   if @round.is_over() { finish() }
 }
 
 fn finish() {
   @phase = :finished
   cancel_drag()
+  score = @round.street.score()
+  if score > @best_score { @record.set(score) }
 }
 
 pub fn grab(at: Vector) {

@@ -62,3 +62,9 @@ fn paint_person(brush: Brush, walker: Walker) {
     brush.disc(0.0, 0.0, 0.18, "#241a1e")
   }
 }
+
+// A walker as a flash would catch them.
+pub fn paint_still(brush: Brush, walker: Walker, at: Vector) {
+  brush.shining(() => brush.glow(at, 1.1, "120 230 255", 0.25))
+  brush.placed(at, facing(walker), () => paint_person(brush, walker))
+}
