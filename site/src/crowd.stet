@@ -12,17 +12,17 @@ const farthest_errand = 13.0
 
 // Returns someone new for this curb, or none if it's full.
 pub fn newcomer(edit rng: Rng, side: Side, walkers: [Walker]) -> Walker? {
-  waiting = walkers.filter_map(walker => if walker.home == side { spot_of(walker) } else { none })
-  x = try rng.choice(spots.filter(spot => not waiting.any(((taken, _)) => taken == spot)))
-  temper = choose_temper(edit rng, waiting.map(((_, other)) => other))
+  on_pavement = walkers.filter(walker => walker.home == side and walker.depth() < 0.0)
+  x = try rng.choice(spots.filter(spot => is_free(spot, on_pavement)))
+  waiting = on_pavement.filter(walker => walker.mind.plan is :wait(_))
+  temper = choose_temper(edit rng, waiting.map(walker => walker.mind.temper))
   stalls = Stall.all.filter(stall => stall.side != side and (stall.x - x).abs() < farthest_errand)
   errand = if rng.chance(errand_chance) { rng.choice(stalls) } else { none }
   Walker(temper, side, x, errand: errand)
 }
 
-fn spot_of(walker: Walker) -> (F64, Temper)? {
-  :wait(spot) = walker.mind.plan else return none
-  (spot.x, walker.mind.temper)
+fn is_free(spot: F64, walkers: [Walker]) -> Bool {
+  walkers.all(walker => (walker.position().x - spot).abs() > 1.0)
 }
 
 // A curb is never left for long with nobody calm enough to lead the others.

@@ -1,5 +1,5 @@
 // The walkers and the traffic together. The game's three rules are all claimed here.
-import ./party { is_gathering, leader_if_joined, leader_of, line_up, members_with }
+import ./party { is_gathering, is_waiting, leader_if_joined, leader_of, line_up, members_with }
 import ./road { are_apart, person_at, tick_seconds }
 import ./route { route_along }
 import ./traffic { Demand, Traffic }
@@ -88,8 +88,9 @@ pub fn Street.tick(edit self, demand: Demand) {
   }
 }
 
-// A honk at one walker spoils the quiet of their whole party.
+// A honk at one walker spoils the quiet of their whole party, once it's been sent.
 fn Street.rattle(edit self, id: Int) {
+  if is_waiting(@walkers, id) { return }
   for member in members_with(@walkers, id) { @walkers[member].was_honked_at = true }
 }
 
