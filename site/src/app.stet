@@ -2,6 +2,7 @@ import icons { Icon }
 import ./cards { PauseCard, TitleCard }
 import ./ending { Farewell, Photograph }
 import ./game
+import ./sound
 import ./stage { Stage }
 
 view Page() {
@@ -25,7 +26,7 @@ view Page() {
 }
 
 view Scoreboard() {
-  live awards = game.round.street.walkers.filter_map(walker => walker.award)
+  live awards = game.round.street.awards()
   live seconds = game.round.seconds_left()
 
   <h1>"Walk Slowly, " <em>"Keep Going"</em></h1>
@@ -35,6 +36,13 @@ view Scoreboard() {
     <div><dt>"Quietly"</dt><dd>{@awards.count(award => award.is_quiet)}</dd></div>
     <div><dt>"Daylight"</dt><dd>"{@seconds / 60}:{(@seconds % 60).zero_pad(2)}"</dd></div>
   </dl>
+  <button
+    class="ghost icon"
+    aria-label={if sound.is_muted { "Unmute" } else { "Mute" }}
+    on.click={sound.toggle()}
+  >
+    <Icon name={if sound.is_muted { icons.volume_x } else { icons.volume_2 }}/>
+  </button>
   if game.phase != :finished {
     <button class="ghost icon" aria-label="Pause" on.click={game.pause()}>
       <Icon name={icons.pause}/>

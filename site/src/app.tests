@@ -179,3 +179,12 @@ test "a round ends in a picture of its crossings, which can be saved, and the be
   expect tab.name_of(css("canvas")) == "A long exposure of the traffic parting around 0 crossings"
   expect tab.stored(:local, "best-score") == "35"
 }
+
+test "muting is remembered" {
+  tab = start_evening()
+  tab.click("Mute")
+  tab.reload()
+  tab.click("Step off the curb")
+  tab.click("Unmute")
+  expect tab.is_visible("Mute")
+}

@@ -8,6 +8,7 @@ import ./exposure { Exposure }
 import ./party { Refusal }
 import ./road { tick_seconds }
 import ./round { Round }
+import ./sound
 import ./vector { Vector }
 
 pub type Phase = title | playing | paused | finished
@@ -50,6 +51,7 @@ fn demonstration() -> Round {
 }
 
 pub fn start(number: Int) {
+  sound.wake()
   @evening = number
   @round = Round(number)
   @exposure = Exposure()
@@ -87,7 +89,10 @@ fn tick_demonstration() {
 }
 
 fn tick_round() {
+  were_across = @round.street.awards().size
   @round.tick()
+  for arrival in were_across..@round.street.awards().size { sound.chime(arrival) }
+  for honk in @round.street.traffic.honks { sound.honk(honk.rider) }
   @exposure.record(@round.street, @round.ticks)
   if @round.is_over() { finish() }
 }

@@ -1,4 +1,5 @@
 // The walkers and the traffic together. The game's three rules are all claimed here.
+import ./award { Award }
 import ./party { is_gathering, is_waiting, leader_if_joined, leader_of, line_up, members_with }
 import ./road { are_apart, person_at, tick_seconds }
 import ./route { route_along }
@@ -19,6 +20,8 @@ pub type Street { pub readonly walkers: List<Walker> = [], pub readonly traffic:
   }
 
 pub fn Street.new(seed: Int) -> Street { Street { traffic: Traffic(seed) } }
+
+pub fn Street.awards(self) -> List<Award> { @walkers.filter_map(walker => walker.award) }
 
 // The score isn't stored, so there's no total that a walker could be added to twice.
 pub fn Street.score(self) -> Int {
