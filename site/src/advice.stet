@@ -1,14 +1,17 @@
 // The sentence under the street, which says whatever is most useful just now.
+import ./choice { nearest_host }
 import ./drag { Intent }
-import ./party { Refusal }
+import ./mind { Temper }
+import ./party { Refusal, members_with }
 import ./round { Round }
+import ./walker { Walker }
 
 pub table explain(refusal: Refusal) -> Str {
   :already_together => "They're already together."
   :already_crossing => "It's too late to join them. They've set out."
   :other_curb       => "They're on different curbs."
   :nobody_calm      => "Two nervous people can't steady each other. Find a straw hat."
-  :too_many         => "That's too many. A calm walker leads two others, and an elder four."
+  :too_many         => "That's too many. Someone in green leads two others, and an elder in blue four."
 }
 
 pub fn about_drag(intent: Intent) -> Text {
@@ -19,6 +22,20 @@ pub fn about_drag(intent: Intent) -> Text {
     :join(_) => "Let go to have them hold hands."
     :refused(_, why) => explain(why)
   }
+}
+
+table describe(temper: Temper) -> Str {
+  :calm    => "A calm walker"
+  :elder   => "A slow, calm elder"
+  :freezer => "A walker who freezes alone"
+  :bolter  => "A walker who bolts alone"
+}
+
+pub fn about_choice(walkers: [Walker], id: Int) -> Text {
+  size = members_with(walkers, id).size
+  who: Text = if size > 1 { "A party of {size}" } else { describe(walkers[id].mind.temper) }
+  pairing = if nearest_host(walkers, id) is none { "" } else { "H to hold hands, or " }
+  "{who}. Press {pairing}G to go."
 }
 
 pub fn about_round(round: Round) -> Text {

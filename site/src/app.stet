@@ -1,12 +1,25 @@
 import icons { Icon }
+import widgets/shortcuts
 import ./cards { PauseCard, TitleCard }
 import ./ending { Farewell, Photograph }
 import ./game
+import ./keyboard
 import ./sound
 import ./stage { Stage }
 
 view Page() {
-  <main class="dark game is-{game.phase.name}" class.tall={stage.camera == :tall}>
+  var listener = shortcuts.Listener()
+
+  fn press(event: KeyEvent) {
+    if game.phase != :playing { return }
+    if @listener.press(event, keyboard.commands) is some(order) { keyboard.obey(order) }
+  }
+
+  <main
+    class="dark game is-{game.phase.name}"
+    class.tall={stage.camera == :tall}
+    on.keydown={press(event)}
+  >
     <header class="bar">
       if game.phase != :title { <Scoreboard/> }
     </header>
@@ -44,7 +57,12 @@ view Scoreboard() {
     <Icon name={if sound.is_muted { icons.volume_x } else { icons.volume_2 }}/>
   </button>
   if game.phase != :finished {
-    <button class="ghost icon" aria-label="Pause" on.click={game.pause()}>
+    <button
+      class="ghost icon"
+      aria-label="Pause"
+      title="Pause, and see the rules and keys"
+      on.click={game.pause()}
+    >
       <Icon name={icons.pause}/>
     </button>
   }

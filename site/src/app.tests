@@ -188,3 +188,31 @@ test "muting is remembered" {
   tab.click("Unmute")
   expect tab.is_visible("Mute")
 }
+
+test "a party can be made and sent with the keys alone" {
+  tab = start_evening()
+  tab.press("g")
+  expect hint(tab) == first_hint
+  for key in ["right", "right", "left"] { tab.press(key) }
+  expect hint(tab) == "A walker who freezes alone. Press H to hold hands, or G to go."
+  tab.press("h")
+  tab.press("h")
+  expect hint(tab) == "A party of 3. Press G to go."
+  tab.press("g")
+  wait(18s)
+  expect figures(tab) == ["70", "3", "3", "1:42"]
+}
+
+test "a drag that's called off by Escape, or by a pause, sends nobody" {
+  tab = start_evening()
+  hold(tab, calm, bakery)
+  if each(true, false) { tab.press("p") }
+  tab.press("escape")
+  tab.pointer_up()
+  expect hint(tab) == first_hint
+}
+
+test "random use never breaks the page" {
+  set_time_limit(120s)
+  start_evening(width: 640, height: 480).run_random_steps(25)
+}

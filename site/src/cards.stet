@@ -1,7 +1,9 @@
 // The cards that lie over the street before a round, and while it's paused.
 import widgets/dialog
+import widgets/shortcuts
 import ./award { crossing_points, errand_points, quiet_points }
 import ./game
+import ./keyboard
 
 pub view TitleCard() {
   <section class="title-card">
@@ -23,8 +25,10 @@ pub view PauseCard() {
     <HowToPlay/>
     <p>
       "Each walker scores {crossing_points} at the far curb, {quiet_points} more if nobody honked "
-      "at their party, and {errand_points} more for arriving at the stall that they wanted."
+      "at their party, and {errand_points} more for arriving at the stall that they wanted. "
+      "Someone in green can lead two others. An elder, in blue, is slower but can lead four."
     </p>
+    <shortcuts.Sheet class="wide-only" commands={keyboard.commands}/>
     <button class="primary" autofocus on.click={game.resume()}>"Keep going"</button>
   </dialog.Dialog>
 }

@@ -3,9 +3,10 @@ import router
 import storage
 import ./advice
 import ./autoplay
+import ./choice { nearest_host, next_waiting }
 import ./drag { Drag }
 import ./exposure { Exposure }
-import ./party { Refusal }
+import ./party { Refusal, leader_of }
 import ./road { tick_seconds }
 import ./round { Round }
 import ./sound
@@ -29,10 +30,15 @@ pub var lag = 0.0
 pub var held: Drag? = none
 var refusal: Refusal? = none
 
+// The leader of the party that's been picked with the keys.
+pub var chosen: Int? = none
+
 pub live hint: Text = if @held is some(drag) {
   advice.about_drag(drag.intent(@round))
 } else if @refusal is some(why) {
   advice.explain(why)
+} else if @chosen is some(id) {
+  advice.about_choice(@round.street.walkers, id)
 } else {
   advice.about_round(@round)
 }
@@ -62,7 +68,7 @@ pub fn start(number: Int) {
 
 pub fn pause() {
   if @phase == :playing { @phase = :paused }
-  cancel_drag()
+  call_off()
 }
 
 pub fn resume() {
@@ -94,17 +100,19 @@ fn tick_round() {
   for arrival in were_across..@round.street.awards().size { sound.chime(arrival) }
   for honk in @round.street.traffic.honks { sound.honk(honk.rider) }
   @exposure.record(@round.street, @round.ticks)
+  if @round.is_night() { @chosen = none }
   if @round.is_over() { finish() }
 }
 
 fn finish() {
   @phase = :finished
-  cancel_drag()
+  call_off()
   score = @round.street.score()
   if score > @best_score { @record.set(score) }
 }
 
 pub fn grab(at: Vector) {
+  call_off()
   if @phase == :playing { @held = Drag.begin(@round, at) }
 }
 
@@ -112,7 +120,10 @@ pub fn drag_to(point: Vector) {
   if edit @held is some(drag) { drag.move_to(point) }
 }
 
-pub fn cancel_drag() { @held = none }
+pub fn call_off() {
+  @held = none
+  @chosen = none
+}
 
 pub fn release() {
   released = @held.take() else return
@@ -121,6 +132,24 @@ pub fn release() {
     :send | :correct => @round.send(released.walker, released.stroke())
     :join(host) | :refused(host, _) => join(released.walker, host)
   }
+}
+
+pub fn choose(step: Int) {
+  if @held is none and not @round.is_night() {
+    @chosen = next_waiting(@round.street.walkers, @chosen, step)
+  }
+}
+
+pub fn pair_chosen() {
+  guest = @chosen else return
+  host = nearest_host(@round.street.walkers, guest) else return
+  join(guest, host)
+  @chosen = leader_of(@round.street.walkers, guest)
+}
+
+pub fn send_chosen() {
+  id = @chosen.take() else return
+  @round.send(id, autoplay.obvious_stroke(@round.street.walkers, id))
 }
 
 fn join(guest: Int, host: Int) {

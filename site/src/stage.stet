@@ -25,7 +25,7 @@ fn animate(canvas: HTMLCanvasElement) {
   var last_frame = await Window.next_frame()
   loop {
     fit(canvas)
-    paint_scene(Brush(pen, @camera), game.round, game.held, game.lag)
+    paint_scene(Brush(pen, @camera), game.round, game.held, game.chosen, game.lag)
     now = await Window.next_frame()
     game.pass_time(min(now - last_frame, longest_frame_ms) / 1000.0)
     last_frame = now
@@ -65,6 +65,6 @@ pub view Stage() {
     on.pointerdown={press(event)}
     on.pointermove={if event.id == @finger { game.drag_to(point_of(event)) }}
     on.pointerup={if event.id == @finger { game.release() }}
-    on.pointercancel={if event.id == @finger { game.cancel_drag() }}
+    on.pointercancel={if event.id == @finger { game.call_off() }}
   ></canvas>
 }

@@ -1,0 +1,28 @@
+// The keys, and what each of them does.
+import widgets/shortcuts { Command }
+import ./game
+import ./sound
+
+pub type Order = previous | next | pair | send | cancel | pause | mute
+
+pub const commands: List<Command<Order>> = [
+  Command { id: Order.previous, label: "Choose the previous person", keys: "left" },
+  Command { id: Order.next, label: "Choose the next person", keys: "right" },
+  Command { id: Order.pair, label: "Hold the nearest free hand", keys: "h" },
+  Command { id: Order.send, label: "Go", keys: "g" },
+  Command { id: Order.cancel, label: "Call off a drag or a choice", keys: "escape" },
+  Command { id: Order.pause, label: "Pause", keys: "p" },
+  Command { id: Order.mute, label: "Sound on or off", keys: "m" },
+]
+
+pub fn obey(order: Order) {
+  match order {
+    :previous => game.choose(-1)
+    :next => game.choose(1)
+    :pair => game.pair_chosen()
+    :send => game.send_chosen()
+    :cancel => game.call_off()
+    :pause => game.pause()
+    :mute => sound.toggle()
+  }
+}
