@@ -102,6 +102,7 @@ h1 em { color: #ffc53d; }
 .title-card h1 { font-size: 3rem; line-height: 1; }
 .title-card .primary { min-height: 2.75rem; font-size: 1.05rem; }
 .pause-card > * { margin: 0; }
+.pause-card { background: #12101c; }
 
 .how-to { display: grid; gap: 0.8rem; margin: 0; padding: 0; color: #c9c1d4; }
 .how-to li { display: grid; grid-template-columns: 4.2rem 1fr; gap: 0.8rem; align-items: center; margin: 0; }
@@ -113,15 +114,13 @@ h1 em { color: #ffc53d; }
   height: 2.1rem;
   background:
     radial-gradient(circle closest-side, var(--head), transparent 0),
-    linear-gradient(transparent 30%, var(--shirt) 0 70%, transparent 0),
-    color-mix(in srgb, var(--shirt) 30%, transparent);
+    var(--shirt);
   border-radius: 50%;
-  rotate: -20deg;
-  scale: 0.9;
+  scale: 0.82;
 }
 
-.calm, .elder { --head: #b08f4d 10%, #f6e3ad 0 55%; }
-.freezer, .bolter { --head: #241a1e 38%; }
+.calm, .elder { --head: #b08f4d 10%, #f6e3ad 0 38%, #cdb070 0 44%, #f6e3ad 0 72%; }
+.freezer, .bolter { --head: #241a1e 46%; }
 .calm { --shirt: #3fe0c0; }
 .elder { --shirt: #9db8ff; }
 .freezer { --shirt: #ffc53d; }
@@ -144,4 +143,13 @@ h1 em { color: #ffc53d; }
   .figures > div { min-width: 3.4rem; }
   .title-card { left: 50%; gap: 0.8rem; padding: 1.25rem; translate: -50% -50%; }
   .title-card h1 { font-size: 2.1rem; }
+}
+
+/* A phone on its side has no height to spare. */
+@media (max-height: 520px) and (orientation: landscape) {
+  .game { --bars: 5rem; }
+  .bar { min-height: 2.3rem; }
+  .bar .caption { width: auto; margin-top: 0; }
+  .figures { gap: 1rem; }
+  .figures > div { display: flex; align-items: baseline; gap: 0.4rem; }
 }

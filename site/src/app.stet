@@ -1,5 +1,6 @@
 import icons { Icon }
 import widgets/shortcuts
+import widgets/tooltips
 import ./cards { PauseCard, TitleCard }
 import ./ending { Farewell, Photograph }
 import ./game
@@ -35,6 +36,7 @@ view Page() {
       }
     </footer>
     if game.phase == :paused { <PauseCard/> }
+    <tooltips.Tooltips/>
   </main>
 }
 
@@ -60,7 +62,8 @@ view Scoreboard() {
     <button
       class="ghost icon"
       aria-label="Pause"
-      title="Pause, and see the rules and keys"
+      data-tip="Pause, and see the rules and keys"
+      data-tip-keys="P"
       on.click={game.pause()}
     >
       <Icon name={icons.pause}/>
