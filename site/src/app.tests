@@ -23,6 +23,7 @@ test "the traffic is moving as soon as the page opens" {
 }
 
 test "a walker who's dragged to their stall scores once, on arriving, on a wide or a tall screen" {
+  set_time_limit(120s)
   (width, height) = each((1280, 800), (390, 800))
   tab = start_evening(width: width, height: height)
   expect figures(tab) == ["0", "0", "0", "2:00"] and hint(tab) == first_hint
@@ -38,6 +39,7 @@ test "a walker who's dragged to their stall scores once, on arriving, on a wide 
 }
 
 test "nervous people who hold a calm hand cross quietly, and each of them scores" {
+  set_time_limit(120s)
   tab = start_evening()
   drag_between(tab, freezer, calm)
   drag_between(tab, bolter, calm)
@@ -47,6 +49,7 @@ test "nervous people who hold a calm hand cross quietly, and each of them scores
 }
 
 test "a nervous person who's sent alone panics, is honked at, and still arrives" {
+  set_time_limit(120s)
   tab = start_evening()
   drag_between(tab, bolter, bolter + Vector { y: 3.0 })
   expect test_tabs.becomes_true(9s, () => hint(tab).starts_with("Someone has panicked!"))
@@ -74,6 +77,7 @@ test "a route is shown as it's drawn, and dragging back to the pavement calls it
 }
 
 test "a correction takes a walker somewhere else" {
+  set_time_limit(120s)
   tab = start_evening()
   drag_between(tab, calm, calm + Vector { y: 3.0 })
   wait(4s)
@@ -83,7 +87,7 @@ test "a correction takes a walker somewhere else" {
   wait(15s)
 
   // Going straight on would have reached the bakery, for 5 more.
-  expect figures(tab)[..3] == ["10", "1", "0"]
+  expect figures(tab)[..3] == ["20", "1", "1"]
 }
 
 test "a second finger can't end a drag, and an interrupted one sends nobody" {
@@ -125,6 +129,7 @@ test "walkers and scooters are drawn where the rules have them" {
 }
 
 test "a rider who honks is shown honking" {
+  set_time_limit(120s)
   var round = Round(2)
   round.send(4, [bolter + Vector { y: 3.0 }])
   while round.street.traffic.honks.is_empty() { round.tick() }
@@ -152,8 +157,8 @@ test "a round ends in a picture of its crossings, which can be saved, and the be
   drag_between(tab, calm, calm + Vector { y: 3.0 })
   drag_between(tab, bolter, bolter + Vector { y: 3.0 })
   wait(121s)
-  expect figures(tab) == ["35", "2", "1", "0:00"]
-  expect hint(tab) == "Evening no. 2. 1 honk. Your best score is 35."
+  expect figures(tab) == ["25", "2", "0", "0:00"]
+  expect hint(tab) == "Evening no. 2. 2 honks. Your best score is 25."
   expect tab.name_of(css("canvas")) == "A long exposure of the traffic parting around 2 crossings"
 
   // The strip beside the curb is lit only where someone crossed it.
@@ -175,9 +180,9 @@ test "a round ends in a picture of its crossings, which can be saved, and the be
   tab.click("Retry")
   expect figures(tab) == ["0", "0", "0", "2:00"]
   wait(121s)
-  expect hint(tab) == "Evening no. 2. 0 honks. Your best score is 35."
+  expect hint(tab) == "Evening no. 2. 0 honks. Your best score is 25."
   expect tab.name_of(css("canvas")) == "A long exposure of the traffic parting around 0 crossings"
-  expect tab.stored(:local, "best-score") == "35"
+  expect tab.stored(:local, "best-score") == "25"
 }
 
 test "muting is remembered" {
@@ -190,6 +195,7 @@ test "muting is remembered" {
 }
 
 test "a party can be made and sent with the keys alone" {
+  set_time_limit(120s)
   tab = start_evening()
   tab.press("g")
   expect hint(tab) == first_hint

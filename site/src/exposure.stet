@@ -74,6 +74,9 @@ pub fn Exposure.flashes(self) -> List<Flash> {
 
 fn overlap(a: Vector, b: Vector) -> Bool { (a.x - b.x).abs() < 9.0 and (a.y - b.y).abs() < 3.0 }
 
+// With fewer crossings there are fewer bowed streaks, so each is printed more strongly.
+pub fn Exposure.contrast(self) -> F64 { 80.0 / F64(@crossings.size + 2).sqrt() }
+
 fn Streak.y_at(self, x: F64) -> F64? {
   @points.min_by(point => (point.x - x).abs().ordered_bits())?.y
 }
@@ -92,8 +95,8 @@ pub fn Streak.curve_past(self, spot: Vector) -> Curve? {
 // Two minutes of traffic would fill every gap that it had made. So, as in a darkroom, a streak is
 // printed more strongly where it bows round a flash, and held back where it would cover one. This
 // gives the factor for its brightness at `x`.
-pub fn Curve.emphasis(self, x: F64) -> F64 {
+pub fn Curve.emphasis(self, x: F64, contrast: F64) -> F64 {
   nearness = max(0.0, 1.0 - ((x - @spot.x) / 9.0).powi(2))
   if @gap < 0.75 { return 1.0 - nearness.powi(3) }
-  if @gap < 2.8 { 1.0 + 11.0 * @bow.clamp(0.0, 1.0) * nearness } else { 1.0 }
+  if @gap < 2.8 { 1.0 + contrast * @bow.clamp(0.0, 1.0) * nearness } else { 1.0 }
 }

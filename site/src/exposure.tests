@@ -37,7 +37,7 @@ test "flashes never crowd each other" {
 fn emphasis_of(end_y: F64, middle_y: F64, x: F64) -> F64? {
   points =
     [(10.0, end_y), (16.0, middle_y), (22.0, end_y)].map(((x_at, y)) => Vector { x: x_at, y })
-  Streak { flow: :east, points }.curve_past(Vector { x: 16.0, y: 12.0 })?.emphasis(x)
+  Streak { flow: :east, points }.curve_past(Vector { x: 16.0, y: 12.0 })?.emphasis(x, 11.0)
 }
 
 test "a streak is brightened where it bows round a flash, and hidden where it would cover one" {

@@ -7,9 +7,10 @@ import ./trail { Sighting }
 const sight = 13.0
 
 // The lines that a scooter chooses among, measured from the middle of the road.
-pub const innermost_line = 0.4
-pub const outermost_line = 5.4
-const line_count = 21
+pub const innermost_line = 0.5
+pub const outermost_line = 5.25
+const line_count = 20
+const line_spacing = 0.25
 
 // Returns the y that costs least: near the rider's own lane, and clear of where others will be.
 pub fn choose_line(rider: Rider, walkers: [Sighting], riders: [Rider]) -> F64 {
@@ -17,8 +18,7 @@ pub fn choose_line(rider: Rider, walkers: [Sighting], riders: [Rider]) -> F64 {
   near = riders.filter(other => is_neighbor(rider, other))
   var best = rider.aim, least = F64.infinity()
   for i in 0..line_count {
-    share = F64(i) / F64(line_count - 1)
-    line = rider.flow.line(innermost_line + (outermost_line - innermost_line) * share)
+    line = nth_line(rider, i)
     var cost = 0.12 * (line - rider.lane).abs() + 0.08 * (line - rider.aim).abs()
     cost += 0.05 * (line - rider.position.y).powi(2)
     for walker in ahead { cost += walker_cost(rider, line, walker) }
@@ -27,6 +27,13 @@ pub fn choose_line(rider: Rider, walkers: [Sighting], riders: [Rider]) -> F64 {
   }
 
   best
+}
+
+// Each rider's lines are shifted a little to take in their own lane, or all would share the same
+// ruts.
+fn nth_line(rider: Rider, n: Int) -> F64 {
+  shift = rider.lane - (rider.lane / line_spacing).round() * line_spacing
+  rider.flow.line(innermost_line + F64(n) * line_spacing) + shift
 }
 
 fn is_neighbor(rider: Rider, other: Rider) -> Bool {

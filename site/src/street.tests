@@ -15,10 +15,10 @@ fn street_with(tempers: [Temper], seed: Int = 1) -> Street {
   street
 }
 
-// Counts the honks in 20 crossings by one party, whose route is corrected this often.
+// Counts the honks in 100 crossings by one party, whose route is corrected this often.
 fn honks_at(tempers: [Temper], ticks_between_corrections: Int = 9999) -> Int {
   var honks = 0
-  for seed in 0..20 {
+  for seed in 0..100 {
     var street = street_with(tempers, seed: seed)
     for guest in 1..tempers.size { street.join(guest, 0) }
     for tick in 0..900 {
@@ -89,12 +89,12 @@ test "a party needs a calm leader with hands to spare, on the same curb" {
 }
 
 test "steady walkers draw far fewer honks than nervous or corrected ones" {
-  set_time_limit(120s)
-  expect honks_at([:calm]) <= 6
-  expect honks_at([:calm, :freezer, :bolter]) <= 8
-  expect honks_at([:freezer]) >= 12
-  expect honks_at([:bolter]) >= 16
-  expect honks_at([:calm], ticks_between_corrections: 120) >= 16
+  set_time_limit(180s)
+  expect honks_at([:calm]) <= 15
+  expect honks_at([:calm, :freezer, :bolter]) <= 20
+  expect honks_at([:freezer]) >= 60
+  expect honks_at([:bolter]) >= 80
+  expect honks_at([:calm], ticks_between_corrections: 120) >= 80
 }
 
 test "even a correction to the same route makes riders doubt a walker" {

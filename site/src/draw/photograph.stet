@@ -8,7 +8,7 @@ import ./brush { Brush }
 import ./people { paint_still }
 import ./scenery { paint_canopy, paint_scenery }
 
-const streak_opacity = 0.06
+const streak_opacity = 0.07
 const crossing_color = "#3fd4e0"
 const gradient_stops = 32
 
@@ -17,7 +17,10 @@ pub fn paint_photograph(brush: Brush, exposure: Exposure, walkers: [Walker]) {
   paint_scenery(brush, 1.0)
   brush.rectangle(0.0, 0.0, street_length, street_width, "rgb(4 3 14 / 0.5)")
   brush.shining(() => {
-    for id, streak in exposure.streaks { paint_streak(brush, streak, id, flashes) }
+    for id, streak in exposure.streaks {
+      paint_streak(brush, streak, id, flashes, exposure.contrast())
+    }
+
     for id, path in exposure.crossings { paint_crossing(brush, path, walkers[id]) }
     for honk in exposure.honks { paint_flare(brush, honk) }
   })
@@ -50,12 +53,12 @@ fn lamp_color(streak: Streak, id: Int) -> Text {
   }
 }
 
-fn paint_streak(brush: Brush, streak: Streak, id: Int, flashes: [Flash]) {
+fn paint_streak(brush: Brush, streak: Streak, id: Int, flashes: [Flash], contrast: F64) {
   var opacities = List.filled(gradient_stops + 1, streak_opacity)
   for flash in flashes {
     curve = streak.curve_past(flash.position) else continue
     for i in 0..=gradient_stops {
-      opacities[i] *= curve.emphasis(street_length * F64(i) / F64(gradient_stops))
+      opacities[i] *= curve.emphasis(street_length * F64(i) / F64(gradient_stops), contrast)
     }
   }
 
