@@ -222,3 +222,29 @@ test "random use never breaks the page" {
   set_time_limit(120s)
   start_evening(width: 640, height: 480).run_random_steps(25)
 }
+
+test "the first bus is announced at the east end of the westbound lane" {
+  set_time_limit(120s)
+  tab = start_evening()
+  label = Vector { x: 30.2, y: 6.5 }
+  expect hex_at(tab, label) != "#ffc53d"
+  wait(19s)
+  expect test_tabs.becomes_true(5s, () => hex_at(tab, label) == "#ffc53d")
+}
+
+// Whether one of a route's green dots lies between two points.
+fn has_dot(tab: test_tabs.BrowserTab, from: Vector, to: Vector) -> Bool {
+  colors = List.filled_by(12, i => pages.color_at(tab, from + (to - from) * (F64(i) / 12.0)))
+  colors.any(color => color.g > color.r + 40)
+}
+
+test "a route that's been given stays dotted on the road, with its bend" {
+  tab = start_evening()
+  hold(tab, calm, calm + Vector { x: 5.0, y: 5.0 })
+  point_at(tab, calm + Vector { y: 13.2 })
+  tab.pointer_up()
+  tab.press("p")
+  wait(250ms)
+  expect has_dot(tab, calm + Vector { x: 0.95, y: 0.95 }, calm + Vector { x: 1.3, y: 1.3 })
+  expect not has_dot(tab, calm + Vector { y: 0.95 }, calm + Vector { y: 1.45 })
+}
