@@ -85,7 +85,7 @@ pub fn Street.tick(edit self, demand: Demand) {
   claim identical(@traffic, (old @traffic).advanced(seen, demand))
 
   @traffic = @traffic.advanced(@sightings(), demand)
-  for honk in copy @traffic.honks { @rattle(honk.walker) }
+  for conflict in copy @traffic.conflicts { @rattle(conflict.walker) }
   for id in 0..@walkers.size {
     if not @walkers[id].is_indoors() { @walk(id) }
   }

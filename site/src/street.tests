@@ -1,5 +1,7 @@
+import ./helpers { scooter_at }
 import ./mind { Temper }
 import ./party { Refusal }
+import ./rider { Rider }
 
 const rush = Demand { scooters: 2.6 }
 
@@ -25,7 +27,7 @@ fn honks_at(tempers: [Temper], ticks_between_corrections: Int = 9999) -> Int {
       if street.walkers.all(walker => walker.award is not none) { break }
       if tick % ticks_between_corrections == 0 { street.send(0, []) }
       street.tick(rush)
-      honks += street.traffic.honks.size
+      honks += street.traffic.honks().size
     }
 
     expect street.walkers.all(walker => walker.award is not none)
@@ -115,4 +117,22 @@ test "a honk counts against a whole party, but not before it's been sent" {
   street.send(0, [])
   street.rattle(1)
   expect street.walkers.map(walker => walker.was_honked_at) == [true, true, false]
+}
+
+// Someone who's on their way across from the north curb, and has got this far.
+fn crossing_at(x: F64, y: F64) -> Walker {
+  var walker = Walker(:calm, :north, x)
+  walker.mind.cross([])
+  for _ in 0..60 { walker.step_to(Vector { x, y }) }
+  walker
+}
+
+test "a horn that's still sounding for one walker counts against the next one that it stops for" {
+  var street = Street(1)
+  street.traffic.admit(Rider { ..scooter_at(5.0, 11.0), vehicle: :bus, speed: 0.0 }, [])
+
+  // One is just leaving the bus's path, one is about to enter it, and one is well past it.
+  for (x, y) in [(9.3, 12.0), (9.3, 9.0), (20.0, 13.0)] { street.welcome(crossing_at(x, y)) }
+  run(edit street, 12, demand: Demand { scooters: 0.0 })
+  expect street.walkers.map(walker => walker.points()) == [10, 10, 20]
 }

@@ -15,14 +15,15 @@ const bumper_gap = 0.35
 pub const bus_line = 2.2
 const bus_speed = 4.0
 
-// `walker` is the position, among the sightings, of whoever was honked at.
-pub data Honk { walker: Int, rider: Rider }
+// `walker` is the position, among the sightings, of whoever was honked at. `rider` is as they were
+// just before they braked.
+pub data Conflict { walker: Int, rider: Rider }
 
 // The traffic has random numbers of its own, so that a walker's thoughts can't even disturb those.
-// `honks` has the horns that began in the latest tick.
+// `conflicts` has those of the latest tick.
 pub type Traffic {
   pub readonly riders: List<Rider> = [],
-  pub readonly honks: List<Honk> = [],
+  pub readonly conflicts: List<Conflict> = [],
   rng: Rng,
   next_id: Int = 0,
 }
@@ -32,6 +33,11 @@ pub type Traffic {
   }
 
 pub fn Traffic.new(seed: Int) -> Traffic { Traffic { rng: random.new(seed) } }
+
+// The horns that began in the latest tick.
+pub fn Traffic.honks(self) -> List<Conflict> {
+  @conflicts.filter(conflict => conflict.rider.horn == 0)
+}
 
 pub fn Traffic.is_clear_of(self, body: Body) -> Bool {
   @riders.all(rider => are_apart(rider.body(), body))
@@ -51,7 +57,7 @@ pub fn Traffic.advanced(take self, walkers: [Sighting], demand: Demand) -> Traff
   claim if touches_nobody(old @riders, walkers) { touches_nobody(result.riders, walkers) }
 
   spec was_safe = touches_nobody(@riders, walkers)
-  @honks.clear()
+  @conflicts.clear()
   for i in 0..@riders.size {
     invariant if was_safe { touches_nobody(@riders, walkers) }
 
@@ -100,7 +106,7 @@ fn Traffic.roll(edit self, i: Int, walkers: [Sighting]) {
 
   var rider = @riders[i]
   pace = @pace_of(rider, walkers)
-  if pace is :conflict(walker) and rider.horn == 0 { @honks.push(Honk { walker, rider }) }
+  if pace is :conflict(walker) { @conflicts.push(Conflict { walker, rider }) }
   rider.set_pace(pace)
 
   to = @farthest_safe_place(i, rider, walkers) else rider.position

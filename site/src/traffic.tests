@@ -7,7 +7,7 @@ fn run(edit traffic: Traffic, ticks: Int, walkers: [Sighting], demand: Demand = 
   var honks = 0
   for _ in 0..ticks {
     traffic = traffic.advanced(walkers, demand)
-    honks += traffic.honks.size
+    honks += traffic.honks().size
   }
 
   honks
