@@ -93,7 +93,18 @@ fn gap_behind(rider: Rider, other: Rider) -> F64 {
   rider.distance_to(other.position) - rider.vehicle.half_length - other.vehicle.half_length
 }
 
+// The walker is ahead, it's too late to steer round them, and there's no room left to stop gently.
+pub spec fn must_stop_for(rider: Rider, walker: Sighting) -> Bool {
+  gap = gap_before(rider, walker)
+  0.0 < gap < sight and is_in_the_way(rider, walker) and gap < stopping_distance(rider, walker)
+}
+
 pub fn choose_pace(rider: Rider, walkers: [Sighting], riders: [Rider]) -> Pace {
+  claim match result {
+    :conflict(i) => 0 <= i < walkers.size and must_stop_for(rider, walkers[i])
+    :ride(_) => every walker in walkers { not must_stop_for(rider, walker) }
+  }
+
   var speed = rider.cruise
   for i, walker in walkers {
     // A rider who's already alongside keeps going, or each would wait for the other for ever.

@@ -1,9 +1,10 @@
 // The walkers and the traffic together. The game's three rules are all claimed here.
 import ./award { Award }
+import ./conflict { are_real }
 import ./party { is_gathering, is_waiting, leader_if_joined, leader_of, line_up, members_with }
 import ./road { are_apart, person_at, tick_seconds }
 import ./route { route_along }
-import ./traffic { Demand, Traffic }
+import ./traffic { Demand, Traffic, all_react }
 import ./trail { Sighting }
 import ./vector { Vector }
 import ./walker { Walker }
@@ -83,6 +84,10 @@ pub fn Street.tick(edit self, demand: Demand) {
   // Of the walkers, the traffic depends on their trails and nothing else.
   spec seen = (old @walkers).map(walker => walker.trail.sighting())
   claim identical(@traffic, (old @traffic).advanced(seen, demand))
+
+  // A conflict ends in braking and honking, and is recorded against the walker who was in the way.
+  claim all_react(old @traffic, @traffic, seen)
+  claim are_real(@traffic.conflicts, old @traffic.riders, seen)
 
   @traffic = @traffic.advanced(@sightings(), demand)
   for conflict in copy @traffic.conflicts { @rattle(conflict.walker) }

@@ -1,5 +1,8 @@
 // The river of vehicles. Whatever a rider would like to do, they only move onto clear ground.
 import random { Rng }
+import ./conflict {
+  Conflict, are_real, has_only_steered, is_at_bumper, is_conflict, only_the_aim_matters, reacts,
+}
 import ./rider { Flow, Pace, Rider, Vehicle, as_speed }
 import ./road { Body, are_apart, person_at, tick_seconds }
 import ./steering { choose_line, choose_pace, innermost_line, outermost_line }
@@ -9,21 +12,15 @@ import ./vector { Vector }
 // A rider looks for a new line only this often, which is why a sudden move takes them by surprise.
 const reaction_ticks = 9
 
-// This is farther than any vehicle goes in a tick.
-const bumper_gap = 0.35
-
 pub const bus_line = 2.2
 const bus_speed = 4.0
 
-// `walker` is the position, among the sightings, of whoever was honked at. `rider` is as they were
-// just before they braked.
-pub data Conflict { walker: Int, rider: Rider }
-
 // The traffic has random numbers of its own, so that a walker's thoughts can't even disturb those.
-// `conflicts` has those of the latest tick.
+// `conflicts` has those of the latest tick, and `moved` has its riders before any left or joined.
 pub type Traffic {
   pub readonly riders: List<Rider> = [],
   pub readonly conflicts: List<Conflict> = [],
+  moved: ProofOnly<List<Rider>> = proof_only([]),
   rng: Rng,
   next_id: Int = 0,
 }
@@ -49,29 +46,58 @@ pub spec fn touches_nobody(riders: [Rider], walkers: [Sighting]) -> Bool {
   }
 }
 
+// Every rider reacts, and is still in the traffic afterward unless they've ridden off its far end.
+pub spec fn all_react(before: Traffic, after: Traffic, walkers: [Sighting]) -> Bool {
+  after.moved.size == before.riders.size and every i, moved in after.moved {
+    reacts(before.riders[i], moved, walkers, after.conflicts)
+      and (moved.has_left() or any rider in after.riders { identical(rider, moved) })
+  }
+}
+
 // What's trying to join the street in one tick. `scooters` is how many a second, each way.
 pub data Demand { scooters: F64, bus: Flow? = none }
 
 // Returns the traffic one tick later. It's a pure function, so this is all that riders go by.
 pub fn Traffic.advanced(take self, walkers: [Sighting], demand: Demand) -> Traffic {
   claim if touches_nobody(old @riders, walkers) { touches_nobody(result.riders, walkers) }
+  claim all_react(old self, result, walkers)
+  claim are_real(result.conflicts, old @riders, walkers)
 
-  spec was_safe = touches_nobody(@riders, walkers)
-  @conflicts.clear()
-  for i in 0..@riders.size {
-    invariant if was_safe { touches_nobody(@riders, walkers) }
-
-    @steer(i, walkers)
-    @roll(i, walkers)
-  }
-
+  @move_everyone(walkers)
+  @moved = proof_only(@riders)
   @forget_one_who_left()
   if @newcomer(:east, demand) is some(rider) { @admit(rider, walkers) }
   if @newcomer(:west, demand) is some(rider) { @admit(rider, walkers) }
   self
 }
 
+fn Traffic.move_everyone(edit self, walkers: [Sighting]) {
+  claim if touches_nobody(old @riders, walkers) { touches_nobody(@riders, walkers) }
+  claim @riders.size == old @riders.size
+  claim every i, rider in old @riders { reacts(rider, @riders[i], walkers, @conflicts) }
+  claim are_real(@conflicts, old @riders, walkers)
+
+  spec before = @riders
+  @conflicts.clear()
+  for i in 0..@riders.size {
+    invariant if touches_nobody(before, walkers) { touches_nobody(@riders, walkers) }
+    invariant @riders.size == before.size
+    invariant every j in i..before.size { identical(@riders[j], before[j]) }
+    invariant every j in 0..i { reacts(before[j], @riders[j], walkers, @conflicts) }
+    invariant are_real(@conflicts, before, walkers)
+
+    @steer(i, walkers)
+    proof only_the_aim_matters(before[i], @riders[i], walkers)
+    @roll(i, walkers)
+  }
+}
+
+spec fn changes_only(i: Int, before: [Rider], after: [Rider]) -> Bool {
+  after.size == before.size and every j, rider in before { j == i or identical(after[j], rider) }
+}
+
 fn Traffic.steer(edit self, i: Int, walkers: [Sighting]) {
+  claim changes_only(i, old @riders, @riders) and has_only_steered(old @riders[i], @riders[i])
   claim if touches_nobody(old @riders, walkers) { touches_nobody(@riders, walkers) }
 
   @riders[i].ticks_since_look += 1
@@ -83,12 +109,12 @@ fn Traffic.steer(edit self, i: Int, walkers: [Sighting]) {
   @riders[i].lean()
 }
 
-fn is_at_bumper(rider: Rider, walker: Sighting) -> Bool {
-  ahead = rider.position + Vector { x: bumper_gap * rider.flow.sign }
-  not are_apart(rider.body_at(ahead), person_at(walker.position))
-}
-
 fn Traffic.pace_of(self, rider: Rider, walkers: [Sighting]) -> Pace {
+  claim match result {
+    :conflict(i) => 0 <= i < walkers.size and is_conflict(rider, walkers[i])
+    :ride(_) => every walker in walkers { not is_conflict(rider, walker) }
+  }
+
   // However a rider has judged things, someone right in front of them is a conflict.
   claim if any walker in walkers { is_at_bumper(rider, walker) } { result is :conflict(_) }
 
@@ -102,6 +128,13 @@ fn Traffic.roll(edit self, i: Int, walkers: [Sighting]) {
   // A rider who has a conflict ends the tick honking, and slower or stopped.
   claim if old @pace_of(@riders[i], walkers) is :conflict(_) {
     @riders[i].horn > 0 and (@riders[i].speed < old @riders[i].speed or @riders[i].speed == 0.0)
+  }
+
+  claim changes_only(i, old @riders, @riders) and identical(@riders[i].aim, old @riders[i].aim)
+  claim reacts(old @riders[i], @riders[i], walkers, @conflicts)
+  claim identical(@conflicts, old @conflicts) or any walker in 0..walkers.size {
+    is_conflict(old @riders[i], walkers[walker])
+      and identical(@conflicts, old @conflicts + [Conflict { walker, rider: old @riders[i] }])
   }
 
   var rider = @riders[i]
@@ -144,6 +177,10 @@ fn Traffic.has_room(self, body: Body, walkers: [Sighting], except: Int? = none) 
 fn Traffic.forget_one_who_left(edit self) {
   claim every rider in @riders {
     any before in old @riders { identical(rider, before) }
+  }
+
+  claim every before in old @riders {
+    before.has_left() or any rider in @riders { identical(rider, before) }
   }
 
   gone = @riders.find_where(rider => rider.has_left()) else return

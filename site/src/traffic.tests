@@ -48,3 +48,17 @@ test "a bus that's due comes just once, and everyone leaves in the end" {
   _ = run(edit traffic, 600, [])
   expect traffic.riders.is_empty()
 }
+
+test "someone who's just ahead is honked at, by any vehicle at any speed, and nobody else is" {
+  (vehicle, nose) = each((Vehicle.scooter, 0.85), (Vehicle.bus, 3.8))
+  (flow, sign) = each((Flow.east, 1.0), (Flow.west, -1.0))
+  y = flow.line(3.0)
+  rider = Rider { ..scooter_at(16.0, y), vehicle, flow, speed: as_speed(each(0.0, 1.0, 5.8)) }
+
+  // A walker reaches 0.32 from their middle, so these two leave 0.3 meters clear.
+  behind = seen_at(16.0 - sign * (nose + 0.62), y)
+  ahead = seen_at(16.0 + sign * (nose + 0.62), y + each(-0.5, 0.0, 0.5), speed: each(0.0, 3.0))
+  traffic = with_only(rider).advanced([behind, ahead, seen_at(16.0, y + 1.5)], nobody_new)
+  expect traffic.honks().map(honk => honk.walker) == [1]
+  expect traffic.riders[0].horn > 0 and traffic.riders[0].is_braking
+}
