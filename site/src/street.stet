@@ -5,7 +5,7 @@ import ./party { is_gathering, is_waiting, leader_if_joined, leader_of, line_up,
 import ./road { are_apart, person_at, tick_seconds }
 import ./route { route_along }
 import ./traffic { Demand, Traffic, all_react }
-import ./trail { Sighting }
+import ./trail { Sighting, is_one_step_on }
 import ./vector { Vector }
 import ./walker { Walker }
 
@@ -42,6 +42,16 @@ spec fn keeps_awards(before: [Walker], after: [Walker]) -> Bool {
 spec fn looks_the_same(before: [Walker], after: [Walker]) -> Bool {
   after.size == before.size
     and every i, walker in before { identical(after[i].trail, walker.trail) }
+}
+
+// Even standing still leaves a footprint, so that riders see a stop.
+pub spec fn leaves_one_footprint(before: Walker, after: Walker) -> Bool {
+  if before.is_indoors() {
+    identical(after.trail, before.trail)
+  } else {
+    is_one_step_on(before.trail, after.trail)
+      or (before.award is not none and identical(after.trail, before.trail))
+  }
 }
 
 pub fn Street.sightings(self) -> List<Sighting> {
@@ -85,21 +95,43 @@ pub fn Street.tick(edit self, demand: Demand) {
   spec seen = (old @walkers).map(walker => walker.trail.sighting())
   claim identical(@traffic, (old @traffic).advanced(seen, demand))
 
+  // A trail gains nothing but the place where its walker stands.
+  claim @walkers.size == old @walkers.size
+  claim every id, walker in old @walkers { leaves_one_footprint(walker, @walkers[id]) }
+
   // A conflict ends in braking and honking, and is recorded against the walker who was in the way.
   claim all_react(old @traffic, @traffic, seen)
   claim are_real(@traffic.conflicts, old @traffic.riders, seen)
 
   @traffic = @traffic.advanced(@sightings(), demand)
+  @hear_horns()
+  @walk_everyone()
+}
+
+fn Street.hear_horns(edit self) {
+  claim keeps_awards(old @walkers, @walkers) and looks_the_same(old @walkers, @walkers)
+
   for conflict in copy @traffic.conflicts { @rattle(conflict.walker) }
-  for id in 0..@walkers.size {
-    if not @walkers[id].is_indoors() { @walk(id) }
-  }
 }
 
 // A honk at one walker spoils the quiet of their whole party, once it's been sent.
 fn Street.rattle(edit self, id: Int) {
   if is_waiting(@walkers, id) { return }
   for member in members_with(@walkers, id) { @walkers[member].was_honked_at = true }
+}
+
+fn Street.walk_everyone(edit self) {
+  claim keeps_awards(old @walkers, @walkers) and @walkers.size == old @walkers.size
+  claim every id, walker in old @walkers { leaves_one_footprint(walker, @walkers[id]) }
+
+  spec before = @walkers
+  for id in 0..@walkers.size {
+    invariant @walkers.size == before.size
+    invariant every later in id..before.size { identical(@walkers[later], before[later]) }
+    invariant every done in 0..id { leaves_one_footprint(before[done], @walkers[done]) }
+
+    if not @walkers[id].is_indoors() { @walk(id) }
+  }
 }
 
 fn Street.walk(edit self, id: Int) {

@@ -9,14 +9,20 @@ const remembered_ticks = glance_ticks * glances
 
 // `earlier` has a footprint for each recent tick, with the oldest first.
 pub type Trail { pub readonly here: Vector, pub readonly earlier: List<Vector> }
+  // Riders remember only what's recent: 48 ticks are 1.6 seconds.
+  claim @earlier.size <= 48
 
 pub fn Trail.new(here: Vector) -> Trail { Trail { here, earlier: [] } }
 
+// The place where the walker stood has become a footprint, and the oldest one may have faded.
+pub spec fn is_one_step_on(before: Trail, after: Trail) -> Bool {
+  footprints = before.earlier + [before.here]
+  identical(after.earlier, footprints) or identical(after.earlier, footprints[1..])
+}
+
 pub fn Trail.extend(edit self, to: Vector) {
   // A trail only ever holds places where its walker has really stood.
-  claim identical(@here, to)
-  claim identical(@earlier, old @earlier + [old @here])
-    or identical(@earlier, (old @earlier + [old @here])[1..])
+  claim identical(@here, to) and is_one_step_on(old self, self)
 
   @earlier.push(@here)
   if @earlier.size > remembered_ticks { _ = @earlier.remove(0) }

@@ -2,7 +2,7 @@
 import ./award { Award, Stall }
 import ./mind { Mind, Temper }
 import ./road { Side, street_width, tick_seconds }
-import ./trail { Trail }
+import ./trail { Trail, is_one_step_on }
 import ./vector { Vector }
 
 // People come out from under the awnings, wait by the curb, and go in again on the other side.
@@ -73,6 +73,13 @@ pub fn Walker.step_to(edit self, to: Vector) {
   claim if old @award is some(award) { @award == award }
   claim @home == old @home
   claim identical(@trail.here, to) or identical(@trail.here, old @trail.here)
+
+  // A step adds just its own place to the trail. The only one that's refused is back into the road.
+  claim if old @award is not none and not @home.is_across(to) {
+    identical(@trail, old @trail)
+  } else {
+    identical(@trail.here, to) and is_one_step_on(old @trail, @trail)
+  }
 
   is_across = @home.is_across(to)
   if @award is not none and not is_across { return }
