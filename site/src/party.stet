@@ -8,8 +8,24 @@ pub fn leader_of(walkers: [Walker], id: Int) -> Int {
   if walkers[id].mind.plan is :follow(leader, _) { leader } else { id }
 }
 
+pub spec fn are_together(walkers: [Walker], a: Int, b: Int) -> Bool {
+  0 <= a < walkers.size and 0 <= b < walkers.size and leader_of(walkers, a) == leader_of(walkers, b)
+}
+
+// Whether this walker's party has been given a route.
+pub spec fn has_set_out(walkers: [Walker], id: Int) -> Bool {
+  0 <= id < walkers.size
+    and walkers.get(leader_of(walkers, id)) is some(leader)
+    and leader.mind.plan is not :wait(_)
+}
+
 // Everyone in this walker's party, counting them.
 pub fn members_with(walkers: [Walker], id: Int) -> List<Int> {
+  claim every member in result { are_together(walkers, id, member) }
+  claim every other in 0..walkers.size {
+    if are_together(walkers, id, other) { result.has(other) }
+  }
+
   leader = leader_of(walkers, id)
   var members = List<Int>()
   for other in 0..walkers.size {

@@ -1,13 +1,16 @@
 // The walkers and the traffic together. The game's three rules are all claimed here.
 import ./award { Award }
-import ./conflict { are_real }
-import ./party { is_gathering, is_waiting, leader_if_joined, leader_of, line_up, members_with }
+import ./conflict { Conflict, are_real }
+import ./party {
+  are_together, has_set_out, is_gathering, is_waiting, leader_if_joined, leader_of, line_up,
+  members_with,
+}
 import ./road { are_apart, person_at, tick_seconds }
 import ./route { route_along }
 import ./traffic { Demand, Traffic, all_react }
 import ./trail { Sighting, is_one_step_on }
 import ./vector { Vector }
-import ./walker { Walker }
+import ./walker { Walker, scores_fairly }
 
 // A nervous walker's fear grows by this much each second, and by more for each vehicle nearby.
 const fear_of_the_road = 0.13
@@ -19,6 +22,9 @@ pub type Street { pub readonly walkers: List<Walker> = [], pub readonly traffic:
   claim every rider in @traffic.riders {
     every walker in @walkers { are_apart(rider.body(), person_at(walker.position())) }
   }
+  claim every method { keeps_awards(old @walkers, @walkers) }
+  // Only a horn changes who's been honked at, so a correction can't wipe that out.
+  claim every pub method except [tick] { keeps_honks(old @walkers, @walkers) }
 
 pub fn Street.new(seed: Int) -> Street { Street { traffic: Traffic(seed) } }
 
@@ -28,14 +34,37 @@ pub fn Street.awards(self) -> List<Award> { @walkers.filter_map(walker => walker
 pub fn Street.score(self) -> Int {
   spec across = @walkers.count(walker => walker.home.is_across(walker.position()))
   claim 10 * across <= result <= 25 * across
+  claim result == @walkers.sum(walker => walker.points())
 
   @walkers.sum(walker => walker.points())
 }
 
-// Everyone is still there, crossing the same way, and whoever had scored has the same award.
+// Everyone is still there, as the same person, and whoever had scored has the same award.
 spec fn keeps_awards(before: [Walker], after: [Walker]) -> Bool {
   after.size >= before.size and every i, walker in before {
-    after[i].home == walker.home and (walker.award is none or after[i].award == walker.award)
+    after[i].home == walker.home
+      and after[i].errand == walker.errand
+      and after[i].mind.temper == walker.mind.temper
+      and (walker.award is none or after[i].award == walker.award)
+  }
+}
+
+spec fn keeps_honks(before: [Walker], after: [Walker]) -> Bool {
+  after.size >= before.size
+    and every i, walker in before { after[i].was_honked_at == walker.was_honked_at }
+}
+
+// Whether a honk at `target` counts against this walker.
+spec fn counts_against(walkers: [Walker], target: Int, id: Int) -> Bool {
+  are_together(walkers, target, id) and has_set_out(walkers, id)
+}
+
+// A walker has been honked at just when they already had been, or one of these conflicts counts.
+spec fn records_honks(before: [Walker], after: [Walker], conflicts: [Conflict]) -> Bool {
+  after.size == before.size and every id, walker in before {
+    after[id].was_honked_at
+      == (walker.was_honked_at
+        or any conflict in conflicts { counts_against(before, conflict.walker, id) })
   }
 }
 
@@ -61,13 +90,10 @@ pub fn Street.sightings(self) -> List<Sighting> {
 }
 
 pub fn Street.welcome(edit self, take walker: Walker) {
-  claim keeps_awards(old @walkers, @walkers)
-
   if @traffic.is_clear_of(person_at(walker.position())) { @walkers.push(walker) }
 }
 
 pub fn Street.join(edit self, guest: Int, host: Int) {
-  claim keeps_awards(old @walkers, @walkers)
   claim identical(@traffic, old @traffic) and looks_the_same(old @walkers, @walkers)
 
   leader = leader_if_joined(@walkers, guest, host)
@@ -77,8 +103,6 @@ pub fn Street.join(edit self, guest: Int, host: Int) {
 
 // Gives a walker's party a route, or a new one.
 pub fn Street.send(edit self, id: Int, stroke: [Vector]) {
-  claim keeps_awards(old @walkers, @walkers)
-
   // Drawing a route changes nothing about the traffic, and nothing that a rider can see.
   claim identical(@traffic, old @traffic) and looks_the_same(old @walkers, @walkers)
 
@@ -89,8 +113,6 @@ pub fn Street.send(edit self, id: Int, stroke: [Vector]) {
 }
 
 pub fn Street.tick(edit self, demand: Demand) {
-  claim keeps_awards(old @walkers, @walkers)
-
   // Of the walkers, the traffic depends on their trails and nothing else.
   spec seen = (old @walkers).map(walker => walker.trail.sighting())
   claim identical(@traffic, (old @traffic).advanced(seen, demand))
@@ -102,40 +124,64 @@ pub fn Street.tick(edit self, demand: Demand) {
   // A conflict ends in braking and honking, and is recorded against the walker who was in the way.
   claim all_react(old @traffic, @traffic, seen)
   claim are_real(@traffic.conflicts, old @traffic.riders, seen)
+  claim records_honks(old @walkers, @walkers, @traffic.conflicts)
+  claim every id, walker in old @walkers { scores_fairly(walker, @walkers[id]) }
 
   @traffic = @traffic.advanced(@sightings(), demand)
   @hear_horns()
   @walk_everyone()
 }
 
-fn Street.hear_horns(edit self) {
-  claim keeps_awards(old @walkers, @walkers) and looks_the_same(old @walkers, @walkers)
+spec fn only_honks_differ(before: [Walker], after: [Walker]) -> Bool {
+  keeps_awards(before, after) and looks_the_same(before, after) and every id, walker in before {
+    identical(after[id].mind, walker.mind) and after[id].award == walker.award
+  }
+}
 
-  for conflict in copy @traffic.conflicts { @rattle(conflict.walker) }
+fn Street.hear_horns(edit self) {
+  claim only_honks_differ(old @walkers, @walkers)
+  claim records_honks(old @walkers, @walkers, @traffic.conflicts)
+
+  spec before = @walkers
+  for at, conflict in copy @traffic.conflicts {
+    invariant only_honks_differ(before, @walkers)
+    invariant records_honks(before, @walkers, @traffic.conflicts[..at])
+
+    @rattle(conflict.walker)
+  }
 }
 
 // A honk at one walker spoils the quiet of their whole party, once it's been sent.
 fn Street.rattle(edit self, id: Int) {
+  claim only_honks_differ(old @walkers, @walkers)
+  claim every other, walker in old @walkers {
+    @walkers[other].was_honked_at
+      == (walker.was_honked_at or counts_against(old @walkers, id, other))
+  }
+
   if is_waiting(@walkers, id) { return }
   for member in members_with(@walkers, id) { @walkers[member].was_honked_at = true }
 }
 
 fn Street.walk_everyone(edit self) {
-  claim keeps_awards(old @walkers, @walkers) and @walkers.size == old @walkers.size
+  claim @walkers.size == old @walkers.size
   claim every id, walker in old @walkers { leaves_one_footprint(walker, @walkers[id]) }
+  claim every id, walker in old @walkers { scores_fairly(walker, @walkers[id]) }
+  claim keeps_honks(old @walkers, @walkers)
 
   spec before = @walkers
   for id in 0..@walkers.size {
     invariant @walkers.size == before.size
     invariant every later in id..before.size { identical(@walkers[later], before[later]) }
     invariant every done in 0..id { leaves_one_footprint(before[done], @walkers[done]) }
+    invariant every done in 0..id { scores_fairly(before[done], @walkers[done]) }
 
     if not @walkers[id].is_indoors() { @walk(id) }
   }
 }
 
 fn Street.walk(edit self, id: Int) {
-  claim keeps_awards(old @walkers, @walkers) and identical(@traffic, old @traffic)
+  claim identical(@traffic, old @traffic)
 
   to = @safe_step(@walkers[id].position(), @wanted_step(id))
   fright = @fright_of(@walkers[id])

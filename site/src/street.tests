@@ -136,3 +136,13 @@ test "a horn that's still sounding for one walker counts against the next one th
   run(edit street, 12, demand: Demand { scooters: 0.0 })
   expect street.walkers.map(walker => walker.points()) == [10, 10, 20]
 }
+
+test "a correction doesn't win back the quiet bonus" {
+  var street = Street(1)
+  street.traffic.admit(scooter_at(5.0, 11.0), [])
+  street.welcome(crossing_at(6.4, 11.0))
+  run(edit street, 2, demand: Demand { scooters: 0.0 })
+  street.send(0, [])
+  run(edit street, 6, demand: Demand { scooters: 0.0 })
+  expect street.score() == 10
+}

@@ -37,6 +37,8 @@ pub fn Walker.is_on_road(self) -> Bool { @depth() > 0.0 and @award is none }
 pub fn Walker.is_indoors(self) -> Bool { @depth() > @home.depth_of(doorway(@home.opposite(), 0.0)) }
 
 pub fn Walker.points(self) -> Int {
+  claim if @award is some(award) { result == award.points() } else { result == 0 }
+
   if @award is some(award) { award.points() } else { 0 }
 }
 
@@ -68,9 +70,20 @@ fn Walker.wanted_velocity(self, leader: Walker) -> Vector {
   }
 }
 
+// Whoever has just arrived gets the quiet bonus if nobody has honked at them, and the errand's if
+// they're in front of their stall.
+pub spec fn scores_fairly(before: Walker, after: Walker) -> Bool {
+  if before.award is none and after.award is some(award) {
+    award.is_quiet == not after.was_honked_at
+      and award.ran_errand
+        == (before.errand is some(stall) and (after.position().x - stall.x).abs() <= 2.2)
+  }
+}
+
 // This is the only way that a walker moves, or scores.
 pub fn Walker.step_to(edit self, to: Vector) {
   claim if old @award is some(award) { @award == award }
+  claim scores_fairly(old self, self)
   claim @home == old @home
   claim identical(@trail.here, to) or identical(@trail.here, old @trail.here)
 
