@@ -54,6 +54,11 @@ pub fn Mind.cross(edit self, take route: List<Vector>) {
 
 // Lets one tick pass, with this much to be afraid of.
 pub fn Mind.feel(edit self, fright: F64) {
+  // Someone nervous who's crossing alone does panic, each in their own way.
+  claim if old @mood == :steady and @plan is :cross(_) and old @fear + fright >= 1.0 {
+    (@mood == :frozen) == (@temper == :freezer) and (@mood == :bolting) == (@temper == :bolter)
+  }
+
   if @mood != :steady {
     @ticks_in_mood += 1
     if @ticks_in_mood >= @mood.ticks { @set_mood(:steady) }

@@ -19,6 +19,35 @@ pub spec fn has_set_out(walkers: [Walker], id: Int) -> Bool {
     and leader.mind.plan is not :wait(_)
 }
 
+// Whoever is followed is calm, is from the same curb, and follows nobody.
+pub spec fn have_calm_leaders(walkers: [Walker]) -> Bool {
+  every walker in walkers {
+    if walker.mind.plan is :follow(id, _) {
+      walkers.get(id) is some(leader)
+        and leader.mind.temper is :calm | :elder
+        and leader.home == walker.home
+        and leader.mind.plan is not :follow(_, _)
+    }
+  }
+}
+
+// Nobody ever leaves a party. One that has set out keeps its leader, and never goes back to
+// waiting.
+pub spec fn keeps_parties_whole(before: [Walker], after: [Walker]) -> Bool {
+  every id in 0..before.size {
+    (every other in 0..before.size {
+      if are_together(before, id, other) { are_together(after, id, other) }
+    })
+      and if has_set_out(before, id) {
+        has_set_out(after, id) and leader_of(after, id) == leader_of(before, id)
+      }
+  }
+}
+
+pub spec fn nobody_sets_out(before: [Walker], after: [Walker]) -> Bool {
+  every id in 0..before.size { has_set_out(after, id) == has_set_out(before, id) }
+}
+
 // Everyone in this walker's party, counting them.
 pub fn members_with(walkers: [Walker], id: Int) -> List<Int> {
   claim every member in result { are_together(walkers, id, member) }
@@ -62,6 +91,11 @@ pub fn leader_if_joined(walkers: [Walker], guest: Int, host: Int) -> Int fails R
 // Gives each follower a place in a row with the leader in the middle. The row lies along the
 // street, so that to a rider a whole party is no wider than one person.
 pub fn line_up(walkers: [Walker], leader: Int, members: [Int]) -> List<(Int, F64)> {
+  claim every placed in result { placed.0 != leader and members.has(placed.0) }
+  claim every id in members {
+    id == leader or any placed in result { placed.0 == id }
+  }
+
   followers = members.filter(id => id != leader).sorted_by(id => walkers[id].position().x)
   on_the_left = followers.count(id => walkers[id].position().x < walkers[leader].position().x)
   left = if on_the_left * 2 > followers.size {

@@ -2,8 +2,8 @@
 import ./award { Award }
 import ./conflict { Conflict, are_real }
 import ./party {
-  are_together, has_set_out, is_gathering, is_waiting, leader_if_joined, leader_of, line_up,
-  members_with,
+  are_together, has_set_out, have_calm_leaders, keeps_parties_whole, nobody_sets_out, is_gathering,
+  is_waiting, leader_if_joined, leader_of, line_up, members_with,
 }
 import ./road { are_apart, person_at, tick_seconds }
 import ./route { route_along }
@@ -25,6 +25,15 @@ pub type Street { pub readonly walkers: List<Walker> = [], pub readonly traffic:
   claim every method { keeps_awards(old @walkers, @walkers) }
   // Only a horn changes who's been honked at, so a correction can't wipe that out.
   claim every pub method except [tick] { keeps_honks(old @walkers, @walkers) }
+  claim have_calm_leaders(@walkers)
+  claim every pub method { keeps_parties_whole(old @walkers, @walkers) }
+  claim every pub method except [send] { nobody_sets_out(old @walkers, @walkers) }
+
+pub proof fn nobody_panics_in_company(street: Street, id: Int, other: Int) {
+  claim if id != other and are_together(street.walkers, id, other) {
+    street.walkers[id].mind.mood is :steady | :listening
+  }
+}
 
 pub fn Street.new(seed: Int) -> Street { Street { traffic: Traffic(seed) } }
 
@@ -90,21 +99,70 @@ pub fn Street.sightings(self) -> List<Sighting> {
 }
 
 pub fn Street.welcome(edit self, take walker: Walker) {
+  proved require walker.mind.plan is not :follow(_, _)
+
   if @traffic.is_clear_of(person_at(walker.position())) { @walkers.push(walker) }
 }
 
 pub fn Street.join(edit self, guest: Int, host: Int) {
   claim identical(@traffic, old @traffic) and looks_the_same(old @walkers, @walkers)
+  claim if fails { identical(self, old self) } else { are_together(@walkers, guest, host) }
+
+  // Nobody else is drawn in.
+  claim every id, walker in old @walkers {
+    are_together(old @walkers, guest, id)
+      or are_together(old @walkers, host, id)
+      or identical(@walkers[id], walker)
+  }
 
   leader = leader_if_joined(@walkers, guest, host)
   members = members_with(@walkers, guest) + members_with(@walkers, host)
-  for (id, place) in line_up(@walkers, leader, members) { @walkers[id].mind.follow(leader, place) }
+  row = line_up(@walkers, leader, members)
+  spec before = @walkers
+  for at, (id, place) in row {
+    invariant @walkers.size == before.size
+    invariant every other, walker in before {
+      if any placed in row[..at] { placed.0 == other } {
+        @walkers[other].mind.plan is :follow(followed, _) and followed == leader
+      } else {
+        identical(@walkers[other], walker)
+      }
+    }
+
+    @walkers[id].mind.follow(leader, place)
+  }
+
+  prove every id in 0..before.size {
+    (any placed in row { placed.0 == id })
+      == (id != leader and (are_together(before, guest, id) or are_together(before, host, id)))
+  }
+
+  prove every id in 0..before.size {
+    leader_of(@walkers, id)
+      == if are_together(before, guest, id) or are_together(before, host, id) {
+        leader
+      } else {
+        leader_of(before, id)
+      }
+  }
 }
 
 // Gives a walker's party a route, or a new one.
 pub fn Street.send(edit self, id: Int, stroke: [Vector]) {
   // Drawing a route changes nothing about the traffic, and nothing that a rider can see.
   claim identical(@traffic, old @traffic) and looks_the_same(old @walkers, @walkers)
+
+  // The route goes to the party's leader, unless they're already across, and to nobody else.
+  spec led_by = leader_of(old @walkers, id)
+  claim has_set_out(@walkers, id) or @walkers[led_by].award is not none
+  claim every other, walker in old @walkers {
+    other == led_by or identical(@walkers[other], walker)
+  }
+
+  // A correction breaks their stride, if a panic hasn't already.
+  claim if has_set_out(old @walkers, id) and @walkers[led_by].award is none {
+    @walkers[led_by].mind.mood != :steady
+  }
 
   edit leader = @walkers[leader_of(@walkers, id)]
   if leader.award is none {

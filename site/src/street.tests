@@ -146,3 +146,35 @@ test "a correction doesn't win back the quiet bonus" {
   run(edit street, 6, demand: Demand { scooters: 0.0 })
   expect street.score() == 10
 }
+
+test "dragging a follower in the road turns the whole party" {
+  var street = street_with([:calm, :bolter])
+  street.join(1, 0)
+  street.send(0, [])
+  run(edit street, 5, demand: Demand { scooters: 0.0 })
+  street.send(1, [Vector { x: 20.0, y: 13.0 }])
+  run(edit street, 20, demand: Demand { scooters: 0.0 })
+  expect street.walkers.all(walker => walker.award is not none)
+  expect street.walkers[0].position().x.is_near(20.0, 0.3)
+  expect street.walkers[1].position().x.is_near(street.walkers[0].position().x + 0.8, 0.01)
+}
+
+test "a follower who's cut off by a bus stays steady, and gets across after the leader" {
+  var street = Street(1)
+  street.welcome(Walker(:calm, :north, 10.0))
+  street.welcome(Walker(each(Temper.freezer, Temper.bolter), :north, 9.0))
+  street.join(1, 0)
+  street.send(0, [])
+  while street.walkers[0].position().y < 9.5 { street.tick(Demand { scooters: 0.0 }) }
+
+  // The leader passes in front of its nose, and the follower meets its side.
+  street.traffic.admit(Rider { ..scooter_at(5.7, 11.0), vehicle: :bus, speed: 0.0 }, [])
+  var farthest_behind = 0.0
+  for _ in 0..450 {
+    street.tick(Demand { scooters: 0.0 })
+    farthest_behind = max(farthest_behind, street.walkers[0].depth() - street.walkers[1].depth())
+    expect street.walkers[1].mind.mood == :steady
+  }
+
+  expect farthest_behind > 2.0 and street.score() == 20
+}
