@@ -1,12 +1,16 @@
 // One evening on the street: its clock, who turns up when, and how it ends.
 import random { Rng }
 import ./crowd { newcomer }
-import ./party { is_waiting }
+import ./party { is_waiting, keeps_parties_whole, nobody_sets_out }
 import ./rider { Flow }
 import ./road { Side, ticks_a_second }
-import ./street { Street }
+import ./street {
+  Street, keeps_awards, keeps_honks, keeps_trails, leaves_one_footprint, looks_the_same,
+  records_honks,
+}
 import ./traffic { Demand }
 import ./vector { Vector }
+import ./walker { Walker }
 
 const round_ticks = 120 * ticks_a_second
 
@@ -25,6 +29,18 @@ const bus_ticks = 2 * ticks_a_second
 const bus_warning_ticks = 7 * ticks_a_second
 
 pub type Round { pub readonly street: Street, pub readonly ticks: Int = 0, rng: Rng }
+  // Nothing that the player does reaches the traffic, a trail, the clock or the crowd's dice.
+  claim every pub method except [tick] {
+    identical(@street.traffic, old @street.traffic)
+      and looks_the_same(old @street.walkers, @street.walkers)
+      and @ticks == old @ticks
+      and identical(@rng, old @rng)
+  }
+  claim every pub method except [tick] { keeps_honks(old @street.walkers, @street.walkers) }
+  claim every pub method { keeps_awards(old @street.walkers, @street.walkers) }
+  claim every pub method { keeps_parties_whole(old @street.walkers, @street.walkers) }
+  // Nobody sets out unless the player sends them.
+  claim every pub method except [send] { nobody_sets_out(old @street.walkers, @street.walkers) }
 
 pub fn Round.new(seed: Int) -> Round {
   var round = Round { street: Street(seed), rng: random.stream(seed, 1) }
@@ -32,13 +48,14 @@ pub fn Round.new(seed: Int) -> Round {
     for side in Side.all { round.welcome(side) }
   }
 
-  for _ in 0..warm_up_ticks { round.street.tick(round.demand()) }
+  for _ in 0..warm_up_ticks { round.street.tick(demand_at(0)) }
   round
 }
 
 // This goes from 0, at the start, to 1 at nightfall.
-pub fn Round.dusk(self) -> F64 { min(F64(@ticks) / F64(round_ticks), 1.0) }
+fn dusk_at(ticks: Int) -> F64 { min(F64(ticks) / F64(round_ticks), 1.0) }
 
+pub fn Round.dusk(self) -> F64 { dusk_at(@ticks) }
 pub fn Round.seconds_left(self) -> Int { max(round_ticks - @ticks, 0).ceil_div(ticks_a_second) }
 pub fn Round.is_night(self) -> Bool { @ticks >= round_ticks }
 
@@ -56,18 +73,41 @@ pub fn Round.can_steer(self, id: Int) -> Bool {
 }
 
 pub fn Round.send(edit self, id: Int, stroke: [Vector]) {
+  claim if @ticks >= 120 * ticks_a_second { nobody_sets_out(old @street.walkers, @street.walkers) }
+
   if @can_steer(id) { @street.send(id, stroke) }
 }
 
 pub fn Round.join(edit self, guest: Int, host: Int) { @street.join(guest, host) }
 
+// The same people, and perhaps a newcomer, who has yet to take a step.
+spec fn adds_at_most_a_newcomer(before: [Walker], present: [Walker]) -> Bool {
+  keeps_trails(before, present)
+    and keeps_honks(before, present)
+    and present.size <= before.size + 1
+    and every id in before.size..present.size {
+      present[id].trail.earlier.is_empty() and not present[id].was_honked_at
+    }
+}
+
 pub fn Round.tick(edit self) {
+  claim @ticks == old @ticks + 1
+
+  // The traffic is worked out from itself, the clock and the trails of those present, and no more.
+  claim any present: List<Walker> {
+    seen = present.map(walker => walker.trail.sighting())
+    adds_at_most_a_newcomer(old @street.walkers, present)
+      and identical(@street.traffic, (old @street.traffic).advanced(seen, demand_at(@ticks)))
+      and records_honks(present, @street.walkers, @street.traffic.conflicts)
+      and every id, walker in present { leaves_one_footprint(walker, @street.walkers[id]) }
+  }
+
   @ticks += 1
   if @ticks % arrival_ticks == 0 and not @is_night() {
     @welcome(Side.all[@ticks / arrival_ticks % 2])
   }
 
-  @street.tick(@demand())
+  @street.tick(demand_at(@ticks))
 }
 
 fn Round.welcome(edit self, side: Side) {
@@ -89,9 +129,9 @@ pub fn Round.bus_warning(self) -> Flow? {
   if is_due { flow_of_bus(soon / bus_period) } else { none }
 }
 
-// The traffic thickens as night falls.
-fn Round.demand(self) -> Demand {
-  is_bus_due = @ticks >= bus_period and @ticks % bus_period < bus_ticks and not @is_night()
-  bus = if is_bus_due { some(flow_of_bus(@ticks / bus_period)) } else { none }
-  Demand { scooters: 2.4 + @dusk(), bus }
+// The traffic thickens as night falls. This is given only the time, so it can't look at a route.
+fn demand_at(ticks: Int) -> Demand {
+  is_bus_due = bus_period <= ticks < round_ticks and ticks % bus_period < bus_ticks
+  bus = if is_bus_due { some(flow_of_bus(ticks / bus_period)) } else { none }
+  Demand { scooters: 2.4 + dusk_at(ticks), bus }
 }

@@ -76,3 +76,30 @@ test "each bus is announced, in its own lane, at least six seconds before it set
     buses.add(bus.id)
   }
 }
+
+test "a round's traffic and crowd are the same for any two routes, until the walkers part ways" {
+  var straight = Round(each(0..3))
+  var winding = copy straight
+  for id, walker in copy straight.street.walkers {
+    x = walker.position().x
+    bends = List.filled_by(5, i => walker.home.point(x + F64((i + 1) % 2), 6.2 + 1.2 * F64(i)))
+    straight.send(id, [walker.home.point(x, 5.0)])
+    winding.send(id, [walker.home.point(x, 5.0)] + bends)
+  }
+
+  while places(straight) == places(winding) {
+    straight.tick()
+    winding.tick()
+    expect straight.street.traffic.riders == winding.street.traffic.riders
+  }
+
+  expect straight.street.walkers.any(walker => walker.depth() > 4.7)
+  for _ in 0..120 {
+    straight.tick()
+    winding.tick()
+  }
+
+  expect straight.street.traffic.riders != winding.street.traffic.riders
+}
+
+fn places(round: Round) -> List<Vector> { round.street.walkers.map(walker => walker.position()) }

@@ -23,6 +23,10 @@ pub type Street { pub readonly walkers: List<Walker> = [], pub readonly traffic:
     every walker in @walkers { are_apart(rider.body(), person_at(walker.position())) }
   }
   claim every method { keeps_awards(old @walkers, @walkers) }
+  // Between ticks, nothing changes the traffic or a trail.
+  claim every pub method except [tick] {
+    identical(@traffic, old @traffic) and keeps_trails(old @walkers, @walkers)
+  }
   // Only a horn changes who's been honked at, so a correction can't wipe that out.
   claim every pub method except [tick] { keeps_honks(old @walkers, @walkers) }
   claim have_calm_leaders(@walkers)
@@ -49,7 +53,7 @@ pub fn Street.score(self) -> Int {
 }
 
 // Everyone is still there, as the same person, and whoever had scored has the same award.
-spec fn keeps_awards(before: [Walker], after: [Walker]) -> Bool {
+pub spec fn keeps_awards(before: [Walker], after: [Walker]) -> Bool {
   after.size >= before.size and every i, walker in before {
     after[i].home == walker.home
       and after[i].errand == walker.errand
@@ -58,7 +62,7 @@ spec fn keeps_awards(before: [Walker], after: [Walker]) -> Bool {
   }
 }
 
-spec fn keeps_honks(before: [Walker], after: [Walker]) -> Bool {
+pub spec fn keeps_honks(before: [Walker], after: [Walker]) -> Bool {
   after.size >= before.size
     and every i, walker in before { after[i].was_honked_at == walker.was_honked_at }
 }
@@ -69,7 +73,7 @@ spec fn counts_against(walkers: [Walker], target: Int, id: Int) -> Bool {
 }
 
 // A walker has been honked at just when they already had been, or one of these conflicts counts.
-spec fn records_honks(before: [Walker], after: [Walker], conflicts: [Conflict]) -> Bool {
+pub spec fn records_honks(before: [Walker], after: [Walker], conflicts: [Conflict]) -> Bool {
   after.size == before.size and every id, walker in before {
     after[id].was_honked_at
       == (walker.was_honked_at
@@ -77,9 +81,13 @@ spec fn records_honks(before: [Walker], after: [Walker], conflicts: [Conflict]) 
   }
 }
 
-spec fn looks_the_same(before: [Walker], after: [Walker]) -> Bool {
-  after.size == before.size
+pub spec fn keeps_trails(before: [Walker], after: [Walker]) -> Bool {
+  after.size >= before.size
     and every i, walker in before { identical(after[i].trail, walker.trail) }
+}
+
+pub spec fn looks_the_same(before: [Walker], after: [Walker]) -> Bool {
+  after.size == before.size and keeps_trails(before, after)
 }
 
 // Even standing still leaves a footprint, so that riders see a stop.
