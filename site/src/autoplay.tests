@@ -1,0 +1,73 @@
+// Whole rounds, with random meddling on top of plain play, checked for what the proofs leave out.
+import random { Rng }
+import ./party { is_waiting, leader_of }
+import ./street { Street }
+import ./trail { Sighting }
+
+// Pairs any two of the latest arrivals, or scribbles a route for one, even off the canvas.
+fn meddle(edit round: Round, edit rng: Rng) {
+  count = round.street.walkers.size
+  first = max(0, count - 16)
+  id = first + rng.below(count - first)
+  if rng.chance(0.85) {
+    round.join(id, first + rng.below(count - first)) catch _ { return }
+    return
+  }
+
+  var stroke = List<Vector>()
+  for _ in 0..rng.below(6) {
+    stroke.push(Vector { x: 40.0 * rng.float() - 4.0, y: 26.0 * rng.float() - 4.0 })
+  }
+
+  round.send(id, stroke)
+}
+
+// The sizes here are written out, since the proofs take theirs from the code.
+fn expect_nobody_hurt(street: Street) {
+  for walker in street.walkers.filter(other => other.is_on_road()) {
+    for rider in street.traffic.riders {
+      (length, width) = if rider.vehicle == :bus { (7.6, 2.1) } else { (1.7, 0.6) }
+      gap = walker.position() - rider.position
+      expect gap.x.abs() > length / 2.0 + 0.3 or gap.y.abs() > width / 2.0 + 0.3
+    }
+  }
+}
+
+// Whoever is honked at is close ahead, and is either near the rider's line or heading for it.
+fn expect_fair_honks(street: Street, seen: [Sighting]) {
+  for conflict in street.traffic.conflicts {
+    walker = seen[conflict.walker]
+    gap = walker.position - conflict.rider.position
+    ahead = if conflict.rider.flow == :east { gap.x } else { -gap.x }
+    expect 0.0 < ahead < 6.5 and (gap.y.abs() < 2.2 or gap.y * walker.velocity.y < 0.0)
+  }
+}
+
+test "however a round is played, all who set out walk across, and the nervous panic only if alone" {
+  set_time_limit(180s)
+  seed = each(0..12)
+  var round = Round(seed), rng = random.new(seed), panicked = Set<Int>()
+  while not round.is_over() {
+    play(edit round)
+    if not round.is_night() and rng.chance(0.06) { meddle(edit round, edit rng) }
+    seen = round.street.sightings()
+    round.tick()
+    expect_nobody_hurt(round.street)
+    expect_fair_honks(round.street, seen)
+    for id, walker in round.street.walkers {
+      expect walker.velocity().length() < 4.01
+      expect not (walker.is_on_road() and is_waiting(round.street.walkers, id))
+      if walker.mind.mood.is_panic { panicked.add(id) }
+    }
+  }
+
+  walkers = round.street.walkers
+  expect round.street.awards().size >= 30
+  for id, walker in walkers {
+    size = members_with(walkers, id).size
+    expect size <= if walkers[leader_of(walkers, id)].mind.temper == :elder { 5 } else { 3 }
+    expect (walker.award is none) == is_waiting(walkers, id)
+    is_nervous = walker.mind.temper is :freezer | :bolter
+    expect panicked.has(id) == (is_nervous and size == 1 and walker.award is not none)
+  }
+}
