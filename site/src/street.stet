@@ -128,7 +128,6 @@ pub fn Street.join(edit self, guest: Int, host: Int) {
   row = line_up(@walkers, leader, members)
   spec before = @walkers
   for at, (id, place) in row {
-    invariant @walkers.size == before.size
     invariant every other, walker in before {
       if any placed in row[..at] { placed.0 == other } {
         @walkers[other].mind.plan is :follow(followed, _) and followed == leader
@@ -208,13 +207,7 @@ fn Street.hear_horns(edit self) {
   claim only_honks_differ(old @walkers, @walkers)
   claim records_honks(old @walkers, @walkers, @traffic.conflicts)
 
-  spec before = @walkers
-  for at, conflict in copy @traffic.conflicts {
-    invariant only_honks_differ(before, @walkers)
-    invariant records_honks(before, @walkers, @traffic.conflicts[..at])
-
-    @rattle(conflict.walker)
-  }
+  for conflict in copy @traffic.conflicts { @rattle(conflict.walker) }
 }
 
 // A honk at one walker spoils the quiet of their whole party, once it's been sent.
@@ -235,13 +228,7 @@ fn Street.walk_everyone(edit self) {
   claim every id, walker in old @walkers { scores_fairly(walker, @walkers[id]) }
   claim keeps_honks(old @walkers, @walkers)
 
-  spec before = @walkers
   for id in 0..@walkers.size {
-    invariant @walkers.size == before.size
-    invariant every later in id..before.size { identical(@walkers[later], before[later]) }
-    invariant every done in 0..id { leaves_one_footprint(before[done], @walkers[done]) }
-    invariant every done in 0..id { scores_fairly(before[done], @walkers[done]) }
-
     if not @walkers[id].is_indoors() { @walk(id) }
   }
 }

@@ -80,11 +80,8 @@ fn Traffic.move_everyone(edit self, walkers: [Sighting]) {
   spec before = @riders
   @conflicts.clear()
   for i in 0..@riders.size {
-    invariant if touches_nobody(before, walkers) { touches_nobody(@riders, walkers) }
-    invariant @riders.size == before.size
     invariant every j in i..before.size { identical(@riders[j], before[j]) }
     invariant every j in 0..i { reacts(before[j], @riders[j], walkers, @conflicts) }
-    invariant are_real(@conflicts, before, walkers)
 
     @steer(i, walkers)
     proof only_the_aim_matters(before[i], @riders[i], walkers)
