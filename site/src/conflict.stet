@@ -1,6 +1,6 @@
 // What a conflict is, and what a rider has to do about one. traffic.stet is proved against this.
-import ./rider { Rider }
-import ./road { are_apart, person_at }
+import ./rider { Flow, Rider }
+import ./road { are_apart, person_at, tick_seconds }
 import ./steering { must_stop_for }
 import ./trail { Sighting }
 import ./vector { Vector }
@@ -49,6 +49,13 @@ spec fn has_conflict(rider: Rider, aim: F64, walkers: [Sighting]) -> Bool {
   any walker in walkers { is_conflict(Rider { ..rider, aim }, walker) }
 }
 
+// Braking is more than a number: along the street, a rider moves at their new speed or not at all.
+pub spec fn moves_at(speed: F64, flow: Flow, from: F64, to: F64) -> Bool {
+  opaque
+
+  from.is_nan() or to == from or identical(to, from + speed * flow.sign * tick_seconds)
+}
+
 // With a conflict, a rider brakes and honks, and it's recorded. With none, their horn dies away.
 pub spec fn reacts(
   before: Rider,
@@ -60,6 +67,7 @@ pub spec fn reacts(
     and if has_conflict(before, after.aim, walkers) {
       after.horn > 0
         and after.is_braking
+        and moves_at(after.speed, before.flow, before.position.x, after.position.x)
         and (after.speed < before.speed or after.speed == 0.0)
         and any conflict in conflicts { has_only_steered(before, conflict.rider) }
     } else {

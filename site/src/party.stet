@@ -48,8 +48,31 @@ pub spec fn nobody_sets_out(before: [Walker], after: [Walker]) -> Bool {
   every id in 0..before.size { has_set_out(after, id) == has_set_out(before, id) }
 }
 
+spec fn party_size(walkers: [Walker], id: Int) -> Int {
+  range_list(0, walkers.size).count(other => are_together(walkers, id, other))
+}
+
+// Whether this walker's leader could lead a party of this size.
+spec fn could_lead(walkers: [Walker], id: Int, size: Int) -> Bool {
+  0 <= id < walkers.size
+    and walkers.get(leader_of(walkers, id)) is some(leader)
+    and ((leader.mind.temper == :calm and size <= 3)
+      or (leader.mind.temper == :elder and size <= 5))
+}
+
+// Two parties may join if they're waiting on the same curb, and either leader could lead them all.
+pub spec fn may_join(walkers: [Walker], a: Int, b: Int) -> Bool {
+  size = party_size(walkers, a) + party_size(walkers, b)
+  not are_together(walkers, a, b)
+    and not has_set_out(walkers, a)
+    and not has_set_out(walkers, b)
+    and walkers.get(a)?.home == walkers.get(b)?.home
+    and (could_lead(walkers, a, size) or could_lead(walkers, b, size))
+}
+
 // Everyone in this walker's party, counting them.
 pub fn members_with(walkers: [Walker], id: Int) -> List<Int> {
+  claim result.size == party_size(walkers, id)
   claim every member in result { are_together(walkers, id, member) }
   claim every other in 0..walkers.size {
     if are_together(walkers, id, other) { result.has(other) }
@@ -73,6 +96,7 @@ pub type Refusal = already_together | already_crossing | other_curb | nobody_cal
 // Says who would lead if one walker's party joined another's, or fails with why they can't.
 pub fn leader_if_joined(walkers: [Walker], guest: Int, host: Int) -> Int fails Refusal {
   claim if succeeds { walkers[result].mind.temper is :calm | :elder }
+  claim if have_calm_leaders(walkers) { succeeds == may_join(walkers, guest, host) }
 
   (a, b) = (leader_of(walkers, guest), leader_of(walkers, host))
   if a == b { fail Refusal.already_together }

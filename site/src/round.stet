@@ -1,12 +1,14 @@
 // One evening on the street: its clock, who turns up when, and how it ends.
 import random { Rng }
 import ./crowd { newcomer }
-import ./party { is_waiting, keeps_parties_whole, nobody_sets_out }
+import ./party {
+  are_together, has_set_out, is_waiting, keeps_parties_whole, leader_of, may_join, nobody_sets_out,
+}
 import ./rider { Flow }
 import ./road { Side, ticks_a_second }
 import ./street {
   Street, keeps_awards, keeps_honks, keeps_trails, leaves_one_footprint, looks_the_same,
-  records_honks,
+  records_honks, takes_the_route,
 }
 import ./traffic { Demand }
 import ./vector { Vector }
@@ -75,10 +77,21 @@ pub fn Round.can_steer(self, id: Int) -> Bool {
 pub fn Round.send(edit self, id: Int, stroke: [Vector]) {
   claim if @ticks >= 120 * ticks_a_second { nobody_sets_out(old @street.walkers, @street.walkers) }
 
+  // Otherwise a route is never ignored, if it's for someone who has yet to get across.
+  spec before = old @street.walkers
+  claim if before[id].award is none and (@ticks < 120 * ticks_a_second or has_set_out(before, id)) {
+    takes_the_route(before, @street.walkers, leader_of(before, id))
+  }
+
   if @can_steer(id) { @street.send(id, stroke) }
 }
 
-pub fn Round.join(edit self, guest: Int, host: Int) { @street.join(guest, host) }
+pub fn Round.join(edit self, guest: Int, host: Int) {
+  claim succeeds == may_join(old @street.walkers, guest, host)
+  claim if fails { identical(self, old self) } else { are_together(@street.walkers, guest, host) }
+
+  @street.join(guest, host)
+}
 
 // The same people, and perhaps a newcomer, who has yet to take a step.
 spec fn adds_at_most_a_newcomer(before: [Walker], present: [Walker]) -> Bool {

@@ -1,9 +1,9 @@
-// The walkers and the traffic together. The game's three rules are all claimed here.
+// The walkers and the traffic together. The game's rules are claimed here, and again in round.stet.
 import ./award { Award }
 import ./conflict { Conflict, are_real }
 import ./party {
-  are_together, has_set_out, have_calm_leaders, keeps_parties_whole, nobody_sets_out, is_gathering,
-  is_waiting, leader_if_joined, leader_of, line_up, members_with,
+  are_together, has_set_out, have_calm_leaders, is_gathering, is_waiting, keeps_parties_whole,
+  leader_if_joined, leader_of, line_up, may_join, members_with, nobody_sets_out,
 }
 import ./road { are_apart, person_at, tick_seconds }
 import ./route { route_along }
@@ -22,6 +22,7 @@ pub type Street { pub readonly walkers: List<Walker> = [], pub readonly traffic:
   claim every rider in @traffic.riders {
     every walker in @walkers { are_apart(rider.body(), person_at(walker.position())) }
   }
+  // Each walker scores once.
   claim every method { keeps_awards(old @walkers, @walkers) }
   // Between ticks, nothing changes the traffic or a trail.
   claim every pub method except [tick] {
@@ -29,6 +30,7 @@ pub type Street { pub readonly walkers: List<Walker> = [], pub readonly traffic:
   }
   // Only a horn changes who's been honked at, so a correction can't wipe that out.
   claim every pub method except [tick] { keeps_honks(old @walkers, @walkers) }
+  // A party stays whole behind a calm leader, and waits until it's sent.
   claim have_calm_leaders(@walkers)
   claim every pub method { keeps_parties_whole(old @walkers, @walkers) }
   claim every pub method except [send] { nobody_sets_out(old @walkers, @walkers) }
@@ -114,6 +116,7 @@ pub fn Street.welcome(edit self, take walker: Walker) {
 
 pub fn Street.join(edit self, guest: Int, host: Int) {
   claim identical(@traffic, old @traffic) and looks_the_same(old @walkers, @walkers)
+  claim succeeds == may_join(old @walkers, guest, host)
   claim if fails { identical(self, old self) } else { are_together(@walkers, guest, host) }
 
   // Nobody else is drawn in.
@@ -125,6 +128,11 @@ pub fn Street.join(edit self, guest: Int, host: Int) {
 
   leader = leader_if_joined(@walkers, guest, host)
   members = members_with(@walkers, guest) + members_with(@walkers, host)
+
+  // This step keeps the proof quick.
+  prove not has_set_out(@walkers, guest)
+    and not has_set_out(@walkers, host)
+    and @walkers[leader].mind.plan is :wait(_)
   row = line_up(@walkers, leader, members)
   spec before = @walkers
   for at, (id, place) in row {
@@ -139,6 +147,7 @@ pub fn Street.join(edit self, guest: Int, host: Int) {
     @walkers[id].mind.follow(leader, place)
   }
 
+  // Everyone in both parties now has the new leader, and everyone else has their old one.
   prove every id in 0..before.size {
     (any placed in row { placed.0 == id })
       == (id != leader and (are_together(before, guest, id) or are_together(before, host, id)))
@@ -154,6 +163,16 @@ pub fn Street.join(edit self, guest: Int, host: Int) {
   }
 }
 
+// A leader who isn't across sets out. If they already had, the correction breaks their stride,
+// unless a panic has.
+pub spec fn takes_the_route(before: [Walker], after: [Walker], leader: Int) -> Bool {
+  after.get(leader) is some(walker)
+    and if walker.award is none {
+      walker.mind.plan is :cross(_)
+        and (walker.mind.mood != :steady or not has_set_out(before, leader))
+    }
+}
+
 // Gives a walker's party a route, or a new one.
 pub fn Street.send(edit self, id: Int, stroke: [Vector]) {
   // Drawing a route changes nothing about the traffic, and nothing that a rider can see.
@@ -161,14 +180,9 @@ pub fn Street.send(edit self, id: Int, stroke: [Vector]) {
 
   // The route goes to the party's leader, unless they're already across, and to nobody else.
   spec led_by = leader_of(old @walkers, id)
-  claim has_set_out(@walkers, id) or @walkers[led_by].award is not none
+  claim takes_the_route(old @walkers, @walkers, led_by)
   claim every other, walker in old @walkers {
     other == led_by or identical(@walkers[other], walker)
-  }
-
-  // A correction breaks their stride, if a panic hasn't already.
-  claim if has_set_out(old @walkers, id) and @walkers[led_by].award is none {
-    @walkers[led_by].mind.mood != :steady
   }
 
   edit leader = @walkers[leader_of(@walkers, id)]

@@ -1,7 +1,8 @@
 // The river of vehicles. Whatever a rider would like to do, they only move onto clear ground.
 import random { Rng }
 import ./conflict {
-  Conflict, are_real, has_only_steered, is_at_bumper, is_conflict, only_the_aim_matters, reacts,
+  Conflict, are_real, has_only_steered, is_at_bumper, is_conflict, moves_at, only_the_aim_matters,
+  reacts,
 }
 import ./rider { Flow, Pace, Rider, Vehicle, as_speed }
 import ./road { Body, are_apart, person_at, tick_seconds }
@@ -142,6 +143,9 @@ fn Traffic.roll(edit self, i: Int, walkers: [Sighting]) {
   to = @farthest_safe_place(i, rider, walkers) else rider.position
   if to.x == rider.position.x { rider.speed = 0.0 }
   if to.y == rider.position.y { rider.drift = 0.0 }
+
+  // This step keeps the proof quick.
+  prove moves_at(rider.speed, rider.flow, rider.position.x, to.x)
   rider.position = to
   @riders[i] = rider
 }
@@ -149,6 +153,7 @@ fn Traffic.roll(edit self, i: Int, walkers: [Sighting]) {
 // A rider goes the way that they're leaning, or else straight on, or else just sideways.
 fn Traffic.farthest_safe_place(self, i: Int, rider: Rider, walkers: [Sighting]) -> Vector? {
   claim if result is some(place) { @has_room(rider.body_at(place), walkers, except: i) }
+  claim if result is some(place) { moves_at(rider.speed, rider.flow, rider.position.x, place.x) }
 
   step = rider.velocity() * tick_seconds
   for attempt in [step, Vector { x: step.x }, Vector { y: step.y }] {
