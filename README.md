@@ -22,26 +22,35 @@ With the keys, ← and → choose someone, H pairs them, G sends them, P pauses 
 
 ## The rules, and what's proved
 
-The proofs are about calls that return, and don't rule out a panic.
+The proofs are about calls that return, and don't rule out a crash. They cover the methods of `Street` and `Round`, and stop at the page that calls them. Most of the rules about what mustn't change are on those two types, so a method that's added later has to keep them too.
 
 **Riders go by a walker's visible recent motion, and never by your route.**
-- Proved: each tick of the traffic is worked out from the traffic itself, the vehicles that are due, and the walkers' trails, with nothing else. A step adds to a trail only the place that was stepped to. Drawing a route or pairing people changes neither the traffic nor any trail.
-- Only tested: that riders use a trail well, aiming for the gap that a steady walker leaves, and that a correction makes them doubt. The vehicles that are due come from the round's clock, which no claim covers.
+- Proved: in each tick of a round, the traffic is worked out from the traffic itself, the clock and the walkers' trails, with nothing else. Drawing a route or pairing people changes none of those.
+- Proved: a step, or a whole tick, adds to a trail only the place where its walker then stands. A trail goes back at most 48 ticks, or 1.6 seconds.
+- Only tested: that riders use a trail well, aiming for the gap that a steady walker leaves. Also that a route's later bends don't show in how someone walks, or in where newcomers appear.
+
+**Every correction surprises the traffic.**
+- Proved: a correction has the leader listen, unless they're panicking or already across.
+- Only tested: that listening stops them, that the stop makes riders doubt, and that they then follow your line.
 
 **A conflict ends in braking and honking, with nobody hurt.**
 - Proved: no vehicle ever touches a walker or another vehicle. Each is taken to be a rectangle that lies along the street, so an elbow or a leaning scooter may be drawn a little outside it. This holds because every move is checked, on every tick, and one that would touch isn't made.
-- Proved: a rider who has a conflict ends their move honking, and slower or stopped. Someone right at their bumper is always a conflict.
-- Only tested: noticing a conflict from farther off, and that the street keeps moving. A street where nothing moved would satisfy the proofs, so tests play whole rounds, both carefully and carelessly.
+- Proved: in each tick of the street, every rider who has a conflict honks, and slows down or is stopped. The honk is recorded against a walker that they have the conflict with, and against just one if there are several. Nobody who's on the street starts honking without a conflict.
+- Proved: someone right at a rider's bumper is always a conflict. So is someone whom the rider judges too close to steer round or to stop gently for.
+- Only tested: that judgment, which the claims share with the code, the sizes of the rectangles and the bumper's reach, and that the street keeps moving. A street where nothing moved would satisfy the proofs, so tests play whole rounds: carefully, carelessly and at random.
 
 **Each walker scores once, on reaching the far curb.**
-- Proved: a walker has an award exactly when they're at or past the far curb. No tick, route, pairing or newcomer changes an award or removes a walker. The score is from 10 to 25 for each walker who's across, and nothing for anyone else.
-- Only tested: which bonuses a walker gets.
+- Proved: a walker has an award exactly when they're at or past the far curb. No tick, route, pairing or newcomer changes an award or removes a walker.
+- Proved: the score is 10 for each walker who's across, 10 more if they hadn't been honked at when they arrived, and 5 more if they arrived within 2.2 meters of their stall, along the street.
+- Proved: a honk counts against everyone in the walker's party if it has set out, and against nobody else. It counts even if the horn was already sounding for someone else, and nothing takes it back.
 
 **Nervous walkers freeze or bolt unless they're paired with calm ones.**
-- Proved: nobody who's calm, or who's following a leader, ever freezes or bolts, and the leader who's picked for a party is calm.
-- Only tested: that the rest of a party is given that leader, and that nervous people do panic alone.
+- Proved: two parties are joined exactly when both are waiting on the same curb, and one of them has a calm leader with enough hands. A refusal changes nothing.
+- Proved: every follower has a calm leader, nobody ever leaves a party, and one that has set out keeps its leader. A route goes to the leader, whoever is dragged.
+- Proved: nobody who's calm, or who has company, ever freezes or bolts. Someone nervous who's crossing alone does, once they're frightened enough.
+- Only tested: that a crossing always frightens them that much, and that a party walks abreast. A vehicle can come between its members, and a bus can leave a follower many meters behind. They stay paired, and hurry after their leader once it has passed.
 
-Dragging, the keys, the clock, the scoreboard, the drawing and the picture are only tested. No test listens to the sound.
+It's also proved that nobody sets out until they're sent, or after nightfall, and that a party which is sent by day does set out. Dragging, the keys, the end of a round, the scoreboard, the drawing and the picture are only tested. No test listens to the sound.
 
 Every streak in the picture is a path that a rider really took, but it's printed as in a darkroom. A flash catches a few parties where the traffic bent most. Streaks that bow round those spots are brightened, and those that would cover them are held back. The thin blue lines are your crossings, and each spark is a honk.
 
@@ -52,7 +61,7 @@ It's all in site/src.
 | Files | What they hold |
 |-|-|
 | street | The walkers and the traffic together, with the main claims |
-| trail, steering, rider, traffic | What riders see, choose and do. None of them imports a walker or a route |
+| trail, steering, rider, conflict, traffic | What riders see, choose and do. None of them imports a walker or a route |
 | mind, walker, party, route, award, crowd | The people |
 | road, round, exposure | The measurements, the clock, and what the picture is made from |
 | drag, choice, advice, autoplay | What a gesture means, what to say about it, and the player behind the title |
