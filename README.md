@@ -35,7 +35,7 @@ The proofs are about calls that return, and don't rule out a crash. They cover t
 
 **A conflict ends in braking and honking, with nobody hurt.**
 - Proved: no vehicle ever touches a walker or another vehicle. Each is taken to be a rectangle that lies along the street, so an elbow or a leaning scooter may be drawn a little outside it. This holds because every move is checked, on every tick, and one that would touch isn't made.
-- Proved: in each tick of the street, every rider who has a conflict honks, and slows down or is stopped. The honk is recorded against a walker that they have the conflict with, and against just one if there are several. Nobody who's on the street starts honking without a conflict.
+- Proved: in each tick of the street, every rider who has a conflict honks, and slows down or is stopped. The honk is recorded against a walker that they have the conflict with, and against just one if there are several. No rider who's on the street starts honking without a conflict.
 - Proved: someone right at a rider's bumper is always a conflict. So is someone whom the rider judges too close to steer round or to stop gently for.
 - Only tested: that judgment, which the claims share with the code, the sizes of the rectangles and the bumper's reach, and that the street keeps moving. A street where nothing moved would satisfy the proofs, so tests play whole rounds: carefully, carelessly and at random.
 
@@ -50,7 +50,7 @@ The proofs are about calls that return, and don't rule out a crash. They cover t
 - Proved: nobody who's calm, or who has company, ever freezes or bolts. Someone nervous who's crossing alone does, once they're frightened enough.
 - Only tested: that a crossing always frightens them that much, and that a party walks abreast. A vehicle can come between its members, and a bus can leave a follower many meters behind. They stay paired, and hurry after their leader once it has passed.
 
-It's also proved that nobody sets out until they're sent, or after nightfall, and that a party which is sent by day does set out. Dragging, the keys, the end of a round, the scoreboard, the drawing and the picture are only tested. No test listens to the sound.
+It's also proved that nobody sets out until they're sent, or after nightfall, and that by day a route is always taken, unless its walker or their leader is across. Dragging, the keys, the end of a round, the scoreboard, the drawing and the picture are only tested. No test listens to the sound.
 
 Every streak in the picture is a path that a rider really took, but it's printed as in a darkroom. A flash catches a few parties where the traffic bent most. Streaks that bow round those spots are brightened, and those that would cover them are held back. The thin blue lines are your crossings, and each spark is a honk.
 

@@ -133,12 +133,18 @@ pub fn Street.join(edit self, guest: Int, host: Int) {
   prove not has_set_out(@walkers, guest)
     and not has_set_out(@walkers, host)
     and @walkers[leader].mind.plan is :wait(_)
+
+  // So does this one.
+  prove every id in members { @walkers[id].home == @walkers[leader].home }
+
   row = line_up(@walkers, leader, members)
   spec before = @walkers
   for at, (id, place) in row {
     invariant every other, walker in before {
       if any placed in row[..at] { placed.0 == other } {
-        @walkers[other].mind.plan is :follow(followed, _) and followed == leader
+        @walkers[other].mind.plan is :follow(followed, _)
+          and followed == leader
+          and @walkers[other].home == walker.home
       } else {
         identical(@walkers[other], walker)
       }
@@ -160,6 +166,13 @@ pub fn Street.join(edit self, guest: Int, host: Int) {
       } else {
         leader_of(before, id)
       }
+  }
+
+  // Whoever is still followed is just as they were.
+  prove every walker in @walkers {
+    if walker.mind.plan is :follow(id, _) {
+      0 <= id < before.size and identical(@walkers[id], before[id])
+    }
   }
 }
 
