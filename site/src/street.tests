@@ -2,6 +2,7 @@ import ./helpers { scooter_at }
 import ./mind { Temper }
 import ./party { Refusal }
 import ./rider { Rider }
+import ./road { Side }
 
 const rush = Demand { scooters: 2.6 }
 
@@ -119,9 +120,9 @@ test "a honk counts against a whole party, but not before it's been sent" {
   expect street.walkers.map(walker => walker.was_honked_at) == [true, true, false]
 }
 
-// Someone who's on their way across from the north curb, and has got this far.
-fn crossing_at(x: F64, y: F64) -> Walker {
-  var walker = Walker(:calm, :north, x)
+// Someone who's on their way across, and has got this far.
+fn crossing_at(x: F64, y: F64, home: Side = :north) -> Walker {
+  var walker = Walker(:calm, home, x)
   walker.mind.cross([])
   for _ in 0..60 { walker.step_to(Vector { x, y }) }
   walker
@@ -177,4 +178,16 @@ test "a follower who's cut off by a bus stays steady, and gets across after the 
   }
 
   expect farthest_behind > 2.0 and street.score() == 20
+}
+
+test "two scooters don't wait for ever, each for a walker whom the other is blocking" {
+  var street = Street(1)
+  street.traffic.admit(Rider { ..scooter_at(14.86, 8.43), flow: :west, speed: 0.0 }, [])
+  street.traffic.admit(Rider { ..scooter_at(14.35, 9.56, id: 1), speed: 0.0 }, [])
+
+  // Each scooter has one walker at its nose, and one at its side to stop it from paddling away.
+  for (x, y) in [(13.68, 8.93), (15.0, 7.8)] { street.welcome(crossing_at(x, y)) }
+  for (x, y) in [(15.6, 9.06), (14.5, 10.19)] { street.welcome(crossing_at(x, y, home: :south)) }
+  run(edit street, 20, demand: Demand { scooters: 0.0 })
+  expect street.awards().size == 4 and street.traffic.riders.is_empty()
 }
