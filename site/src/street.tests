@@ -1,7 +1,8 @@
+import random { Rng }
 import ./helpers { scooter_at }
 import ./mind { Temper }
 import ./party { Refusal }
-import ./rider { Rider }
+import ./rider { Flow, Rider }
 import ./road { Side }
 
 const rush = Demand { scooters: 2.6 }
@@ -190,4 +191,49 @@ test "two scooters don't wait for ever, each for a walker whom the other is bloc
   for (x, y) in [(15.6, 9.06), (14.5, 10.19)] { street.welcome(crossing_at(x, y, home: :south)) }
   run(edit street, 20, demand: Demand { scooters: 0.0 })
   expect street.awards().size == 4 and street.traffic.riders.is_empty()
+}
+
+// Vehicles that have stopped at random places near the middle of the road.
+fn strew_vehicles(edit street: Street, edit rng: Rng) {
+  for id in 0..2 + rng.below(40) {
+    flow = Flow.all[id % 2]
+    is_bus = id < 2 and rng.chance(0.3)
+    line = if is_bus { 2.2 } else { 0.4 + 1.5 * rng.float().powi(2) }
+    var rider = scooter_at(12.0 + 8.0 * rng.float(), flow.line(line), id: 1000 + id)
+    if is_bus { rider.vehicle = :bus }
+    street.traffic.admit(Rider { ..rider, flow, speed: 0.0 }, [])
+  }
+}
+
+// People from both curbs, wherever there's room among the vehicles. Some follow a neighbor.
+fn strew_walkers(edit street: Street, edit rng: Rng) {
+  for i in 0..40 {
+    (x, y) = (13.0 + 6.0 * rng.float(), 7.5 + 3.0 * rng.float())
+    street.welcome(crossing_at(x, y, home: Side.all[i % 2]))
+  }
+
+  for id, walker in copy street.walkers {
+    neighbor = street.walkers[..id].find_where(other => {
+      other.home == walker.home
+        and other.mind.plan is :cross(_)
+        and other.position().distance_to(walker.position()) < 2.0
+    })
+
+    if neighbor is some(leader) and rng.chance(0.4) {
+      street.walkers[id].mind.follow(leader, if rng.chance(0.5) { 0.8 } else { -0.8 })
+    }
+  }
+}
+
+test "any jam of walkers and vehicles clears within overtime, though the traffic keeps coming" {
+  set_time_limit(120s)
+  seed = each(0..150)
+  var street = Street(seed), rng = random.new(seed)
+  strew_vehicles(edit street, edit rng)
+  strew_walkers(edit street, edit rng)
+  for _ in 0..45 {
+    if street.awards().size < street.walkers.size { run(edit street, 1) }
+  }
+
+  expect street.awards().size == street.walkers.size
 }
