@@ -263,7 +263,8 @@ fn Street.walk_everyone(edit self) {
 fn Street.walk(edit self, id: Int) {
   claim identical(@traffic, old @traffic)
 
-  to = @safe_step(@walkers[id].position(), @wanted_step(id))
+  onward = @safe_step(@walkers[id].position(), @wanted_step(id))
+  to = @step_aside(id, onward) else onward
   fright = @fright_of(@walkers[id])
   @walkers[id].step_to(to)
   @walkers[id].mind.feel(fright)
@@ -276,6 +277,19 @@ fn Street.safe_step(self, here: Vector, wanted: Vector) -> Vector {
 
   straight = Vector { x: here.x, y: wanted.y }
   [wanted, straight].first_where(place => @traffic.is_clear_of(person_at(place))) else here
+}
+
+// Someone who's stuck in front of one vehicle, by the side of another, makes way along the street.
+// Otherwise two vehicles could each wait for ever for a walker whom the other is blocking.
+fn Street.step_aside(self, id: Int, onward: Vector) -> Vector? {
+  claim if result is some(place) { @traffic.is_clear_of(person_at(place)) }
+
+  walker = @walkers[id]
+  means_to_walk = @walkers[leader_of(@walkers, id)].mind.mood == :steady
+  if not (means_to_walk and walker.is_stuck_at(onward)) { return none }
+  waiting = try @traffic.riders.first_where(rider => rider.is_held_up_by(walker.position()))
+  aside = walker.step_along(waiting.flow.sign)
+  if @traffic.is_clear_of(person_at(aside)) { aside } else { none }
 }
 
 fn Street.wanted_step(self, id: Int) -> Vector {

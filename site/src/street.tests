@@ -237,3 +237,15 @@ test "any jam of walkers and vehicles clears within overtime, though the traffic
 
   expect street.awards().size == street.walkers.size
 }
+
+test "someone who has stopped to listen stays put, even in front of a bus" {
+  var street = Street(1)
+  street.traffic.admit(Rider { ..scooter_at(5.0, 11.0), vehicle: :bus, speed: 0.0 }, [])
+  street.welcome(crossing_at(9.3, 11.0))
+  for _ in 0..90 {
+    street.send(0, [])
+    street.tick(Demand { scooters: 0.0 })
+  }
+
+  expect street.walkers[0].position() == Vector { x: 9.3, y: 11.0 }
+}
