@@ -33,3 +33,33 @@ test "a bend is kept until the pointer goes back over it" {
     .stroke()
     .all(point => { point.x == round.street.walkers[0].position().x })
 }
+
+// The same path in steps of a few pixels, as a browser reports a hand that's moving slowly.
+fn slowly(corners: [(F64, F64)]) -> List<(F64, F64)> {
+  var offsets = List<(F64, F64)>()
+  for (x, y) in corners {
+    (from_x, from_y) = offsets.last() else (0.0, 0.0)
+    for step in 1..=100 {
+      share = F64(step) / 100.0
+      offsets.push((from_x + (x - from_x) * share, from_y + (y - from_y) * share))
+    }
+  }
+
+  offsets
+}
+
+test "a bend is rubbed out even if the pointer goes back slowly" {
+  round = Round(1)
+  x = round.street.walkers[0].position().x
+  stroke = dragged(round, slowly([(3.0, 5.0), (0.0, 0.0), (0.0, 9.0)])).stroke()
+  expect stroke.all(point => point.x.is_near(x, 0.3))
+}
+
+test "sliding slowly along the far curb takes the end of the route there" {
+  round = Round(1)
+  start = round.street.walkers[0].position()
+  along = if start.x < 16.0 { 8.0 } else { -8.0 }
+  drag = dragged(round, slowly([(0.0, 13.0), (along, 13.0)]))
+  expect route.route_along(:north, start, drag.stroke()).last() is some(end)
+    and end.x.is_near(drag.tip.x, 0.3)
+}
