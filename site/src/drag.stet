@@ -30,6 +30,8 @@ pub type Drag {
   start: Vector,
   passed: List<Vector> = [],
 }
+  // However the pointer got there, all of the line leads to its tip.
+  claim every point in @passed { leads_to(@side, point, @tip) }
 
 pub fn Drag.begin(round: Round, at: Vector) -> Drag? {
   walker = try walker_near(round, at)
