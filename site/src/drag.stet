@@ -38,11 +38,11 @@ pub fn Drag.begin(round: Round, at: Vector) -> Drag? {
   Drag { walker, tip: at, side: round.street.walkers[walker].home, start: at }
 }
 
-// Going back or far to the side rubs out the end of the line, so that it always leads to the tip.
+// Going back or far to the side rubs out the end of the line.
 pub fn Drag.move_to(edit self, to: Vector) {
   @passed.push(@tip)
   @tip = to
-  while @passed.last() is some(last) and not leads_to(@side, last, to) { _ = @passed.pop() }
+  @passed.retain(point => leads_to(@side, point, to))
 }
 
 fn leads_to(side: Side, from: Vector, to: Vector) -> Bool {
