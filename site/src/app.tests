@@ -232,6 +232,23 @@ test "the first bus is announced at the east end of the westbound lane" {
   expect test_tabs.becomes_true(5s, () => hex_at(tab, label) == "#ffc53d")
 }
 
+test "the second bus is announced even while the first is still held up" {
+  set_time_limit(180s)
+  tab = start_evening(width: 960, height: 600)
+  wait(26s)
+  drag_between(tab, calm, calm + Vector { y: 3.0 })
+  wait(4500ms)
+
+  // Corrections keep the walker in the first bus's lane until the second is 6 seconds off.
+  in_lane = Vector { x: calm.x, y: 6.8 }
+  for _ in 0..31 {
+    drag_between(tab, in_lane, in_lane + Vector { y: 4.0 })
+    wait(500ms)
+  }
+
+  expect hex_at(tab, Vector { x: 1.8, y: 10.9 }) == "#ffc53d"
+}
+
 // Whether one of a route's green dots lies between two points.
 fn has_dot(tab: test_tabs.BrowserTab, from: Vector, to: Vector) -> Bool {
   colors = List.filled_by(12, i => pages.color_at(tab, from + (to - from) * (F64(i) / 12.0)))
