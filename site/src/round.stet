@@ -131,8 +131,19 @@ fn flow_of_bus(number: Int) -> Flow {
   if number % 2 == 0 { :east } else { :west }
 }
 
+// A bus that's going this way has yet to go by, or is due now or in the next seven seconds.
+spec fn is_bus_coming(round: Round, flow: Flow) -> Bool {
+  (any rider in round.street.traffic.riders { rider.flow == flow and rider.is_bus_to_watch() })
+    or any number in 1..=4 {
+      due = number * 26 * ticks_a_second
+      flow_of_bus(number) == flow and due - 7 * ticks_a_second <= round.ticks < due + bus_ticks
+    }
+}
+
 // The way that a bus is going, if it's due soon or hasn't yet gone by.
 pub fn Round.bus_warning(self) -> Flow? {
+  claim every flow: Flow { (result == flow) == is_bus_coming(self, flow) }
+
   if @street.traffic.riders.first_where(rider => rider.is_bus_to_watch()) is some(bus) {
     return bus.flow
   }
