@@ -3,6 +3,7 @@ import ./choice { nearest_host }
 import ./drag { Intent }
 import ./mind { Temper }
 import ./party { Refusal, members_with }
+import ./rider { Flow }
 import ./round { Round }
 import ./walker { Walker }
 
@@ -48,7 +49,7 @@ pub fn about_round(round: Round) -> Text {
     return "Someone has panicked! Next time, drag them onto a straw hat first."
   }
 
-  if round.bus_warning() is not none {
+  if Flow.all.any(flow => round.warns_of_bus(flow)) {
     return "A bus is coming, and it can't swerve. Keep its lane clear."
   }
 

@@ -140,17 +140,14 @@ spec fn is_bus_coming(round: Round, flow: Flow) -> Bool {
     }
 }
 
-// The way that a bus is going, if it's due soon or hasn't yet gone by.
-pub fn Round.bus_warning(self) -> Flow? {
-  claim every flow: Flow { (result == flow) == is_bus_coming(self, flow) }
-
-  if @street.traffic.riders.first_where(rider => rider.is_bus_to_watch()) is some(bus) {
-    return bus.flow
-  }
+// Both lanes can have a warning at once, since a bus may be held up until the next is due.
+pub fn Round.warns_of_bus(self, flow: Flow) -> Bool {
+  claim result == is_bus_coming(self, flow)
 
   soon = @ticks + bus_warning_ticks
   is_due = bus_period <= soon < round_ticks and soon % bus_period < bus_warning_ticks + bus_ticks
-  if is_due { flow_of_bus(soon / bus_period) } else { none }
+  (is_due and flow_of_bus(soon / bus_period) == flow)
+    or @street.traffic.bus_to_watch(flow) is not none
 }
 
 // The traffic thickens as night falls. This is given only the time, so it can't look at a route.

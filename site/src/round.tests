@@ -64,13 +64,13 @@ test "the street never locks up, whether it's played with care or everyone's sen
 }
 
 test "each bus is announced, in its own lane, at least six seconds before it sets out" {
-  var round = Round(1), warnings = List<Flow?>(), buses = Set<Int>()
+  var round = Round(1), warnings = List<List<Flow>>(), buses = Set<Int>()
   while not round.is_over() {
-    warnings.push(round.bus_warning())
+    warnings.push(Flow.all.filter(flow => round.warns_of_bus(flow)))
     round.tick()
     bus = round.street.traffic.riders.first_where(rider => rider.vehicle == :bus) else continue
     if not buses.has(bus.id) {
-      expect warnings[round.ticks - 180..].all(flow => flow == bus.flow)
+      expect warnings[round.ticks - 180..].all(flows => flows == [bus.flow])
     }
 
     buses.add(bus.id)

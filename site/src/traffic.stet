@@ -37,6 +37,10 @@ pub fn Traffic.honks(self) -> List<Conflict> {
   @conflicts.filter(conflict => conflict.rider.horn == 0)
 }
 
+pub fn Traffic.bus_to_watch(self, flow: Flow) -> Rider? {
+  @riders.first_where(rider => rider.flow == flow and rider.is_bus_to_watch())
+}
+
 pub fn Traffic.is_clear_of(self, body: Body) -> Bool {
   @riders.all(rider => are_apart(rider.body(), body))
 }

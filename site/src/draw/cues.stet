@@ -15,7 +15,12 @@ import ./scenery { symbol_of }
 
 pub fn paint_ground_cues(brush: Brush, round: Round, lag: F64) {
   street = round.street
-  if round.bus_warning() is some(flow) { paint_bus_lane(brush, flow, street.traffic.riders) }
+  for flow in Flow.all {
+    if round.warns_of_bus(flow) {
+      paint_bus_lane(brush, flow, street.traffic.bus_to_watch(flow))
+    }
+  }
+
   for walker in street.walkers {
     if walker.is_on_road() {
       paint_expectation(brush, shown_at(walker, lag), walker.trail.sighting())
@@ -24,8 +29,7 @@ pub fn paint_ground_cues(brush: Brush, round: Round, lag: F64) {
 }
 
 // Marks the part of its lane that a bus has yet to pass over, more brightly as it gets near.
-fn paint_bus_lane(brush: Brush, flow: Flow, riders: [Rider]) {
-  bus = riders.first_where(rider => rider.is_bus_to_watch())
+fn paint_bus_lane(brush: Brush, flow: Flow, bus: Rider?) {
   (back, wing) = (Vector { x: -0.55 * flow.sign }, Vector { y: Vehicle.bus.half_width })
   y = flow.line(bus_line)
   for i in 0..20 {
