@@ -1,3 +1,5 @@
+import ./autoplay
+
 // Drags the first walker, who's on the north curb, through these offsets from where they stand.
 fn dragged(round: Round, offsets: [(F64, F64)]) -> Drag {
   start = round.street.walkers[0].position()
@@ -62,4 +64,36 @@ test "sliding slowly along the far curb takes the end of the route there" {
   drag = dragged(round, slowly([(0.0, 13.0), (along, 13.0)]))
   expect route.route_along(:north, start, drag.stroke()).last() is some(end)
     and end.x.is_near(drag.tip.x, 0.3)
+}
+
+// Someone who still has a meter to go, though their leader is across.
+fn straggler(round: Round) -> Int? {
+  walkers = round.street.walkers
+  walkers.find_where(walker => {
+    walker.mind.plan is :follow(leader, _)
+      and walkers[leader].award is not none
+      and walker.depth() < 11.0
+  })
+}
+
+fn round_with_a_straggler() -> (Round, Int) {
+  for seed in 0..20 {
+    var round = Round(seed)
+    while not round.is_over() {
+      autoplay.play(edit round)
+      round.tick()
+      if straggler(round) is some(id) { return (round, id) }
+    }
+  }
+
+  panic("nobody was left behind")
+}
+
+test "no correction is offered for someone whose leader is already across" {
+  set_time_limit(120s)
+  (round, id) = round_with_a_straggler()
+  walker = round.street.walkers[id]
+  start = walker.position()
+  drag = Drag { walker: id, side: walker.home, start, tip: walker.home.point(start.x, 14.0) }
+  expect drag.intent(round) == :nothing
 }
