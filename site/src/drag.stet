@@ -58,6 +58,8 @@ pub type Intent = nothing | send | correct | join(host: Int) | refused(host: Int
 
 // What would happen if the pointer were let go now.
 pub fn Drag.intent(self, round: Round) -> Intent {
+  claim if result is :send | :correct { round.can_steer(@walker) }
+
   walkers = round.street.walkers
   if not round.can_steer(@walker) or @start.distance_to(@tip) < shortest_drag { return :nothing }
   depth = @side.depth_of(@tip)

@@ -83,6 +83,9 @@ pub fn Round.send(edit self, id: Int, stroke: [Vector]) {
     takes_the_route(before, @street.walkers, leader_of(before, id))
   }
 
+  // The page offers a route for whoever can be steered, so theirs has to have someone to take it.
+  claim if old @can_steer(id) { before[leader_of(before, id)].award is none }
+
   if @can_steer(id) { @street.send(id, stroke) }
 }
 
