@@ -69,9 +69,13 @@ pub fn Round.is_over(self) -> Bool {
   @is_night() and (not is_anyone_out or @ticks >= round_ticks + overtime_ticks)
 }
 
-// After nightfall nobody new sets out, but those who have can still be steered.
+// A party is steered through its leader. After nightfall nobody new sets out, but those who have
+// can still be steered.
 pub fn Round.can_steer(self, id: Int) -> Bool {
-  @street.walkers[id].award is none and not (@is_night() and is_waiting(@street.walkers, id))
+  walkers = @street.walkers
+  walkers[id].award is none
+    and walkers[leader_of(walkers, id)].award is none
+    and not (@is_night() and is_waiting(walkers, id))
 }
 
 pub fn Round.send(edit self, id: Int, stroke: [Vector]) {
