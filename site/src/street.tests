@@ -4,6 +4,7 @@ import ./mind { Temper }
 import ./party { Refusal }
 import ./rider { Flow, Rider }
 import ./road { Side }
+import ./steering { is_startled_by }
 
 const rush = Demand { scooters: 2.6 }
 
@@ -248,4 +249,39 @@ test "someone who has stopped to listen stays put, even in front of a bus" {
   }
 
   expect street.walkers[0].position() == Vector { x: 9.3, y: 11.0 }
+}
+
+// Whether the first walker would startle a rider who was bearing down on them.
+fn is_startling(street: Street) -> Bool {
+  seen = street.sightings()[0]
+  is_startled_by(scooter_at(seen.position.x - 4.0, seen.position.y), seen)
+}
+
+// Whether a correction to the very same route makes the first walker startle riders, at some
+// moment when they otherwise wouldn't have.
+fn correction_surprises(street: Street) -> Bool {
+  var corrected = copy street, left_alone = copy street
+  corrected.send(0, street.walkers[0].route_left())
+  for _ in 0..180 {
+    corrected.tick(Demand { scooters: 0.0 })
+    left_alone.tick(Demand { scooters: 0.0 })
+    if is_startling(corrected) and not is_startling(left_alone) { return true }
+  }
+
+  false
+}
+
+test "a correction surprises riders in the first and the last meter of the road" {
+  depth = each(0.4, 11.3)
+  var street = street_with([:calm])
+  street.send(0, [])
+  while street.walkers[0].depth() < depth { street.tick(Demand { scooters: 0.0 }) }
+  expect correction_surprises(street)
+}
+
+test "a correction that's made during a panic isn't free" {
+  var street = street_with([each(Temper.freezer, Temper.bolter)])
+  street.send(0, [])
+  while not street.walkers[0].mind.mood.is_panic { street.tick(Demand { scooters: 0.0 }) }
+  expect correction_surprises(street)
 }
