@@ -285,3 +285,18 @@ test "a correction that's made during a panic isn't free" {
   while not street.walkers[0].mind.mood.is_panic { street.tick(Demand { scooters: 0.0 }) }
   expect correction_surprises(street)
 }
+
+test "every correction surprises riders, whoever it's for and wherever they are in the road" {
+  set_time_limit(120s)
+  (temper, home, along) = (each(Temper.all), each(Side.all), each(0.0, 26.0))
+  var street = Street(1)
+  street.welcome(Walker(temper, home, 3.0))
+  run(edit street, 4, demand: Demand { scooters: 0.0 })
+  street.send(0, [home.point(3.0 + along, 12.3)])
+
+  // Beyond this, a walker is on the far curb before they can stop.
+  while street.walkers[0].depth() < 11.9 {
+    if street.walkers[0].is_on_road() { expect correction_surprises(street) }
+    for _ in 0..3 { street.tick(Demand { scooters: 0.0 }) }
+  }
+}
