@@ -147,9 +147,14 @@ fn gives_way(rider: Rider, walker: Sighting) -> Bool {
   rider.vehicle == :scooter and is_readable(walker)
 }
 
-// It's no surprise that someone by the curb has just started walking.
 fn is_readable(walker: Sighting) -> Bool {
-  walker.doubt < 0.5 or Side.all.any(side => side.depth_of(walker.position) < 1.0)
+  walker.doubt < 0.5 or Side.all.any(side => is_on_or_leaving_pavement(walker, side))
+}
+
+// It's no surprise that someone who's stepping off a curb has only just started walking.
+fn is_on_or_leaving_pavement(walker: Sighting, side: Side) -> Bool {
+  depth = side.depth_of(walker.position)
+  depth <= 0.0 or (depth < 1.0 and walker.velocity.y * side.forward > 0.1)
 }
 
 // Whether a rider is bearing down on someone they can't read.
