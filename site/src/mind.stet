@@ -20,16 +20,31 @@ pub table Mood | ticks: Int | haste: F64 | is_panic: Bool {
   bolting      | 27         | 3.0        | true
 }
 
-// A nervous walker panics when `fear` reaches 1.
+// A nervous walker panics when `fear` reaches 1. `has_yet_to_listen` is true if they've been
+// corrected during that panic.
 pub type Mind {
   pub readonly temper: Temper,
   pub readonly plan: Plan,
   pub readonly mood: Mood = :steady,
   pub readonly fear: F64 = 0.0,
   ticks_in_mood: Int = 0,
+  has_yet_to_listen: Bool = false,
 }
   // Nobody who's calm, or who has someone's hand to hold, ever freezes or bolts.
   claim if @mood is :frozen | :bolting { not @temper.is_calm and @plan is not :follow(_, _) }
+  claim if @has_yet_to_listen { @mood.is_panic }
+  claim if @mood == :listening { 0 <= @ticks_in_mood < 24 }
+
+// How many more ticks this walker has to spend listening to a correction.
+pub spec fn listening_left(mind: Mind) -> Int {
+  if mind.mood == :listening {
+    24 - mind.ticks_in_mood
+  } else if mind.has_yet_to_listen {
+    24
+  } else {
+    0
+  }
+}
 
 pub fn Mind.new(temper: Temper, spot: Vector) -> Mind { Mind { temper, plan: :wait(spot) } }
 
@@ -38,6 +53,7 @@ fn Mind.set_mood(edit self, mood: Mood) {
 
   @mood = mood
   @ticks_in_mood = 0
+  @has_yet_to_listen = false
 }
 
 pub fn Mind.follow(edit self, leader: Int, place: F64) {
@@ -46,9 +62,14 @@ pub fn Mind.follow(edit self, leader: Int, place: F64) {
 }
 
 // Someone who's already on their way stops to hear the new route. That stop, which riders can see,
-// is how a correction surprises them. It doesn't cut a panic short.
+// is how a correction surprises them. It doesn't cut a panic short, but comes after it.
 pub fn Mind.cross(edit self, take route: List<Vector>) {
-  if @plan is :cross(_) and not @mood.is_panic { @set_mood(:listening) }
+  if @mood.is_panic {
+    @has_yet_to_listen = true
+  } else if @plan is :cross(_) {
+    @set_mood(:listening)
+  }
+
   @plan = :cross(route)
 }
 
@@ -60,8 +81,12 @@ pub fn Mind.feel(edit self, fright: F64) {
   }
 
   if @mood != :steady {
-    @ticks_in_mood += 1
-    if @ticks_in_mood >= @mood.ticks { @set_mood(:steady) }
+    if @ticks_in_mood + 1 < @mood.ticks {
+      @ticks_in_mood += 1
+    } else {
+      @set_mood(if @has_yet_to_listen { :listening } else { :steady })
+    }
+
     return
   }
 

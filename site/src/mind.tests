@@ -26,9 +26,13 @@ test "a correction stops a walker for a moment" {
   expect mind.mood == :steady
 }
 
-test "a correction doesn't cure a panic" {
+test "a correction doesn't cure a panic, and is listened to once it's over" {
   var mind = crossing(:freezer)
   mind.feel(1.0)
   mind.cross([])
   expect mind.mood == :frozen
+  for _ in 0..60 { mind.feel(0.0) }
+  expect mind.mood == :listening
+  for _ in 0..24 { mind.feel(0.0) }
+  expect mind.mood == :steady
 }

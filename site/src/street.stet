@@ -1,6 +1,7 @@
 // The walkers and the traffic together. The game's rules are claimed here, and again in round.stet.
 import ./award { Award }
 import ./conflict { Conflict, are_real }
+import ./mind { listening_left }
 import ./party {
   are_together, has_set_out, have_calm_leaders, is_gathering, is_waiting, keeps_parties_whole,
   leader_if_joined, leader_of, line_up, may_join, members_with, nobody_sets_out,
@@ -176,13 +177,13 @@ pub fn Street.join(edit self, guest: Int, host: Int) {
   }
 }
 
-// A leader who isn't across sets out. If they already had, the correction breaks their stride,
-// unless a panic has.
+// A leader who isn't across sets out. If they already had, the correction costs them 24 ticks of
+// listening.
 pub spec fn takes_the_route(before: [Walker], after: [Walker], leader: Int) -> Bool {
   after.get(leader) is some(walker)
     and if walker.award is none {
       walker.mind.plan is :cross(_)
-        and (walker.mind.mood != :steady or not has_set_out(before, leader))
+        and (listening_left(walker.mind) == 24 or not has_set_out(before, leader))
     }
 }
 
