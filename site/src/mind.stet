@@ -73,8 +73,16 @@ pub fn Mind.cross(edit self, take route: List<Vector>) {
   @plan = :cross(route)
 }
 
+// Over one tick the plan stays the same, and a correction is worked off only by listening to it.
+pub spec fn keeps_to_the_plan(before: Mind, after: Mind) -> Bool {
+  listened = if before.mood == :listening { 1 } else { 0 }
+  identical(after.plan, before.plan) and listening_left(after) == listening_left(before) - listened
+}
+
 // Lets one tick pass, with this much to be afraid of.
 pub fn Mind.feel(edit self, fright: F64) {
+  claim keeps_to_the_plan(old self, self)
+
   // Someone nervous who's crossing alone does panic, each in their own way.
   claim if old @mood == :steady and @plan is :cross(_) and old @fear + fright >= 1.0 {
     (@mood == :frozen) == (@temper == :freezer) and (@mood == :bolting) == (@temper == :bolter)

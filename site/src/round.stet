@@ -7,7 +7,7 @@ import ./party {
 import ./rider { Flow }
 import ./road { Side, ticks_a_second }
 import ./street {
-  Street, keeps_awards, keeps_honks, keeps_trails, leaves_one_footprint, looks_the_same,
+  Street, carries_on, keeps_awards, keeps_honks, keeps_trails, leaves_one_footprint, looks_the_same,
   records_honks, takes_the_route,
 }
 import ./traffic { Demand }
@@ -72,6 +72,11 @@ pub fn Round.is_over(self) -> Bool {
 // A party is steered through its leader. After nightfall nobody new sets out, but those who have
 // can still be steered.
 pub fn Round.can_steer(self, id: Int) -> Bool {
+  // The page offers a route for whoever can be steered, so there has to be someone to take it.
+  claim if result {
+    @street.walkers[leader_of(@street.walkers, id)].award is none
+  }
+
   walkers = @street.walkers
   walkers[id].award is none
     and walkers[leader_of(walkers, id)].award is none
@@ -84,11 +89,8 @@ pub fn Round.send(edit self, id: Int, stroke: [Vector]) {
   // Otherwise a route is never ignored, if it's for someone who has yet to get across.
   spec before = old @street.walkers
   claim if before[id].award is none and (@ticks < 120 * ticks_a_second or has_set_out(before, id)) {
-    takes_the_route(before, @street.walkers, leader_of(before, id))
+    takes_the_route(before, @street.walkers, leader_of(before, id), stroke)
   }
-
-  // The page offers a route for whoever can be steered, so theirs has to have someone to take it.
-  claim if old @can_steer(id) { before[leader_of(before, id)].award is none }
 
   if @can_steer(id) { @street.send(id, stroke) }
 }
@@ -112,6 +114,7 @@ spec fn adds_at_most_a_newcomer(before: [Walker], present: [Walker]) -> Bool {
 
 pub fn Round.tick(edit self) {
   claim @ticks == old @ticks + 1
+  claim every id, walker in old @street.walkers { carries_on(walker, @street.walkers[id]) }
 
   // The traffic is worked out from itself, the clock and the trails of those present, and no more.
   claim any present: List<Walker> {

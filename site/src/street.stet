@@ -1,7 +1,7 @@
 // The walkers and the traffic together. The game's rules are claimed here, and again in round.stet.
 import ./award { Award }
 import ./conflict { Conflict, are_real }
-import ./mind { listening_left }
+import ./mind { keeps_to_the_plan, listening_left }
 import ./party {
   are_together, has_set_out, have_calm_leaders, is_gathering, is_waiting, keeps_parties_whole,
   leader_if_joined, leader_of, line_up, may_join, members_with, nobody_sets_out,
@@ -103,6 +103,14 @@ pub spec fn leaves_one_footprint(before: Walker, after: Walker) -> Bool {
   }
 }
 
+pub spec fn carries_on(before: Walker, after: Walker) -> Bool {
+  if before.is_indoors() {
+    identical(after.mind, before.mind)
+  } else {
+    keeps_to_the_plan(before.mind, after.mind)
+  }
+}
+
 pub fn Street.sightings(self) -> List<Sighting> {
   claim identical(result, @walkers.map(walker => walker.trail.sighting()))
 
@@ -177,12 +185,18 @@ pub fn Street.join(edit self, guest: Int, host: Int) {
   }
 }
 
-// A leader who isn't across sets out. If they already had, the correction costs them 24 ticks of
-// listening.
-pub spec fn takes_the_route(before: [Walker], after: [Walker], leader: Int) -> Bool {
+// A leader who isn't across sets out along the stroke. If they already had, the correction costs
+// them 24 ticks of listening.
+pub spec fn takes_the_route(
+  before: [Walker],
+  after: [Walker],
+  leader: Int,
+  stroke: [Vector],
+) -> Bool {
   after.get(leader) is some(walker)
     and if walker.award is none {
-      walker.mind.plan is :cross(_)
+      walker.mind.plan is :cross(route)
+        and identical(route, route_along(walker.home, walker.position(), stroke))
         and (listening_left(walker.mind) == 24 or not has_set_out(before, leader))
     }
 }
@@ -194,7 +208,7 @@ pub fn Street.send(edit self, id: Int, stroke: [Vector]) {
 
   // The route goes to the party's leader, unless they're already across, and to nobody else.
   spec led_by = leader_of(old @walkers, id)
-  claim takes_the_route(old @walkers, @walkers, led_by)
+  claim takes_the_route(old @walkers, @walkers, led_by, stroke)
   claim every other, walker in old @walkers {
     other == led_by or identical(@walkers[other], walker)
   }
@@ -213,6 +227,9 @@ pub fn Street.tick(edit self, demand: Demand) {
   // A trail gains nothing but the place where its walker stands.
   claim @walkers.size == old @walkers.size
   claim every id, walker in old @walkers { leaves_one_footprint(walker, @walkers[id]) }
+
+  // Only the player changes a route, and no correction is made up or cut short.
+  claim every id, walker in old @walkers { carries_on(walker, @walkers[id]) }
 
   // A conflict ends in braking and honking, and is recorded against the walker who was in the way.
   claim all_react(old @traffic, @traffic, seen)
@@ -254,6 +271,7 @@ fn Street.walk_everyone(edit self) {
   claim @walkers.size == old @walkers.size
   claim every id, walker in old @walkers { leaves_one_footprint(walker, @walkers[id]) }
   claim every id, walker in old @walkers { scores_fairly(walker, @walkers[id]) }
+  claim every id, walker in old @walkers { carries_on(walker, @walkers[id]) }
   claim keeps_honks(old @walkers, @walkers)
 
   for id in 0..@walkers.size {

@@ -25,6 +25,9 @@ pub type Walker {
 }
   // A walker has scored exactly when they've reached the far curb.
   claim (@award is not none) == @home.is_across(@trail.here)
+  // The curbs are written out here, so that a slip in `is_across` can't move the finish.
+  claim (@award is not none)
+    == if @home == :north { @trail.here.y >= 15.0 } else { @trail.here.y <= 3.0 }
 
 pub fn Walker.new(temper: Temper, home: Side, x: F64, errand: Stall? = none) -> Walker {
   mind = Mind(temper, home.point(x, waiting_depth))
