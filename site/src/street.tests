@@ -226,18 +226,25 @@ fn strew_walkers(edit street: Street, edit rng: Rng) {
   }
 }
 
-test "any jam of walkers and vehicles clears within overtime, though the traffic keeps coming" {
-  set_time_limit(120s)
-  seed = each(0..150)
+// Everyone is headed straight across, from within 3 meters of the middle of the street.
+fn expect_jam_to_clear(seed: Int) {
   var street = Street(seed), rng = random.new(seed)
   strew_vehicles(edit street, edit rng)
   strew_walkers(edit street, edit rng)
   for _ in 0..45 {
     if street.awards().size < street.walkers.size { run(edit street, 1) }
+    for walker in street.walkers { expect (walker.position().x - 16.0).abs() < 7.0 }
   }
 
   expect street.awards().size == street.walkers.size
 }
+
+test "any jam clears within overtime, and takes nobody far out of their way" {
+  set_time_limit(120s)
+  expect_jam_to_clear(each(0..150))
+}
+
+test "someone who makes way isn't herded down the street" { expect_jam_to_clear(592) }
 
 test "someone who has stopped to listen stays put, even in front of a bus" {
   var street = Street(1)
