@@ -1,5 +1,5 @@
 // One vehicle, and how it answers its rider's controls.
-import ./road { Body, are_apart, center_line, person_at, street_length, tick_seconds }
+import ./road { Body, center_line, person_radius, street_length, tick_seconds }
 import ./vector { Vector }
 
 // `swerve` is the fastest that it can move sideways. A bus can't, so all it can do is stop.
@@ -64,10 +64,11 @@ pub fn Rider.velocity(self) -> Vector { Vector { x: @speed * @flow.sign, y: @dri
 // How far ahead a point is, along the street.
 pub fn Rider.distance_to(self, point: Vector) -> F64 { (point.x - @position.x) * @flow.sign }
 
-// Whether this rider has all but stopped, within a meter and a half of someone in their path.
+// Whether this rider has all but stopped, just short of someone who's in their path or nearly so.
 pub fn Rider.is_held_up_by(self, person: Vector) -> Bool {
-  ahead = @body_at(@position + Vector { x: 1.5 * @flow.sign })
-  @speed < 1.5 and not are_apart(ahead, person_at(person))
+  gap_ahead = @distance_to(person) - @vehicle.half_length - person_radius
+  gap_aside = (person.y - @position.y).abs() - @vehicle.half_width - person_radius
+  @speed < 1.5 and 0.0 < gap_ahead < 1.5 and gap_aside < 0.2
 }
 
 pub fn Rider.has_left(self) -> Bool {

@@ -45,6 +45,8 @@ pub fn Body.around(center: Vector, reach: Vector) -> Body {
   }
 }
 
+pub fn Body.is_in_view(self) -> Bool { 0.0 <= @left and @right <= street_length }
+
 pub const person_radius = 0.32
 
 pub fn person_at(center: Vector) -> Body {

@@ -282,8 +282,7 @@ fn Street.walk_everyone(edit self) {
 fn Street.walk(edit self, id: Int) {
   claim identical(@traffic, old @traffic)
 
-  onward = @safe_step(@walkers[id].position(), @wanted_step(id))
-  to = @step_aside(id, onward) else onward
+  to = @making_way(id) else @safe_step(@walkers[id].position(), @wanted_step(id))
   fright = @fright_of(@walkers[id])
   @walkers[id].step_to(to)
   @walkers[id].mind.feel(fright)
@@ -298,17 +297,31 @@ fn Street.safe_step(self, here: Vector, wanted: Vector) -> Vector {
   [wanted, straight].first_where(place => @traffic.is_clear_of(person_at(place))) else here
 }
 
-// Someone who's stuck in front of one vehicle, by the side of another, makes way along the street.
-// Otherwise two vehicles could each wait for ever for a walker whom the other is blocking.
-fn Street.step_aside(self, id: Int, onward: Vector) -> Vector? {
+// Two vehicles could each wait for ever for a party that the other is blocking. So a walker who's
+// blocked edges along the street, ahead of the one that they're holding up, and a follower whose
+// leader is blocked goes on across its path.
+fn Street.making_way(self, id: Int) -> Vector? {
   claim if result is some(place) { @traffic.is_clear_of(person_at(place)) }
 
-  walker = @walkers[id]
-  means_to_walk = @walkers[leader_of(@walkers, id)].mind.mood == :steady
-  if not (means_to_walk and walker.is_stuck_at(onward)) { return none }
+  (walker, leader) = (@walkers[id], @walkers[leader_of(@walkers, id)])
+  if not walker.is_on_road() or leader.mind.mood != :steady { return none }
   waiting = try @traffic.riders.first_where(rider => rider.is_held_up_by(walker.position()))
-  aside = walker.step_along(waiting.flow.sign)
-  if @traffic.is_clear_of(person_at(aside)) { aside } else { none }
+  direction = if @is_blocked(walker) {
+    Vector { x: waiting.flow.sign }
+  } else if @is_blocked(leader) {
+    Vector { y: walker.home.forward }
+  } else {
+    return none
+  }
+
+  to = walker.step_toward(direction)
+  if person_at(to).is_in_view() and @traffic.is_clear_of(person_at(to)) { to } else { none }
+}
+
+// Whether a vehicle is standing across a walker's way.
+fn Street.is_blocked(self, walker: Walker) -> Bool {
+  ahead = person_at(walker.position() + Vector { y: 0.1 * walker.home.forward })
+  @traffic.riders.any(rider => rider.speed < 0.2 and not are_apart(rider.body(), ahead))
 }
 
 fn Street.wanted_step(self, id: Int) -> Vector {

@@ -13,7 +13,6 @@ fn doorway(side: Side, x: F64) -> Vector {
 const waiting_depth = -0.9
 const hurry_pace = 4.0
 const catching_up_pace = 1.6
-const patience_ticks = 45
 
 pub type Walker {
   pub readonly home: Side,
@@ -53,21 +52,13 @@ pub fn Walker.route_left(self) -> List<Vector> {
 }
 
 // Where a walker would like to be after this tick. Someone who's alone is their own `leader`.
-pub fn Walker.next_step(self, leader: Walker) -> Vector { @eased_step(@wanted_velocity(leader)) }
-
-// A step along the street, where `sign` is its direction in x.
-pub fn Walker.step_along(self, sign: F64) -> Vector {
-  @eased_step(Vector { x: sign * @mind.temper.pace })
-}
-
-fn Walker.eased_step(self, wanted: Vector) -> Vector {
-  velocity = @velocity() + (wanted - @velocity()) * 0.3
+pub fn Walker.next_step(self, leader: Walker) -> Vector {
+  velocity = @velocity() + (@wanted_velocity(leader) - @velocity()) * 0.3
   @position() + velocity * tick_seconds
 }
 
-// Whether a walker who got no farther than this would have gained no ground for a while.
-pub fn Walker.is_stuck_at(self, place: Vector) -> Bool {
-  @is_on_road() and @home.depth_of(place) < @home.depth_of(@trail.ticks_ago(patience_ticks)) + 0.002
+pub fn Walker.step_toward(self, direction: Vector) -> Vector {
+  @position() + direction * (@mind.temper.pace * tick_seconds)
 }
 
 fn Walker.wanted_velocity(self, leader: Walker) -> Vector {
