@@ -102,6 +102,11 @@ test "a second finger can't end a drag, and an interrupted one sends nobody" {
   expect hint(tab) == first_hint
 }
 
+test "the scoreboard and its buttons fit on a narrow phone" {
+  tab = start_evening(width: each(320, 360), height: 568)
+  expect not tab.overflows_horizontally(css("html"))
+}
+
 test "pausing stops the clock" {
   tab = start_evening()
   tab.click("Pause")
