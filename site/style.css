@@ -145,6 +145,10 @@ h1 em { color: #ffc53d; }
   .title-card h1 { font-size: 2.1rem; }
 }
 
+@media (max-width: 350px) {
+  .bar, .figures { gap: 0.2rem; }
+}
+
 /* A phone on its side has no height to spare. */
 @media (max-height: 520px) and (orientation: landscape) {
   .game { --bars: 5rem; }
