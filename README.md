@@ -8,13 +8,25 @@ It's written in Stet, whose pages are experimental. It has only been tried in Ch
     stet prove --thorough
     stet test --thorough --scripts    # needs Chromium
 
+## Questions for the owner
+
+The spec doesn't settle these. The figures are from 300 rounds of the plain play that runs behind the title.
+
+1. **Should the keys do all that a pointer can?** They can't draw or correct a route, or pick a partner: H takes the nearest, and G heads for the party's first stall. The alternative is a cursor that the arrows move.
+2. **Should a horn sound afresh for each party?** One that's still going for someone else costs a party its quiet bonus, with a "beep!" on show but no new sound, spark or honk in the count. That's how 6% of the parties that lose the bonus lose it.
+3. **Should a honk count against everyone who's in the way?** It counts against one walker's party in each tick. So about 1 in 2,500 quiet walkers was at a bumper, and was spared because someone else was too.
+4. **Should a honk count before a party has left the pavement?** It counts once they've been sent, and 3% of those that lose the bonus lose it there. Riders also honk at someone who hurries toward the curb to join a party. That costs no points while the party waits, but is in the count.
+5. **Should a leader wait for a follower who's cut off?** They don't, and once they're across, the follower can't be corrected.
+6. **Is walking up to a vehicle's side a conflict?** It isn't: the walker waits, and the rider neither brakes nor honks. In a pile-up, that wait can be over half a minute.
+
 ## Playing
 
 - **Drag someone into the road** to start them across. They follow your line, and then go straight on.
 - **Drag a nervous person onto a straw hat** to pair them. Alone, yellow freezes and pink bolts. Someone in green can lead two others, and a slow elder in blue can lead four.
-- **Drag someone who's crossing** to correct them. They stop to listen, and the riders see that.
+- **Drag someone who's crossing** to correct them. They stop to listen, and the riders see that. Someone in a panic takes the new line, and stops once the panic is over.
 - The fan in front of a walker shows where riders expect them to go. It turns wide and red when they can't tell.
-- Scooters need room, so don't send too many parties at once. The bus can't swerve at all.
+- Scooters need room, so don't send too many parties at once. The bus can't swerve at all, and arrows mark its lane.
+- A party that's blocked by one stopped vehicle makes way for another that it's holding up, so it may leave your line for a few steps.
 - A walker scores 10 at the far curb, 10 more if nobody honked at their party, and 5 more for arriving at the stall in their bubble.
 - After nightfall nobody new sets out, and those who have get 45 seconds to finish.
 
@@ -30,14 +42,15 @@ The proofs are about calls that return, and don't rule out a crash. They cover t
 - Only tested: that riders use a trail well, aiming for the gap that a steady walker leaves. Also that a route's later bends don't show in how someone walks, or in where newcomers appear.
 
 **Every correction surprises the traffic.**
-- Proved: a correction has the leader listen, unless they're panicking or already across.
-- Only tested: that listening stops them, that the stop makes riders doubt, and that they then follow your line.
+- Proved: a correction leaves the leader with 24 ticks of listening to do, even in a panic, and a tick takes one off only if it's spent listening. No tick changes a route, or makes up a correction.
+- Proved: a drag never offers a route for a party whose leader is across.
+- Only tested: that listening stops them, that the stop startles riders anywhere in the road but its last 10 centimeters, and that they then follow your line.
 
 **A conflict ends in braking and honking, with nobody hurt.**
 - Proved: no vehicle ever touches a walker or another vehicle. Each is taken to be a rectangle that lies along the street, so an elbow or a leaning scooter may be drawn a little outside it. This holds because every move is checked, on every tick, and one that would touch isn't made.
 - Proved: in each tick of the street, every rider who has a conflict honks, and slows down or is stopped. The honk is recorded against a walker that they have the conflict with, and against just one if there are several. No rider who's on the street starts honking without a conflict.
 - Proved: someone right at a rider's bumper is always a conflict. So is someone whom the rider judges too close to steer round or to stop gently for.
-- Only tested: that judgment, which the claims share with the code, the sizes of the rectangles and the bumper's reach, and that the street keeps moving. A street where nothing moved would satisfy the proofs, so tests play whole rounds: carefully, carelessly and at random.
+- Only tested: that judgment, which the claims share with the code, the sizes of the rectangles and the bumper's reach, and that the street keeps moving. A street where nothing moved would satisfy the proofs, so tests play whole rounds: carefully, carelessly and at random. Others start from a random jam, which has to clear.
 
 **Each walker scores once, on reaching the far curb.**
 - Proved: a walker has an award exactly when they're at or past the far curb. No tick, route, pairing or newcomer changes an award or removes a walker.
@@ -50,7 +63,7 @@ The proofs are about calls that return, and don't rule out a crash. They cover t
 - Proved: nobody who's calm, or who has company, ever freezes or bolts. Someone nervous who's crossing alone does, once they're frightened enough.
 - Only tested: that a crossing always frightens them that much, and that a party walks abreast. A vehicle can come between its members, and a bus can leave a follower many meters behind. They stay paired, and hurry after their leader once it has passed.
 
-It's also proved that nobody sets out until they're sent, or after nightfall, and that by day a route is always taken, unless its walker or their leader is across. Dragging, the keys, the end of a round, the scoreboard, the drawing and the picture are only tested. No test listens to the sound.
+It's also proved that nobody sets out until they're sent, or after nightfall, and that by day a leader is always given the route that's made from your line, unless they or the walker you dragged is across. A lane has a warning just when a bus has yet to go by in it, or its timetable has one within seven seconds. Making a route from a line, that buses keep to the timetable, dragging, the keys, the end of a round, the scoreboard, the drawing and the picture are only tested. No test listens to the sound.
 
 Every streak in the picture is a path that a rider really took, but it's printed as in a darkroom. A flash catches a few parties where the traffic bent most. Streaks that bow round those spots are brightened, and those that would cover them are held back. The thin blue lines are your crossings, and each spark is a honk.
 
