@@ -73,6 +73,9 @@ test "each bus is announced, in its own lane, at least six seconds before it set
       expect warnings[round.ticks - 180..].all(flows => flows == [bus.flow])
     }
 
+    // The warning lasts until its nose reaches the end of the street.
+    to_go = if bus.flow == :east { 28.2 - bus.position.x } else { bus.position.x - 3.8 }
+    expect round.warns_of_bus(bus.flow) == (to_go > 0.0)
     buses.add(bus.id)
   }
 }
