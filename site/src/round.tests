@@ -1,4 +1,5 @@
 import ./autoplay
+import ./exposure { Exposure }
 
 test "left alone, the curbs fill up and the round ends at two minutes with no score" {
   var round = Round(1)
@@ -106,3 +107,18 @@ test "a round's traffic and crowd are the same for any two routes, until the wal
 }
 
 fn places(round: Round) -> List<Vector> { round.street.walkers.map(walker => walker.position()) }
+
+test "a honk at a party that's still on its own pavement is counted, and costs nothing" {
+  var round = Round(30), exposure = Exposure(), horn_ticks = List<Int>()
+  for _ in 0..90 { round.tick() }
+  for guest in [3, 5] { round.join(guest, 1) }
+  round.send(1, [])
+  while not round.is_over() {
+    round.tick()
+    exposure.record(round.street, round.ticks)
+    if not round.street.traffic.conflicts.is_empty() { horn_ticks.push(round.ticks) }
+  }
+
+  expect horn_ticks.first() == 214 and horn_ticks.last() == 226 and exposure.honks.size == 1
+  expect [1, 3, 5].map(id => round.street.walkers[id].points()) == [20, 20, 20]
+}
