@@ -19,6 +19,15 @@ pub spec fn has_set_out(walkers: [Walker], id: Int) -> Bool {
     and leader.mind.plan is not :wait(_)
 }
 
+// Whether anyone in this walker's party is past the curb that they started from. The curbs are
+// written out here, so that a slip in `depth` can't move them.
+pub spec fn is_past_the_curb(walkers: [Walker], id: Int) -> Bool {
+  any other, walker in walkers {
+    are_together(walkers, id, other)
+      and if walker.home == :north { walker.position().y > 3.0 } else { walker.position().y < 15.0 }
+  }
+}
+
 // Whoever is followed is calm, is from the same curb, and follows nobody.
 pub spec fn have_calm_leaders(walkers: [Walker]) -> Bool {
   every walker in walkers {

@@ -3,8 +3,9 @@ import ./award { Award }
 import ./conflict { Conflict, are_real }
 import ./mind { keeps_to_the_plan, listening_left }
 import ./party {
-  are_together, has_set_out, have_calm_leaders, is_gathering, is_waiting, keeps_parties_whole,
-  leader_if_joined, leader_of, line_up, may_join, members_with, nobody_sets_out,
+  are_together, has_set_out, have_calm_leaders, is_gathering, is_past_the_curb, is_waiting,
+  keeps_parties_whole, leader_if_joined, leader_of, line_up, may_join, members_with,
+  nobody_sets_out,
 }
 import ./road { are_apart, person_at, tick_seconds }
 import ./route { route_along }
@@ -72,7 +73,7 @@ pub spec fn keeps_honks(before: [Walker], after: [Walker]) -> Bool {
 
 // Whether a honk at `target` counts against this walker.
 spec fn counts_against(walkers: [Walker], target: Int, id: Int) -> Bool {
-  are_together(walkers, target, id) and has_set_out(walkers, id)
+  are_together(walkers, target, id) and is_past_the_curb(walkers, id)
 }
 
 // A walker has been honked at just when they already had been, or one of these conflicts counts.
@@ -236,6 +237,11 @@ pub fn Street.tick(edit self, demand: Demand) {
   claim are_real(@traffic.conflicts, old @traffic.riders, seen)
   claim records_honks(old @walkers, @walkers, @traffic.conflicts)
   claim every id, walker in old @walkers { scores_fairly(walker, @walkers[id]) }
+
+  // Nobody loses the quiet bonus while their whole party is on its own pavement.
+  claim every id, walker in old @walkers {
+    is_past_the_curb(old @walkers, id) or @walkers[id].was_honked_at == walker.was_honked_at
+  }
 
   @traffic = @traffic.advanced(@sightings(), demand)
   @hear_horns()
