@@ -27,7 +27,7 @@ The spec doesn't settle these. The figures are from 300 rounds of the plain play
 - The fan in front of a walker shows where riders expect them to go. It turns wide and red when they can't tell.
 - Scooters need room, so don't send too many parties at once. The bus can't swerve at all, and arrows mark its lane.
 - A party that's blocked by one stopped vehicle makes way for another that it's holding up, so it may leave your line for a few steps.
-- A walker scores 10 at the far curb, 10 more if nobody honked at their party, and 5 more for arriving at the stall in their bubble.
+- A walker scores 10 at the far curb, 10 more if nobody honked at their party, and 5 more for arriving at the stall in their bubble. A honk costs nothing until one of the party has stepped off the curb, though it's in the round's count.
 - After nightfall nobody new sets out, and those who have get 45 seconds to finish.
 
 With the keys, ← and → choose someone, H pairs them, G sends them, P pauses and M mutes. Drawing or correcting a route takes a pointer. An address that ends in `?evening=7` starts with that evening's crowd and traffic.
@@ -55,7 +55,7 @@ The proofs are about calls that return, and don't rule out a crash. They cover t
 **Each walker scores once, on reaching the far curb.**
 - Proved: a walker has an award exactly when they're at or past the far curb. No tick, route, pairing or newcomer changes an award or removes a walker.
 - Proved: the score is 10 for each walker who's across, 10 more if they hadn't been honked at when they arrived, and 5 more if they arrived within 2.2 meters of their stall, along the street.
-- Proved: a honk counts against everyone in the walker's party if it has set out, and against nobody else. It counts even if the horn was already sounding for someone else, and nothing takes it back.
+- Proved: a honk costs nothing while the walker's whole party is on the pavement that it started from, going by where they stood when the rider reacted. Once any of them is past that curb it counts against them all, and against nobody else. It counts even if the horn was already sounding, and nothing takes it back.
 
 **Nervous walkers freeze or bolt unless they're paired with calm ones.**
 - Proved: two parties are joined exactly when both are waiting on the same curb, and one of them has a calm leader with enough hands. A refusal changes nothing.

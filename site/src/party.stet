@@ -100,6 +100,12 @@ pub fn is_waiting(walkers: [Walker], id: Int) -> Bool {
   walkers[leader_of(walkers, id)].mind.plan is :wait(_)
 }
 
+pub fn has_stepped_off(walkers: [Walker], id: Int) -> Bool {
+  claim result == is_past_the_curb(walkers, id)
+
+  members_with(walkers, id).any(member => walkers[member].depth() > 0.0)
+}
+
 pub type Refusal = already_together | already_crossing | other_curb | nobody_calm | too_many
 
 // Says who would lead if one walker's party joined another's, or fails with why they can't.

@@ -3,7 +3,7 @@ import ./award { Award }
 import ./conflict { Conflict, are_real }
 import ./mind { keeps_to_the_plan, listening_left }
 import ./party {
-  are_together, has_set_out, have_calm_leaders, is_gathering, is_past_the_curb, is_waiting,
+  are_together, has_set_out, has_stepped_off, have_calm_leaders, is_gathering, is_past_the_curb,
   keeps_parties_whole, leader_if_joined, leader_of, line_up, may_join, members_with,
   nobody_sets_out,
 }
@@ -261,7 +261,7 @@ fn Street.hear_horns(edit self) {
   for conflict in copy @traffic.conflicts { @rattle(conflict.walker) }
 }
 
-// A honk at one walker spoils the quiet of their whole party, once it's been sent.
+// A honk at one walker spoils the quiet of their whole party, once any of them is past the curb.
 fn Street.rattle(edit self, id: Int) {
   claim only_honks_differ(old @walkers, @walkers)
   claim every other, walker in old @walkers {
@@ -269,7 +269,7 @@ fn Street.rattle(edit self, id: Int) {
       == (walker.was_honked_at or counts_against(old @walkers, id, other))
   }
 
-  if is_waiting(@walkers, id) { return }
+  if not has_stepped_off(@walkers, id) { return }
   for member in members_with(@walkers, id) { @walkers[member].was_honked_at = true }
 }
 

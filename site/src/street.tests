@@ -112,12 +112,15 @@ test "even a correction to the same route makes riders doubt a walker" {
   expect street.sightings()[0].doubt > 0.5
 }
 
-test "a honk counts against a whole party, but not before it's been sent" {
+test "a honk counts against a whole party, but not before one of them is past the curb" {
   var street = street_with([:calm, :freezer, :calm])
   street.join(1, 0)
   street.rattle(1)
-  expect not street.walkers.any(walker => walker.was_honked_at)
   street.send(0, [])
+  street.walkers[0].step_to(Vector { x: 10.0, y: 3.0 })
+  street.rattle(1)
+  expect not street.walkers.any(walker => walker.was_honked_at)
+  street.walkers[0].step_to(Vector { x: 10.0, y: 3.01 })
   street.rattle(1)
   expect street.walkers.map(walker => walker.was_honked_at) == [true, true, false]
 }
