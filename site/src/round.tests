@@ -122,3 +122,30 @@ test "a honk at a party that's still on its own pavement is counted, and costs n
   expect horn_ticks.first() == 214 and horn_ticks.last() == 226 and exposure.honks.size == 1
   expect [1, 3, 5].map(id => round.street.walkers[id].points()) == [20, 20, 20]
 }
+
+// Plays a round plainly. Returns its score, the tick of each honk, and the tick in which this
+// walker lost the quiet bonus.
+fn played_plainly(evening: Int, id: Int) -> (Int, List<Int>, Int?) {
+  var round = Round(evening), exposure = Exposure(), honk_ticks = List<Int>(), loss: Int? = none
+  while not round.is_over() {
+    autoplay.play(edit round)
+    round.tick()
+    exposure.record(round.street, round.ticks)
+    honk_ticks.grow_by(exposure.honks.size - honk_ticks.size, round.ticks)
+    if loss is none and round.street.walkers.get(id)?.was_honked_at == true { loss = round.ticks }
+  }
+
+  (round.street.score(), honk_ticks, loss)
+}
+
+test "a horn that's already sounding sounds afresh when it costs a party its bonus" {
+  (score, honk_ticks, loss) = played_plainly(2, 0)
+  expect loss == 409 and honk_ticks.count(tick => tick == 409) == 1
+  expect score == 915 and honk_ticks.size == 31
+}
+
+test "a horn that began for someone on the pavement sounds afresh once they're in the road" {
+  (score, honk_ticks, loss) = played_plainly(7, 21)
+  expect loss == 1230 and honk_ticks.filter(tick => 1227 <= tick <= 1230) == [1227, 1230]
+  expect score == 815 and honk_ticks.size == 48
+}
