@@ -43,6 +43,22 @@ fn expect_fair_honks(street: Street, seen: [Sighting]) {
   }
 }
 
+// A honk is a horn that starts, or else one that takes the bonus from a party for which none does.
+fn expect_losses_heard(before: [Walker], street: Street) {
+  party = List.filled_by(street.walkers.size, id => leader_of(street.walkers, id))
+  var expected = street.traffic.conflicts
+    .filter(conflict => conflict.rider.horn == 0)
+    .map(conflict => party[conflict.walker])
+  for id, walker in before {
+    if walker.award is none and not walker.was_honked_at and street.walkers[id].was_honked_at {
+      expect members_with(before, id).any(member => before[member].depth() > 0.0)
+      if not expected.has(party[id]) { expected.push(party[id]) }
+    }
+  }
+
+  expect street.traffic.honks().map(honk => party[honk.walker]).sorted() == expected.sorted()
+}
+
 test "however a round is played, all who set out walk across, and the nervous panic only if alone" {
   set_time_limit(180s)
   seed = each(0..12)
@@ -50,10 +66,11 @@ test "however a round is played, all who set out walk across, and the nervous pa
   while not round.is_over() {
     play(edit round)
     if not round.is_night() and rng.chance(0.06) { meddle(edit round, edit rng) }
-    seen = round.street.sightings()
+    (before, seen) = (round.street.walkers, round.street.sightings())
     round.tick()
     expect_nobody_hurt(round.street)
     expect_fair_honks(round.street, seen)
+    expect_losses_heard(before, round.street)
     for id, walker in round.street.walkers {
       expect walker.velocity().length() < 4.01
       expect not (walker.is_on_road() and is_waiting(round.street.walkers, id))

@@ -1,6 +1,7 @@
 // The walkers and the traffic together. The game's rules are claimed here, and again in round.stet.
 import ./award { Award }
 import ./conflict { Conflict, are_real }
+import ./honk { adds_no_needless_honk, every_loss_is_heard }
 import ./mind { keeps_to_the_plan, listening_left }
 import ./party {
   are_together, has_set_out, has_stepped_off, have_calm_leaders, is_gathering, is_past_the_curb,
@@ -242,6 +243,10 @@ pub fn Street.tick(edit self, demand: Demand) {
   claim every id, walker in old @walkers {
     is_past_the_curb(old @walkers, id) or @walkers[id].was_honked_at == walker.was_honked_at
   }
+
+  // Whoever does lose it hears a new honk, and a horn doesn't sound afresh for any other reason.
+  claim every_loss_is_heard(old @walkers, @walkers, @traffic.honks())
+  claim adds_no_needless_honk(old @walkers, @walkers, @traffic.conflicts, @traffic.honks())
 
   @traffic = @traffic.advanced(@sightings(), demand)
   @hear_horns()
