@@ -56,6 +56,7 @@ The proofs are about calls that return, and don't rule out a crash. They cover t
 - Proved: a walker has an award exactly when they're at or past the far curb. No tick, route, pairing or newcomer changes an award or removes a walker.
 - Proved: the score is 10 for each walker who's across, 10 more if they hadn't been honked at when they arrived, and 5 more if they arrived within 2.2 meters of their stall, along the street.
 - Proved: a honk costs nothing while the walker's whole party is on the pavement that it started from, going by where they stood when the rider reacted. Once any of them is past that curb it counts against them all, and against nobody else. It counts even if the horn was already sounding, and nothing takes it back.
+- Proved: nobody loses the quiet bonus without a new honk at their party in that tick. Each horn that starts is one honk. If none starts for the party, exactly one of the horns that cost them the bonus sounds afresh, and a horn sounds afresh for no other reason.
 
 **Nervous walkers freeze or bolt unless they're paired with calm ones.**
 - Proved: two parties are joined exactly when both are waiting on the same curb, and one of them has a calm leader with enough hands. A refusal changes nothing.
@@ -73,7 +74,7 @@ It's all in site/src.
 
 | Files | What they hold |
 |-|-|
-| street | The walkers and the traffic together, with the main claims |
+| street, honk | The walkers and the traffic together, with the main claims, and which horns are heard |
 | trail, steering, rider, conflict, traffic | What riders see, choose and do. None of them imports a walker or a route |
 | mind, walker, party, route, award, crowd | The people |
 | road, round, exposure | The measurements, the clock, and what the picture is made from |

@@ -137,8 +137,8 @@ test "a rider who honks is shown honking" {
   set_time_limit(120s)
   var round = Round(2)
   round.send(4, [bolter + Vector { y: 3.0 }])
-  while round.street.traffic.honks().is_empty() { round.tick() }
-  (id, honked_at) = (round.street.traffic.honks()[0].rider.id, round.ticks)
+  while round.street.honks.is_empty() { round.tick() }
+  (id, honked_at) = (round.street.honks[0].rider.id, round.ticks)
 
   // The label is over the place where the rider has got to half a second later.
   for _ in 0..15 { round.tick() }

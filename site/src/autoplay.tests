@@ -56,7 +56,7 @@ fn expect_losses_heard(before: [Walker], street: Street) {
     }
   }
 
-  expect street.traffic.honks().map(honk => party[honk.walker]).sorted() == expected.sorted()
+  expect street.honks.map(honk => party[honk.walker]).sorted() == expected.sorted()
 }
 
 test "however a round is played, all who set out walk across, and the nervous panic only if alone" {

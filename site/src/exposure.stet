@@ -25,7 +25,7 @@ pub type Exposure {
 pub fn Exposure.new() -> Exposure { Exposure {} }
 
 pub fn Exposure.record(edit self, street: Street, tick: Int) {
-  for honk in street.traffic.honks() { @honks.push(honk.rider.position) }
+  for honk in street.honks { @honks.push(honk.rider.position) }
   if tick % ticks_between_samples != 0 { return }
   for rider in street.traffic.riders {
     if not (-1.0 < rider.position.x < street_length + 1.0) { continue }

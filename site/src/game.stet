@@ -98,7 +98,7 @@ fn tick_round() {
   were_across = @round.street.awards().size
   @round.tick()
   for arrival in were_across..@round.street.awards().size { sound.chime(arrival) }
-  for honk in @round.street.traffic.honks() { sound.honk(honk.rider) }
+  for honk in @round.street.honks { sound.honk(honk.rider) }
   @exposure.record(@round.street, @round.ticks)
   if @round.is_night() { @chosen = none }
   if @round.is_over() { finish() }

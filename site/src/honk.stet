@@ -1,6 +1,6 @@
 // Which of a tick's conflicts are honks: the ones that are heard, counted and left in the picture.
 import ./conflict { Conflict }
-import ./party { are_together }
+import ./party { are_together, has_stepped_off, is_past_the_curb, leader_of, members_with }
 import ./walker { Walker }
 
 // Whether this walker had the quiet bonus still to win, and has now lost it.
@@ -38,4 +38,50 @@ pub spec fn adds_no_needless_honk(
         })
         and every j in 0..i { not are_together(before, honks[j].walker, honks[i].walker) }
     }
+}
+
+// Whether a honk at this walker would cost the bonus to someone who isn't yet across.
+spec fn would_cost(walkers: [Walker], target: Int) -> Bool {
+  any id, walker in walkers {
+    are_together(walkers, target, id)
+      and is_past_the_curb(walkers, id)
+      and walker.award is none
+      and not walker.was_honked_at
+  }
+}
+
+fn has_bonus_at_stake(walkers: [Walker], id: Int) -> Bool {
+  claim result == would_cost(walkers, id)
+
+  has_stepped_off(walkers, id) and members_with(walkers, id).any(member => {
+    walkers[member].award is none and not walkers[member].was_honked_at
+  })
+}
+
+// `walkers` are as they were when the riders reacted.
+pub fn honks_among(conflicts: [Conflict], walkers: [Walker]) -> List<Conflict> {
+  spec starting = conflicts.filter(conflict => conflict.rider.horn == 0)
+  claim result.size >= starting.size and identical(result[..starting.size], starting)
+  claim every conflict in conflicts {
+    if would_cost(walkers, conflict.walker) {
+      any honk in result { are_together(walkers, honk.walker, conflict.walker) }
+    }
+  }
+
+  claim every i in starting.size..result.size {
+    (any conflict in conflicts { identical(conflict, result[i]) })
+      and would_cost(walkers, result[i].walker)
+      and every j in 0..i {
+        not are_together(walkers, result[j].walker, result[i].walker)
+      }
+  }
+
+  var honks = conflicts.filter(conflict => conflict.rider.horn == 0)
+  for conflict in conflicts {
+    party = leader_of(walkers, conflict.walker)
+    is_heard = honks.any(honk => leader_of(walkers, honk.walker) == party)
+    if not is_heard and has_bonus_at_stake(walkers, conflict.walker) { honks.push(conflict) }
+  }
+
+  honks
 }

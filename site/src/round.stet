@@ -1,6 +1,7 @@
 // One evening on the street: its clock, who turns up when, and how it ends.
 import random { Rng }
 import ./crowd { newcomer }
+import ./honk { every_loss_is_heard }
 import ./party {
   are_together, has_set_out, is_waiting, keeps_parties_whole, leader_of, may_join, nobody_sets_out,
 }
@@ -115,6 +116,7 @@ spec fn adds_at_most_a_newcomer(before: [Walker], present: [Walker]) -> Bool {
 pub fn Round.tick(edit self) {
   claim @ticks == old @ticks + 1
   claim every id, walker in old @street.walkers { carries_on(walker, @street.walkers[id]) }
+  claim every_loss_is_heard(old @street.walkers, @street.walkers, @street.honks)
 
   // The traffic is worked out from itself, the clock and the trails of those present, and no more.
   claim any present: List<Walker> {

@@ -11,7 +11,7 @@ test "left alone, the curbs fill up and the round ends at two minutes with no sc
       if rider.vehicle == :bus { buses.add(rider.id) }
     }
 
-    expect round.street.traffic.honks().is_empty()
+    expect round.street.honks.is_empty()
   }
 
   expect round.ticks == 3600 and round.street.score() == 0 and buses.size == 4

@@ -1,7 +1,7 @@
 // The walkers and the traffic together. The game's rules are claimed here, and again in round.stet.
 import ./award { Award }
 import ./conflict { Conflict, are_real }
-import ./honk { adds_no_needless_honk, every_loss_is_heard }
+import ./honk { adds_no_needless_honk, every_loss_is_heard, honks_among }
 import ./mind { keeps_to_the_plan, listening_left }
 import ./party {
   are_together, has_set_out, has_stepped_off, have_calm_leaders, is_gathering, is_past_the_curb,
@@ -20,7 +20,12 @@ const fear_of_the_road = 0.13
 const fear_of_a_vehicle = 0.07
 const fright_distance = 2.5
 
-pub type Street { pub readonly walkers: List<Walker> = [], pub readonly traffic: Traffic }
+// `honks` has those of the latest tick.
+pub type Street {
+  pub readonly walkers: List<Walker> = [],
+  pub readonly traffic: Traffic,
+  pub readonly honks: List<Conflict> = [],
+}
   // Nobody is hurt: no vehicle ever touches a walker.
   claim every rider in @traffic.riders {
     every walker in @walkers { are_apart(rider.body(), person_at(walker.position())) }
@@ -245,10 +250,11 @@ pub fn Street.tick(edit self, demand: Demand) {
   }
 
   // Whoever does lose it hears a new honk, and a horn doesn't sound afresh for any other reason.
-  claim every_loss_is_heard(old @walkers, @walkers, @traffic.honks())
-  claim adds_no_needless_honk(old @walkers, @walkers, @traffic.conflicts, @traffic.honks())
+  claim every_loss_is_heard(old @walkers, @walkers, @honks)
+  claim adds_no_needless_honk(old @walkers, @walkers, @traffic.conflicts, @honks)
 
   @traffic = @traffic.advanced(@sightings(), demand)
+  @honks = honks_among(@traffic.conflicts, @walkers)
   @hear_horns()
   @walk_everyone()
 }

@@ -30,7 +30,7 @@ fn honks_at(tempers: [Temper], ticks_between_corrections: Int = 9999) -> Int {
       if street.walkers.all(walker => walker.award is not none) { break }
       if tick % ticks_between_corrections == 0 { street.send(0, []) }
       street.tick(rush)
-      honks += street.traffic.honks().size
+      honks += street.honks.size
     }
 
     expect street.walkers.all(walker => walker.award is not none)
@@ -141,6 +141,33 @@ test "a horn that's still sounding for one walker counts against the next one th
   for (x, y) in [(9.3, 12.0), (9.3, 9.0), (20.0, 13.0)] { street.welcome(crossing_at(x, y)) }
   run(edit street, 12, demand: Demand { scooters: 0.0 })
   expect street.walkers.map(walker => walker.points()) == [10, 10, 20]
+}
+
+// Two scooters whose horns are this far from dying away, each with one of a pair at its bumper.
+fn pair_between_scooters(horns: (Int, Int)) -> Street {
+  var street = Street(1)
+  street.traffic.admit(Rider { ..scooter_at(5.0, 11.0), speed: 0.0, horn: horns.0 }, [])
+  street.traffic.admit(Rider { ..scooter_at(9.0, 11.0, id: 1), speed: 0.0, horn: horns.1 }, [])
+  for x in [6.4, 10.4] { street.welcome(crossing_at(x, 11.0)) }
+  street.walkers[1].mind.follow(0, 4.0)
+  street
+}
+
+test "of two horns at a party, one sounds afresh if neither starts, and then no more" {
+  (horns, heard) = each(((9, 9), 1), ((9, 0), 1), ((0, 9), 1), ((0, 0), 2))
+  var street = pair_between_scooters(horns)
+  street.tick(Demand { scooters: 0.0 })
+  expect street.honks.size == heard and street.walkers.all(walker => walker.was_honked_at)
+  street.tick(Demand { scooters: 0.0 })
+  expect street.traffic.conflicts.size == 2 and street.honks.is_empty()
+}
+
+test "a horn that goes on at someone who's already across doesn't sound afresh" {
+  var street = Street(1)
+  street.traffic.admit(Rider { ..scooter_at(5.0, 14.6), speed: 0.0, horn: 9 }, [])
+  street.welcome(crossing_at(6.4, 15.0))
+  street.tick(Demand { scooters: 0.0 })
+  expect street.traffic.conflicts.size == 1 and street.honks.is_empty() and street.score() == 20
 }
 
 test "a correction doesn't win back the quiet bonus" {

@@ -32,11 +32,6 @@ pub type Traffic {
 
 pub fn Traffic.new(seed: Int) -> Traffic { Traffic { rng: random.new(seed) } }
 
-// The horns that began in the latest tick.
-pub fn Traffic.honks(self) -> List<Conflict> {
-  @conflicts.filter(conflict => conflict.rider.horn == 0)
-}
-
 pub fn Traffic.bus_to_watch(self, flow: Flow) -> Rider? {
   @riders.first_where(rider => rider.flow == flow and rider.is_bus_to_watch())
 }

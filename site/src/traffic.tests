@@ -2,12 +2,16 @@ import ./helpers { scooter_at, seen_at }
 
 const nobody_new = Demand { scooters: 0.0 }
 
+fn horns_begun(traffic: Traffic) -> List<Conflict> {
+  traffic.conflicts.filter(conflict => conflict.rider.horn == 0)
+}
+
 // Returns how many horns began.
 fn run(edit traffic: Traffic, ticks: Int, walkers: [Sighting], demand: Demand = nobody_new) -> Int {
   var honks = 0
   for _ in 0..ticks {
     traffic = traffic.advanced(walkers, demand)
-    honks += traffic.honks().size
+    honks += horns_begun(traffic).size
   }
 
   honks
@@ -59,6 +63,6 @@ test "someone who's just ahead is honked at, by any vehicle at any speed, and no
   behind = seen_at(16.0 - sign * (nose + 0.62), y)
   ahead = seen_at(16.0 + sign * (nose + 0.62), y + each(-0.5, 0.0, 0.5), speed: each(0.0, 3.0))
   traffic = with_only(rider).advanced([behind, ahead, seen_at(16.0, y + 1.5)], nobody_new)
-  expect traffic.honks().map(honk => honk.walker) == [1]
+  expect horns_begun(traffic).map(honk => honk.walker) == [1]
   expect traffic.riders[0].horn > 0 and traffic.riders[0].is_braking
 }
