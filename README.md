@@ -8,17 +8,6 @@ It's written in Stet, whose pages are experimental. It has only been tried in Ch
     stet prove --thorough
     stet test --thorough --scripts    # needs Chromium
 
-## Questions for the owner
-
-The spec doesn't settle these. The figures are from 300 rounds of the plain play that runs behind the title.
-
-1. **Should the keys do all that a pointer can?** They can't draw or correct a route, or pick a partner: H takes the nearest, and G heads for the party's first stall. The alternative is a cursor that the arrows move.
-2. **Should a horn sound afresh for each party?** One that's still going for someone else costs a party its quiet bonus, with a "beep!" on show but no new sound, spark or honk in the count. That's how 6% of the parties that lose the bonus lose it.
-3. **Should a honk count against everyone who's in the way?** It counts against one walker's party in each tick. So about 1 in 2,500 quiet walkers was at a bumper, and was spared because someone else was too.
-4. **Should a honk count before a party has left the pavement?** It counts once they've been sent, and 3% of those that lose the bonus lose it there. Riders also honk at someone who hurries toward the curb to join a party. That costs no points while the party waits, but is in the count.
-5. **Should a leader wait for a follower who's cut off?** They don't, and once they're across, the follower can't be corrected.
-6. **Is walking up to a vehicle's side a conflict?** It isn't: the walker waits, and the rider neither brakes nor honks. In a pile-up, that wait can be over half a minute.
-
 ## Playing
 
 - **Drag someone into the road** to start them across. They follow your line, and then go straight on.
@@ -30,7 +19,16 @@ The spec doesn't settle these. The figures are from 300 rounds of the plain play
 - A walker scores 10 at the far curb, 10 more if nobody honked at their party, and 5 more for arriving at the stall in their bubble. A honk costs nothing until one of the party has stepped off the curb, though it's in the round's count.
 - After nightfall nobody new sets out, and those who have get 45 seconds to finish.
 
-With the keys, ← and → choose someone, H pairs them, G sends them, P pauses and M mutes. Drawing or correcting a route takes a pointer. An address that ends in `?evening=7` starts with that evening's crowd and traffic.
+With the keys, ← and → choose someone, H pairs them, G sends them, P pauses and M mutes. An address that ends in `?evening=7` starts with that evening's crowd and traffic.
+
+### Limits
+
+- The keys don't draw or correct a route, or pick a partner. H takes the nearest, and G heads for the party's first stall.
+- A horn counts against one party in each tick, even if another is in the way too.
+- A leader doesn't wait for a follower who's cut off. Once the leader is across, the follower can't be corrected.
+- Walking up to a vehicle's side isn't a conflict. The walker waits, and the rider neither brakes nor honks. In a pile-up, that wait can be over half a minute.
+- In a heavy jam an announced bus may not come.
+- Walkers don't block each other.
 
 ## The rules, and what's proved
 
