@@ -48,6 +48,32 @@ test "nervous people who hold a calm hand cross quietly, and each of them scores
   expect figures(tab) == ["70", "3", "3", "1:42"]
 }
 
+// Finds the green lettering in the road by the bakery, and groups the spots that nearly touch.
+fn green_figures(tab: test_tabs.BrowserTab) -> List<List<Vector>> {
+  var groups = List<List<Vector>>()
+  for i in 0..50 * 25 {
+    spot = Vector { x: 14.0 + 0.08 * F64(i % 50), y: 12.7 + 0.08 * F64(i / 50) }
+    color = pages.color_at(tab, spot)
+    if color.g < 170 or color.g < color.r + 50 { continue }
+    touched = groups.filter(group => group.any(other => other.distance_to(spot) < 0.26))
+    groups.retain(group => not touched.has(group))
+    groups.push(touched.flat_map(group => group) + [spot])
+  }
+
+  groups
+}
+
+test "a party's points float apart as it arrives, on a wide or a tall screen" {
+  set_time_limit(180s)
+  tab = start_evening(width: each(1280, 390))
+  drag_between(tab, freezer, calm)
+  drag_between(tab, bolter, calm)
+  drag_between(tab, calm, bakery)
+  wait(14s)
+  expect test_tabs.becomes_true(4s, () => figures(tab)[0] == "70")
+  expect green_figures(tab).size == 3
+}
+
 test "a nervous person who's sent alone panics, is honked at, and still arrives" {
   set_time_limit(120s)
   tab = start_evening()
