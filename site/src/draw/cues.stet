@@ -1,7 +1,7 @@
 // Signs of what people are thinking: what riders expect, who's startled, and who wants what.
 import browser
 import ../rider { Flow, Rider, Vehicle }
-import ../road { road_width, street_length }
+import ../road { street_length }
 import ../round { Round }
 import ../steering { is_startled_by }
 import ../street { Street }
@@ -87,12 +87,9 @@ fn paint_horn(brush: Brush, rider: Rider, at: Vector, seconds: F64) {
 }
 
 fn paint_thought(brush: Brush, walker: Walker, at: Vector) {
+  if walker.award is not none { return }
   behind = at - Vector { y: walker.home.forward * 0.85 }
-  if walker.award is some(award) {
-    beyond = walker.depth() - road_width
-    color = if award.is_quiet { "#8dffd9" } else { "#f4ecdf" }
-    brush.faded(2.4 - beyond, () => brush.write("+{walker.points()}", behind, 0.42, color))
-  } else if walker.mind.mood.is_panic {
+  if walker.mind.mood.is_panic {
     words = if walker.mind.mood == :frozen { "I can't!" } else { "Run!" }
     brush.tag(words, behind, color_of(walker.mind.temper))
   } else if walker.errand is some(stall) {

@@ -6,6 +6,7 @@ import ./brush { Brush }
 import ./cues { paint_ground_cues, paint_overhead_cues }
 import ./people { paint_people }
 import ./plans { paint_drag, paint_routes, paint_suggestion, ring_party }
+import ./points { paint_points }
 import ./scenery { paint_canopy, paint_scenery }
 import ./vehicles { paint_vehicles }
 
@@ -20,5 +21,6 @@ pub fn paint_scene(brush: Brush, round: Round, held: Drag?, chosen: Int?, lag: F
   paint_people(brush, round.street.walkers, seconds, lag)
   paint_canopy(brush, round.dusk())
   paint_overhead_cues(brush, round.street, seconds, lag)
+  paint_points(brush, round.street.walkers, lag)
   if held is none and chosen is none { paint_suggestion(brush, round, seconds) }
 }
