@@ -55,7 +55,7 @@ fn green_figures(tab: test_tabs.BrowserTab) -> List<List<Vector>> {
     spot = Vector { x: 14.0 + 0.08 * F64(i % 50), y: 12.7 + 0.08 * F64(i / 50) }
     color = pages.color_at(tab, spot)
     if color.g < 170 or color.g < color.r + 50 { continue }
-    touched = groups.filter(group => group.any(other => other.distance_to(spot) < 0.26))
+    touched = groups.filter(group => group.any(other => other.distance_to(spot) < 0.33))
     groups.retain(group => not touched.has(group))
     groups.push(touched.flat_map(group => group) + [spot])
   }
