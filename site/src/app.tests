@@ -133,6 +133,26 @@ test "the scoreboard and its buttons fit on a narrow phone" {
   expect not tab.overflows_horizontally(css("html"))
 }
 
+fn clock(tab: test_tabs.BrowserTab) -> Text {
+  "{tab.texts(css(".figures dt"))[3]} {figures(tab)[3]}"
+}
+
+test "after nightfall the clock counts down the time to finish, and fits a narrow phone" {
+  set_time_limit(180s)
+  tab = start_evening(width: 320, height: 568)
+  wait(117s)
+  drag_between(tab, calm, calm + Vector { y: 3.0 })
+  expect clock(tab) == "Daylight 0:03"
+  wait(5s)
+  expect clock(tab) == "To finish 0:43"
+  expect not tab.overflows_horizontally(css("html"))
+  labels = tab.bounding_boxes(css(".figures dt"))
+  expect labels.all(label => label.height == labels[0].height)
+  wait(10s)
+  expect hint(tab).starts_with("Evening no. 2.")
+  expect figures(tab)[1] == "1" and clock(tab) == "Daylight 0:00"
+}
+
 test "pausing stops the clock" {
   tab = start_evening()
   tab.click("Pause")
