@@ -59,8 +59,18 @@ pub fn Round.new(seed: Int) -> Round {
 fn dusk_at(ticks: Int) -> F64 { min(F64(ticks) / F64(round_ticks), 1.0) }
 
 pub fn Round.dusk(self) -> F64 { dusk_at(@ticks) }
-pub fn Round.seconds_left(self) -> Int { max(round_ticks - @ticks, 0).ceil_div(ticks_a_second) }
 pub fn Round.is_night(self) -> Bool { @ticks >= round_ticks }
+
+pub fn Round.seconds_left(self) -> Int {
+  // The clock is at zero only when the round is over.
+  claim (result == 0) == @is_over()
+
+  // Until then it counts down to nightfall, and then to 45 seconds after it, rounding up.
+  spec deadline = if @ticks < 120 * 30 { 120 * 30 } else { 165 * 30 }
+  claim @is_over() or (result - 1) * 30 < deadline - @ticks <= result * 30
+
+  max(round_ticks - @ticks, 0).ceil_div(ticks_a_second)
+}
 
 pub fn Round.is_over(self) -> Bool {
   is_anyone_out = @street.walkers.any(walker => {
