@@ -43,13 +43,14 @@ view Page() {
 view Scoreboard() {
   live awards = game.round.street.awards()
   live seconds = game.round.seconds_left()
+  live clock = if game.round.is_night() and @seconds > 0 { "To finish" } else { "Daylight" }
 
   <h1>"Walk Slowly, " <em>"Keep Going"</em></h1>
   <dl class="figures">
     <div><dt>"Score"</dt><dd>{game.round.street.score()}</dd></div>
     <div><dt>"Across"</dt><dd>{@awards.size}</dd></div>
     <div><dt>"Quietly"</dt><dd>{@awards.count(award => award.is_quiet)}</dd></div>
-    <div><dt>"Daylight"</dt><dd>"{@seconds / 60}:{(@seconds % 60).zero_pad(2)}"</dd></div>
+    <div><dt>{@clock}</dt><dd>"{@seconds / 60}:{(@seconds % 60).zero_pad(2)}"</dd></div>
   </dl>
   <button
     class="ghost icon"

@@ -69,7 +69,9 @@ pub fn Round.seconds_left(self) -> Int {
   spec deadline = if @ticks < 120 * 30 { 120 * 30 } else { 165 * 30 }
   claim @is_over() or (result - 1) * 30 < deadline - @ticks <= result * 30
 
-  max(round_ticks - @ticks, 0).ceil_div(ticks_a_second)
+  if @is_over() { return 0 }
+  end = if @is_night() { round_ticks + overtime_ticks } else { round_ticks }
+  (end - @ticks).ceil_div(ticks_a_second)
 }
 
 pub fn Round.is_over(self) -> Bool {
