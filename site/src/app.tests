@@ -162,6 +162,36 @@ test "pausing stops the clock" {
   expect figures(tab)[3] == "1:59"
 }
 
+// Whether all of something is in the part of its card that shows, and clear of the card's button.
+fn is_in_view(tab: test_tabs.BrowserTab, target: Str, card: Str) -> Bool {
+  (box, frame) = (tab.bounding_box(css("{card} {target}")), tab.bounding_box(css(card)))
+  box.y >= max(frame.y, 0.0) and box.y + box.height <= tab.bounding_box(css("{card} button")).y
+}
+
+test "on a low screen the pause card opens at its top, and P or Enter resumes" {
+  tab = start_evening(width: 800, height: 360)
+  tab.press("p")
+  wait(2s)
+  expect is_in_view(tab, "h2", ".pause-card") and is_in_view(tab, "li:first-child", ".pause-card")
+  tab.press(each("p", "enter"))
+  expect not tab.is_visible("Paused")
+  wait(1s)
+  expect figures(tab)[3] == "1:59"
+}
+
+test "P both pauses and resumes, once for each press, however long it's held" {
+  tab = start_evening()
+  for is_paused in [true, false, true, false] {
+    tab.key_down("p")
+    for _ in 0..3 {
+      expect tab.is_visible("Paused") == is_paused
+      tab.key_repeat("p")
+    }
+
+    tab.key_up("p")
+  }
+}
+
 test "walkers and scooters are drawn where the rules have them" {
   tab = open_tab("/?evening=2")
   tab.click("Step off the curb")
