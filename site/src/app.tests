@@ -179,6 +179,22 @@ test "on a low screen the pause card opens at its top, and P or Enter resumes" {
   expect figures(tab)[3] == "1:59"
 }
 
+test "on any screen, each card opens at its top with its button in view and ready for Enter" {
+  set_time_limit(120s)
+  (width, height) = each((800, 360), (568, 320), (320, 480), (390, 800), (1280, 560))
+  tab = test_tabs.open_blank_tab()
+  tab.resize(width, height)
+  tab.visit("/")
+  for (card, title) in [(".title-card", "h1"), (".pause-card", "h2")] {
+    wait(500ms)
+    button = tab.bounding_box(css("{card} button"))
+    expect is_in_view(tab, title, card) and button.y + button.height <= F64(height)
+    tab.press("enter")
+    expect not tab.is_visible(css(card))
+    tab.press("p")
+  }
+}
+
 test "P both pauses and resumes, once for each press, however long it's held" {
   tab = start_evening()
   for is_paused in [true, false, true, false] {
