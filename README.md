@@ -19,7 +19,7 @@ It's written in Stet, whose pages are experimental. It has only been tried in Ch
 - A walker scores 10 at the far curb, 10 more if nobody honked at their party, and 5 more for arriving at the stall in their bubble. A honk costs nothing until one of the party has stepped off the curb, though it's in the round's count. Each walker's points float behind them as they arrive, and move back if they'd touch someone else's.
 - After nightfall nobody new sets out, and those who have get 45 seconds to finish. The clock counts those down as "To finish".
 
-With the keys, ← and → choose someone, H pairs them, G sends them, P pauses and M mutes. An address that ends in `?evening=7` starts with that evening's crowd and traffic.
+With the keys, ← and → choose someone, H pairs them, G sends them, P pauses and resumes, and M mutes. An address that ends in `?evening=7` starts with that evening's crowd and traffic.
 
 ### Limits
 

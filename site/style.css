@@ -104,6 +104,14 @@ h1 em { color: #ffc53d; }
 .pause-card > * { margin: 0; }
 .pause-card { background: #12101c; }
 
+/* A card's button has the focus. It stays in view, or the browser would scroll down to it.
+   The shadow hides the text that scrolls behind it. */
+.title-card .primary, .pause-card .primary {
+  position: sticky;
+  bottom: 0;
+  box-shadow: 0 1.2rem 0.3rem 1.7rem #12101c;
+}
+
 .how-to { display: grid; gap: 0.8rem; margin: 0; padding: 0; color: #c9c1d4; }
 .how-to li { display: grid; grid-template-columns: 4.2rem 1fr; gap: 0.8rem; align-items: center; margin: 0; }
 .how-to span { display: flex; justify-content: center; }

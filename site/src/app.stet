@@ -1,5 +1,4 @@
 import icons { Icon }
-import widgets/shortcuts
 import widgets/tooltips
 import ./cards { PauseCard, TitleCard }
 import ./ending { Farewell, Photograph }
@@ -9,17 +8,10 @@ import ./sound
 import ./stage { Stage }
 
 view Page() {
-  var listener = shortcuts.Listener()
-
-  fn press(event: KeyEvent) {
-    if game.phase != :playing { return }
-    if @listener.press(event, keyboard.commands) is some(order) { keyboard.obey(order) }
-  }
-
   <main
     class="dark game is-{game.phase.name}"
     class.tall={stage.camera == :tall}
-    on.keydown={press(event)}
+    on.keydown={keyboard.press(event)}
   >
     <header class="bar">
       if game.phase != :title { <Scoreboard/> }

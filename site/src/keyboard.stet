@@ -11,18 +11,30 @@ pub const commands: List<Command<Order>> = [
   Command { id: Order.pair, label: "Hold the nearest free hand", keys: "h" },
   Command { id: Order.send, label: "Go", keys: "g" },
   Command { id: Order.cancel, label: "Call off a drag or a choice", keys: "escape" },
-  Command { id: Order.pause, label: "Pause", keys: "p" },
+  Command { id: Order.pause, label: "Pause or resume", keys: "p" },
   Command { id: Order.mute, label: "Sound on or off", keys: "m" },
 ]
 
-pub fn obey(order: Order) {
+var listener = shortcuts.Listener()
+
+// While the game is paused, only the key that resumes it works.
+pub fn press(event: KeyEvent) {
+  if game.phase is :title | :finished { return }
+  heard = commands.filter(command => game.phase == :playing or command.id == :pause)
+  order = @listener.press(event, heard) else return
+
+  // A held key would flick the pause card open and shut.
+  if not (order == :pause and event.repeat) { obey(order) }
+}
+
+fn obey(order: Order) {
   match order {
     :previous => game.choose(-1)
     :next => game.choose(1)
     :pair => game.pair_chosen()
     :send => game.send_chosen()
     :cancel => game.call_off()
-    :pause => game.pause()
+    :pause => if game.phase == :paused { game.resume() } else { game.pause() }
     :mute => sound.toggle()
   }
 }
