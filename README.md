@@ -62,7 +62,7 @@ The proofs are about calls that return, and don't rule out a crash. They cover t
 - Proved: nobody who's calm, or who has company, ever freezes or bolts. Someone nervous who's crossing alone does, once they're frightened enough.
 - Only tested: that a crossing always frightens them that much, and that a party walks abreast. A vehicle can come between its members, and a bus can leave a follower many meters behind. They stay paired, and hurry after their leader once it has passed.
 
-It's also proved that nobody sets out until they're sent, or after nightfall, and that by day a leader is always given the route that's made from your line, unless they or the walker you dragged is across. A lane has a warning just when a bus has yet to go by in it, or its timetable has one within seven seconds. The clock's seconds are those left until nightfall, and then until 45 seconds after it, rounded up, and are zero just when the round is over. The room that's kept for one walker's floating points never touches another's, though it's only tested that the lettering fits in it. Making a route from a line, when a bus comes and when it has gone by, dragging, the keys, the end of a round, the scoreboard, the drawing and the picture are only tested. No test listens to the sound.
+It's also proved that nobody sets out until they're sent, or after nightfall, and that by day a leader is always given the route that's made from your line, unless they or the walker you dragged is across. A lane has a warning just when a bus has yet to go by in it, or its timetable has one within seven seconds. The clock's seconds are those left until nightfall, and then until 45 seconds after it, rounded up, and are zero just when the round is over. The room that's kept for one walker's floating points never touches another's, though it's only tested that the lettering fits in it. Making a route from a line, when a bus comes and when it has gone by, dragging, the keys, the end of a round, the scoreboard, the drawing and the picture are only tested. No test can listen, so tests check which notes the page gives its speaker: a horn for each honk, a chime for each arrival, and none when it's muted. That the browser turns those notes into sound, in `wake` and `WebAudio` of sound.stet, is left unchecked.
 
 Every streak in the picture is a path that a rider really took, but it's printed as in a darkroom. A flash catches a few parties where the traffic bent most. Streaks that bow round those spots are brightened, and those that would cover them are held back. The thin blue lines are your crossings, and each spark is a honk.
 

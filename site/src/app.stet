@@ -4,8 +4,10 @@ import ./cards { PauseCard, TitleCard }
 import ./ending { Farewell, Photograph }
 import ./game
 import ./keyboard
-import ./sound
+import ./sound { Speaker, WebAudio }
 import ./stage { Stage }
+
+with Speaker = WebAudio {}
 
 view Page() {
   <main

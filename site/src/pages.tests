@@ -8,11 +8,17 @@ pub const freezer = Vector { x: 6.5, y: 2.1 }
 pub const bolter = Vector { x: 10.3, y: 2.1 }
 pub const bakery = Vector { x: 16.0, y: 15.3 }
 
-pub fn start_evening(width: Int = 1280, height: Int = 800) -> BrowserTab {
-  tab = open_tab("/?evening=2")
+// The round has begun, and has yet to have its first tick.
+pub fn open_evening(number: Int, width: Int = 1280, height: Int = 800) -> BrowserTab {
+  tab = open_tab("/?evening={number}")
   tab.resize(width, height)
   tab.set_frame_rate(4)
   tab.click("Step off the curb")
+  tab
+}
+
+pub fn start_evening(width: Int = 1280, height: Int = 800) -> BrowserTab {
+  tab = open_evening(2, width: width, height: height)
   wait(250ms)
   tab
 }
@@ -52,3 +58,11 @@ pub fn hex_at(tab: BrowserTab, point: Vector) -> Text {
 
 pub fn figures(tab: BrowserTab) -> List<Text> { tab.texts(css(".figures dd")) }
 pub fn hint(tab: BrowserTab) -> Text { tab.texts(role(:status)).join("") }
+
+// Sends the six people who are there at the start, each alone.
+pub fn send_everyone(tab: BrowserTab) {
+  for _ in 0..6 {
+    tab.press("right")
+    tab.press("g")
+  }
+}

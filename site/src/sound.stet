@@ -30,19 +30,35 @@ pub fn honk(rider: Rider) {
 
 pub fn chime(arrival: Int) { play(:sine, scale[arrival % scale.size], 0.1, 1.4) }
 
-// `held` is the share of its time for which a note stays at full volume.
 fn play(wave: OscillatorType, frequency: F64, loudness: F64, seconds: F64, held: F64 = 0.02) {
-  context = @audio else return
-  if @is_muted { return }
-  now = context.current_time
-  tone = OscillatorNode(context, frequency: frequency, type: wave)
-  volume = GainNode(context)
-  volume.gain.set_value_at_time(0, now)
-  volume.gain.linear_ramp_to_value_at_time(loudness, now + 0.01)
-  volume.gain.set_value_at_time(loudness, now + seconds * held)
-  volume.gain.exponential_ramp_to_value_at_time(0.0005, now + seconds)
-  tone.connect(volume)
-  volume.connect(context.destination)
-  tone.start(now)
-  tone.stop(now + seconds)
+  if not @is_muted {
+    Speaker.play(Note { wave, frequency, loudness, seconds, held })
+  }
+}
+
+// `held` is the share of its time for which a note stays at full volume.
+pub data Note { wave: OscillatorType, frequency: F64, loudness: F64, seconds: F64, held: F64 }
+
+// A test can't listen, so it puts a speaker of its own here and sees which notes it's given.
+pub port Speaker {
+  play(note: Note)
+}
+
+pub data WebAudio {}
+
+pub WebAudio is Speaker {
+  fn play(self, note: Note) {
+    context = sound.audio else return
+    now = context.current_time
+    tone = OscillatorNode(context, frequency: note.frequency, type: note.wave)
+    volume = GainNode(context)
+    volume.gain.set_value_at_time(0, now)
+    volume.gain.linear_ramp_to_value_at_time(note.loudness, now + 0.01)
+    volume.gain.set_value_at_time(note.loudness, now + note.seconds * note.held)
+    volume.gain.exponential_ramp_to_value_at_time(0.0005, now + note.seconds)
+    tone.connect(volume)
+    volume.connect(context.destination)
+    tone.start(now)
+    tone.stop(now + note.seconds)
+  }
 }
