@@ -20,7 +20,12 @@ pub view TitleCard() {
 }
 
 pub view PauseCard() {
-  <dialog.Dialog class="pause-card" aria-label="Paused" on.close={game.resume()} on.keydown={keyboard.press(event)}>
+  <dialog.Dialog
+    class="pause-card"
+    aria-label="Paused"
+    on.close={game.resume()}
+    on.keydown={keyboard.press(event)}
+  >
     <h2>"Paused"</h2>
     <HowToPlay/>
     <p>

@@ -1,6 +1,7 @@
 // The sparks in the picture.
 import test_tabs { BrowserTab, wait }
-import ./pages { bolter, calm, color_at, drag_between, hint, open_evening }
+import ./autoplay
+import ./pages { bolter, calm, color_at, drag_between, hint, open_evening, send_everyone }
 import ./round { Round }
 import ./vector { Vector }
 
@@ -37,4 +38,34 @@ test "the picture has a spark at the place of each honk, muted or not" {
   for place in places {
     expect has_spark(tab, place) and not has_spark(tab, place + Vector { x: 1.0 })
   }
+}
+
+fn with_everyone_sent(evening: Int) -> Round {
+  var round = Round(evening)
+  for id in 0..6 {
+    round.send(id, autoplay.obvious_stroke(round.street.walkers, id))
+  }
+
+  round
+}
+
+test "a honk from beyond the end of the street is a spark at that edge of the picture" {
+  set_time_limit(180s)
+  [place] = places_of_honks(with_everyone_sent(113)) else panic("there should be one honk")
+  expect not (0.0 < place.x < 32.0)
+
+  tab = open_evening(113)
+  send_everyone(tab)
+  wait(121s)
+  expect hint(tab).starts_with("Evening no. 113. 1 honk.")
+  expect has_spark(tab, Vector { x: if place.x < 16.0 { 0.5 } else { 31.5 }, y: place.y })
+}
+
+test "a spark shows even where a flash has caught someone" {
+  set_time_limit(180s)
+  tab = open_evening(309)
+  send_everyone(tab)
+  wait(121s)
+  expect hint(tab).starts_with("Evening no. 309. 6 honks.")
+  for place in places_of_honks(with_everyone_sent(309)) { expect color_at(tab, place).b > 200 }
 }
