@@ -21,10 +21,14 @@ pub type Exposure {
   pub readonly honks: List<Vector> = [],
   best_moments: Map<Int, Flash> = Map(),
 }
+  // No spark is beyond either end of the picture, or under its frame.
+  claim every spark in @honks { not (spark.x < 0.5 or spark.x > 31.5) }
 
 pub fn Exposure.new() -> Exposure { Exposure {} }
 
 pub fn Exposure.record(edit self, street: Street, tick: Int) {
+  claim @honks.size == old @honks.size + street.honks.size
+
   for honk in street.honks { @honks.push(honk.rider.position) }
   if tick % ticks_between_samples != 0 { return }
   for rider in street.traffic.riders {
