@@ -64,7 +64,7 @@ The proofs are about calls that return, and don't rule out a crash. They cover t
 
 It's also proved that nobody sets out until they're sent, or after nightfall, and that by day a leader is always given the route that's made from your line, unless they or the walker you dragged is across. A lane has a warning just when a bus has yet to go by in it, or its timetable has one within seven seconds. The clock's seconds are those left until nightfall, and then until 45 seconds after it, rounded up, and are zero just when the round is over. The room that's kept for one walker's floating points never touches another's, though it's only tested that the lettering fits in it. Making a route from a line, when a bus comes and when it has gone by, dragging, the keys, the end of a round, the scoreboard, the drawing and the picture are only tested. No test can listen, so tests check which notes the page gives its speaker: a horn for each honk, a chime for each arrival, and none when it's muted. That the browser turns those notes into sound, in `wake` and `WebAudio` of sound.stet, is left unchecked.
 
-Every streak in the picture is a path that a rider really took, but it's printed as in a darkroom. A flash catches a few parties where the traffic bent most. Streaks that bow round those spots are brightened, and those that would cover them are held back. The thin blue lines are your crossings, and each spark is a honk.
+Every streak in the picture is a path that a rider really took, but it's printed as in a darkroom. A flash catches a few parties where the traffic bent most. Streaks that bow round those spots are brightened, and those that would cover them are held back. The thin blue lines are your crossings, and each honk is a spark where its rider was, or at the edge if they had yet to come into view. It's proved that each honk is recorded once, within the picture's ends, and tested that it's painted.
 
 ## The code
 

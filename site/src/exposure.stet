@@ -8,6 +8,7 @@ import ./vector { Vector }
 import ./walker { Walker }
 
 const ticks_between_samples = 3
+const spark_margin = 0.5
 
 pub data Streak { flow: Flow, points: List<Vector> = [] }
 
@@ -29,7 +30,7 @@ pub fn Exposure.new() -> Exposure { Exposure {} }
 pub fn Exposure.record(edit self, street: Street, tick: Int) {
   claim @honks.size == old @honks.size + street.honks.size
 
-  for honk in street.honks { @honks.push(honk.rider.position) }
+  for honk in street.honks { @honks.push(spark_for(honk.rider.position)) }
   if tick % ticks_between_samples != 0 { return }
   for rider in street.traffic.riders {
     if not (-1.0 < rider.position.x < street_length + 1.0) { continue }
@@ -42,6 +43,11 @@ pub fn Exposure.record(edit self, street: Street, tick: Int) {
     @crossings.get_or_insert(id, []).push(walker.position())
     if walker.mind.plan is :cross(_) { @consider_flash(street, id) }
   }
+}
+
+// A rider can honk before they've come into view, and then the spark is at that edge.
+fn spark_for(place: Vector) -> Vector {
+  Vector { x: place.x.clamp(spark_margin, street_length - spark_margin), y: place.y }
 }
 
 fn Exposure.consider_flash(edit self, street: Street, leader: Int) {

@@ -22,7 +22,6 @@ pub fn paint_photograph(brush: Brush, exposure: Exposure, walkers: [Walker]) {
     }
 
     for id, path in exposure.crossings { paint_crossing(brush, path, walkers[id]) }
-    for honk in exposure.honks { paint_flare(brush, honk) }
   })
 
   for flash in flashes {
@@ -31,6 +30,11 @@ pub fn paint_photograph(brush: Brush, exposure: Exposure, walkers: [Walker]) {
 
   paint_arrivals(brush, walkers)
   paint_canopy(brush, 1.0)
+
+  // The sparks come last, so that nothing hides one.
+  brush.shining(() => {
+    for honk in exposure.honks { paint_flare(brush, honk) }
+  })
 }
 
 // Everyone who got across stands on the pavement that they reached, loosely spread out.
