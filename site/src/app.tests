@@ -363,3 +363,24 @@ test "a route that's been given stays dotted on the road, with its bend" {
   expect has_dot(tab, calm + Vector { x: 0.95, y: 0.95 }, calm + Vector { x: 1.3, y: 1.3 })
   expect not has_dot(tab, calm + Vector { y: 0.95 }, calm + Vector { y: 1.45 })
 }
+
+// Whether the road looks green, red or neither, to each side of a walker and just ahead of them.
+// The spots are clear of the walker's own halo, and of the dots of their route.
+fn tints_round(tab: test_tabs.BrowserTab, at: Vector) -> List<Text> {
+  [Vector { x: -0.75 }, Vector { x: 0.1, y: 0.85 }, Vector { x: 0.75 }].map(offset => {
+    color = pages.color_at(tab, at + offset)
+    if color.g > color.r + 30 { "green" } else if color.r > color.g + 30 { "red" } else { "none" }
+  })
+}
+
+test "a steady walker's fan is narrow and green, and a correction makes it wide and red" {
+  set_time_limit(120s)
+  tab = pages.open_evening(2)
+  drag_between(tab, calm, calm + Vector { y: 3.0 })
+  wait(5s)
+  at = Vector { x: calm.x, y: 7.3 }
+  expect tints_round(tab, at) == ["none", "green", "none"]
+  drag_between(tab, at, at + Vector { y: 4.0 })
+  wait(750ms)
+  expect tints_round(tab, at) == ["red", "red", "red"]
+}
