@@ -144,6 +144,13 @@ pub fn Round.tick(edit self) {
     @welcome(Side.all[@ticks / arrival_ticks % 2])
   }
 
+  // A newcomer is in nobody's party. This step keeps the proof quick.
+  prove every id in 0..(old @street.walkers).size {
+    every other in 0..@street.walkers.size {
+      are_together(@street.walkers, other, id) == are_together(old @street.walkers, other, id)
+    }
+  }
+
   @street.tick(demand_at(@ticks))
 }
 
