@@ -16,7 +16,8 @@ It's written in Stet, whose pages are experimental. It has only been tried in Ch
 - The fan in front of a walker shows where riders expect them to go. It turns wide and red when they can't tell.
 - Scooters need room, so don't send too many parties at once. The bus can't swerve at all, and arrows mark its lane.
 - A party that's blocked by one stopped vehicle makes way for another that it's holding up, so it may leave your line for a few steps.
-- A walker scores 10 at the far curb, 10 more if nobody honked at their party, and 5 more for arriving at the stall in their bubble. A honk costs nothing until one of the party has stepped off the curb, though it's in the round's count. Each walker's points float behind them as they arrive, and move back if they'd touch someone else's.
+- A walker scores 10 at the far curb, 10 more if nobody honked at their party, and 5 more for arriving at the stall in their bubble. Their points float behind them as they arrive, and move back if they'd touch someone else's.
+- A honk costs nothing until one of the party has stepped off the curb, though it's in the round's count. A bonus is never lost in silence: a horn that's already sounding sounds afresh if it's the one that costs it.
 - After nightfall nobody new sets out, and those who have get 45 seconds to finish. The clock counts those down as "To finish".
 
 With the keys, ← and → choose someone, H pairs them, G sends them, P pauses and resumes, and M mutes. An address that ends in `?evening=7` starts with that evening's crowd and traffic.
@@ -32,7 +33,7 @@ With the keys, ← and → choose someone, H pairs them, G sends them, P pauses 
 
 ## The rules, and what's proved
 
-The proofs are about calls that return, and don't rule out a crash. They cover the methods of `Street` and `Round`, and stop at the page that calls them. Most of the rules about what mustn't change are on those two types, so a method that's added later has to keep them too.
+The proofs are about calls that return, and don't rule out a crash. They mostly cover the methods of `Street` and `Round`, and stop at the page that calls them. Most of the rules about what mustn't change are on those two types, so a method that's added later has to keep them too.
 
 **Riders go by a walker's visible recent motion, and never by your route.**
 - Proved: in each tick of a round, the traffic is worked out from the traffic itself, the clock and the walkers' trails, with nothing else. Drawing a route or pairing people changes none of those.
@@ -62,9 +63,18 @@ The proofs are about calls that return, and don't rule out a crash. They cover t
 - Proved: nobody who's calm, or who has company, ever freezes or bolts. Someone nervous who's crossing alone does, once they're frightened enough.
 - Only tested: that a crossing always frightens them that much, and that a party walks abreast. A vehicle can come between its members, and a bus can leave a follower many meters behind. They stay paired, and hurry after their leader once it has passed.
 
-It's also proved that nobody sets out until they're sent, or after nightfall, and that by day a leader is always given the route that's made from your line, unless they or the walker you dragged is across. A lane has a warning just when a bus has yet to go by in it, or its timetable has one within seven seconds. The clock's seconds are those left until nightfall, and then until 45 seconds after it, rounded up, and are zero just when the round is over. The room that's kept for one walker's floating points never touches another's, though it's only tested that the lettering fits in it. Making a route from a line, when a bus comes and when it has gone by, dragging, the keys, the end of a round, the scoreboard, the drawing and the picture are only tested. No test can listen, so tests check which notes the page gives its speaker: a horn for each honk, a chime for each arrival, and none when it's muted. That the browser turns those notes into sound, in `wake` and `WebAudio` of sound.stet, is left unchecked.
+It's also proved that:
+- Nobody sets out until they're sent, or after nightfall. By day a leader is always given the route that's made from your line, unless they or the walker you dragged is across.
+- A lane has a warning just when a bus has yet to go by in it, or its timetable has one within seven seconds.
+- The clock counts the seconds until nightfall, and then until 45 seconds after it, rounded up. It's at zero just when the round is over.
+- The room that's kept for one walker's floating points never touches another's. That each walker has a figure, and that its lettering fits, is only tested.
+- Recording a tick adds one spark for each of its honks, within the picture's ends. Where it goes, and that it's painted, is only tested.
 
-Every streak in the picture is a path that a rider really took, but it's printed as in a darkroom. A flash catches a few parties where the traffic bent most. Streaks that bow round those spots are brightened, and those that would cover them are held back. The thin blue lines are your crossings, and each honk is a spark where its rider was, or at the edge if they had yet to come into view. It's proved that each honk is recorded once, within the picture's ends, and tested that it's painted.
+Making a route from a line, when a bus comes and when it has gone by, dragging, the keys, the cards, the end of a round, the scoreboard, the fan, the rest of the drawing and the picture are only tested.
+
+No test can listen, so tests check which notes the page gives its speaker: a horn for each honk, a chime for each arrival, and none when it's muted. Nothing checks that those notes become sound, which is the job of `wake` and `WebAudio` in sound.stet.
+
+Every streak in the picture is a path that a rider really took, but it's printed as in a darkroom. A flash catches a few parties where the traffic bent most. Streaks that bow round those spots are brightened, and those that would cover them are held back. The thin blue lines are your crossings, and each honk is a spark where its rider was, or at the edge if they had yet to come into view.
 
 ## The code
 

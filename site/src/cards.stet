@@ -30,8 +30,9 @@ pub view PauseCard() {
     <HowToPlay/>
     <p>
       "Each walker scores {crossing_points} at the far curb, {quiet_points} more if nobody honked "
-      "at their party, and {errand_points} more for arriving at the stall that they wanted. "
-      "Someone in green can lead two others. An elder, in blue, is slower but can lead four."
+      "at their party once it had stepped out, and {errand_points} more for arriving at the stall "
+      "that they wanted. Someone in green can lead two others. An elder, in blue, is slower but "
+      "can lead four."
     </p>
     <shortcuts.Sheet class="wide-only" commands={keyboard.commands}/>
     <button class="primary" autofocus on.click={game.resume()}>"Keep going"</button>
