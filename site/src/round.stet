@@ -151,6 +151,9 @@ pub fn Round.tick(edit self) {
     }
   }
 
+  // So does this one.
+  prove adds_at_most_a_newcomer(old @street.walkers, @street.walkers)
+
   @street.tick(demand_at(@ticks))
 }
 
