@@ -1,6 +1,6 @@
 # Walk Slowly, Keep Going
 
-A game on a canvas. You have two minutes of daylight to get people across a street that has no signals, through scooters that flow around anyone whose next step they can guess. The round ends with a long-exposure picture of it, which you can save.
+A game on a canvas. You have until nightfall to get people across a street that has no signals, through scooters that flow around anyone whose next step they can guess. There's a week of evenings to work through, with stars to earn, and free evenings to play for a best score. A round ends with a long-exposure picture of it, which you can save.
 
 It's written in Stet, whose pages are experimental. It has only been tried in Chromium.
 
@@ -20,7 +20,27 @@ It's written in Stet, whose pages are experimental. It has only been tried in Ch
 - A honk costs nothing until one of the party has stepped off the curb, though it's in the round's count. A bonus is never lost in silence: a horn that's already sounding sounds afresh if it's the one that costs it.
 - After nightfall nobody new sets out, and those who have get 45 seconds to finish. The clock counts those down as "To finish".
 
-With the keys, ← and → choose someone, H pairs them, G sends them, P pauses and resumes, and M mutes. An address that ends in `?evening=7` starts with that evening's crowd and traffic.
+With the keys, ← and → choose someone, H pairs them, G sends them, P pauses and resumes, and M mutes. On a card, Tab moves between the buttons and Enter presses one.
+
+### The week
+
+| Day | Evening | Daylight | Scooters | A bus every | Patience | Across | Quietly | Score |
+|-|-|-|-|-|-|-|-|-|
+| Monday | 11 | 60 s | 50% | none | endless | 20 | 15 | 500 |
+| Tuesday | 12 | 90 s | 75% | 26 s | endless | 30 | 22 | 700 |
+| Wednesday | 13 | 120 s | 100% | 26 s | 25 s | 42 | 26 | 880 |
+| Thursday | 14 | 120 s | 100% | 16 s | 20 s | 46 | 26 | 900 |
+| Friday | 15 | 120 s | 125% | 20 s | 15 s | 50 | 22 | 850 |
+| A free evening | any | 120 s | 100% | 26 s | endless | | | |
+
+- Dusk and the thickening traffic follow the day's daylight. A bus is due at each multiple of its period before nightfall, westbound first.
+- **Patience** runs from when someone turns up, or from the round's start. A waiting party lasts as long as its latest arrival, and a shrinking ring shows its last 8 seconds. Then they all give up and walk back indoors. Their spots are free at once, they can't be dragged, paired or chosen, and a drag or a choice of them is called off.
+- Nobody gives up once they're sent, or from nightfall on. A ring that nightfall will cut short still shows until then.
+- **Stars.** The last three columns are goals. When a round ends, each goal that it reached earns that goal's star, and stars from different rounds add up. A round that's left by "The week" earns nothing.
+- Monday is open, and two stars on a day open the next. Friday's second star finishes the week, and each of Friday's endings says so from then on.
+- Stars are kept in the browser, and shared by its tabs. If what's saved can't be read, there are none.
+- "Step off the curb" starts the latest open day. If the address ends in `?evening=7`, it starts that free evening instead. "Free evening" starts a random one.
+- Free evenings have no goals, and the best score belongs to them alone.
 
 ### Limits
 
