@@ -1,6 +1,7 @@
 // One evening on the street: its clock, who turns up when, and how it ends.
 import random { Rng }
 import ./crowd { newcomer }
+import ./day { Day, conditions_of }
 import ./honk { every_loss_is_heard }
 import ./party {
   are_together, has_set_out, is_waiting, keeps_parties_whole, leader_of, may_join, nobody_sets_out,
@@ -15,8 +16,6 @@ import ./traffic { Demand }
 import ./vector { Vector }
 import ./walker { Walker }
 
-const round_ticks = 120 * ticks_a_second
-
 // Whoever has set out by nightfall has this long to finish.
 const overtime_ticks = 45 * ticks_a_second
 
@@ -25,13 +24,19 @@ const first_arrivals = 3
 const warm_up_ticks = 12 * ticks_a_second
 
 // A bus sets out once in each period, and keeps trying to join the street for a moment.
-const bus_period = 26 * ticks_a_second
 const bus_ticks = 2 * ticks_a_second
 
 // This is about how long it takes to walk to the far bus lane.
 const bus_warning_ticks = 7 * ticks_a_second
 
-pub type Round { pub readonly street: Street, pub readonly ticks: Int = 0, rng: Rng }
+// A free evening has no `day`.
+pub type Round {
+  pub readonly day: Day?,
+  pub readonly street: Street,
+  pub readonly ticks: Int = 0,
+  rng: Rng,
+}
+  claim every method { @day == old @day }
   // Nothing that the player does reaches the traffic, a trail, the clock or the crowd's dice.
   claim every pub method except [tick] {
     identical(@street.traffic, old @street.traffic)
@@ -45,32 +50,42 @@ pub type Round { pub readonly street: Street, pub readonly ticks: Int = 0, rng: 
   // Nobody sets out unless the player sends them.
   claim every pub method except [send] { nobody_sets_out(old @street.walkers, @street.walkers) }
 
-pub fn Round.new(seed: Int) -> Round {
-  var round = Round { street: Street(seed), rng: random.stream(seed, 1) }
+pub fn Round.new(seed: Int) -> Round { begin(seed, none) }
+pub fn Round.on(day: Day) -> Round { begin(day.evening, day) }
+
+fn begin(seed: Int, day: Day?) -> Round {
+  var round = Round { day, street: Street(seed), rng: random.stream(seed, 1) }
   for _ in 0..first_arrivals {
     for side in Side.all { round.welcome(side) }
   }
 
-  for _ in 0..warm_up_ticks { round.street.tick(demand_at(0)) }
+  for _ in 0..warm_up_ticks { round.street.tick(demand_at(day, 0)) }
   round
 }
 
-// This goes from 0, at the start, to 1 at nightfall.
-fn dusk_at(ticks: Int) -> F64 { min(F64(ticks) / F64(round_ticks), 1.0) }
+fn nightfall(day: Day?) -> Int { conditions_of(day).daylight * ticks_a_second }
 
-pub fn Round.dusk(self) -> F64 { dusk_at(@ticks) }
-pub fn Round.is_night(self) -> Bool { @ticks >= round_ticks }
+// The claims have the timetable written out, so that a slip in `conditions_of` can't move it.
+spec fn last_light(day: Day?) -> Int {
+  30 * if day == :monday { 60 } else if day == :tuesday { 90 } else { 120 }
+}
+
+// This goes from 0, at the start, to 1 at nightfall.
+fn dusk_at(day: Day?, ticks: Int) -> F64 { min(F64(ticks) / F64(nightfall(day)), 1.0) }
+
+pub fn Round.dusk(self) -> F64 { dusk_at(@day, @ticks) }
+pub fn Round.is_night(self) -> Bool { @ticks >= nightfall(@day) }
 
 pub fn Round.seconds_left(self) -> Int {
   // The clock is at zero only when the round is over.
   claim (result == 0) == @is_over()
 
   // Until then it counts down to nightfall, and then to 45 seconds after it, rounding up.
-  spec deadline = if @ticks < 120 * 30 { 120 * 30 } else { 165 * 30 }
+  spec deadline = last_light(@day) + if @ticks < last_light(@day) { 0 } else { 45 * 30 }
   claim @is_over() or (result - 1) * 30 < deadline - @ticks <= result * 30
 
   if @is_over() { return 0 }
-  end = if @is_night() { round_ticks + overtime_ticks } else { round_ticks }
+  end = if @is_night() { nightfall(@day) + overtime_ticks } else { nightfall(@day) }
   (end - @ticks).ceil_div(ticks_a_second)
 }
 
@@ -79,7 +94,7 @@ pub fn Round.is_over(self) -> Bool {
     walker.is_on_road() or (walker.mind.plan is :cross(_) and walker.award is none)
   })
 
-  @is_night() and (not is_anyone_out or @ticks >= round_ticks + overtime_ticks)
+  @is_night() and (not is_anyone_out or @ticks >= nightfall(@day) + overtime_ticks)
 }
 
 // A party is steered through its leader. After nightfall nobody new sets out, but those who have
@@ -97,11 +112,11 @@ pub fn Round.can_steer(self, id: Int) -> Bool {
 }
 
 pub fn Round.send(edit self, id: Int, stroke: [Vector]) {
-  claim if @ticks >= 120 * ticks_a_second { nobody_sets_out(old @street.walkers, @street.walkers) }
+  claim if @ticks >= last_light(@day) { nobody_sets_out(old @street.walkers, @street.walkers) }
 
   // Otherwise a route is never ignored, if it's for someone who has yet to get across.
   spec before = old @street.walkers
-  claim if before[id].award is none and (@ticks < 120 * ticks_a_second or has_set_out(before, id)) {
+  claim if before[id].award is none and (@ticks < last_light(@day) or has_set_out(before, id)) {
     takes_the_route(before, @street.walkers, leader_of(before, id), stroke)
   }
 
@@ -134,7 +149,7 @@ pub fn Round.tick(edit self) {
   claim any present: List<Walker> {
     seen = present.map(walker => walker.trail.sighting())
     adds_at_most_a_newcomer(old @street.walkers, present)
-      and identical(@street.traffic, (old @street.traffic).advanced(seen, demand_at(@ticks)))
+      and identical(@street.traffic, (old @street.traffic).advanced(seen, demand_at(@day, @ticks)))
       and records_honks(present, @street.walkers, @street.traffic.conflicts)
       and every id, walker in present { leaves_one_footprint(walker, @street.walkers[id]) }
   }
@@ -154,7 +169,7 @@ pub fn Round.tick(edit self) {
   // So does this one.
   prove adds_at_most_a_newcomer(old @street.walkers, @street.walkers)
 
-  @street.tick(demand_at(@ticks))
+  @street.tick(demand_at(@day, @ticks))
 }
 
 fn Round.welcome(edit self, side: Side) {
@@ -168,9 +183,13 @@ fn flow_of_bus(number: Int) -> Flow {
 // A bus that's going this way has yet to go by, or is due now or in the next seven seconds.
 spec fn is_bus_coming(round: Round, flow: Flow) -> Bool {
   (any rider in round.street.traffic.riders { rider.flow == flow and rider.is_bus_to_watch() })
-    or any number in 1..=4 {
-      due = number * 26 * ticks_a_second
-      flow_of_bus(number) == flow and due - 7 * ticks_a_second <= round.ticks < due + bus_ticks
+    or any number in 1..=7 {
+      period = if round.day == :thursday { 16 } else if round.day == :friday { 20 } else { 26 }
+      due = number * period * ticks_a_second
+      round.day != :monday
+        and due < last_light(round.day)
+        and flow_of_bus(number) == flow
+        and due - 7 * ticks_a_second <= round.ticks < due + bus_ticks
     }
 }
 
@@ -178,15 +197,20 @@ spec fn is_bus_coming(round: Round, flow: Flow) -> Bool {
 pub fn Round.warns_of_bus(self, flow: Flow) -> Bool {
   claim result == is_bus_coming(self, flow)
 
-  soon = @ticks + bus_warning_ticks
-  is_due = bus_period <= soon < round_ticks and soon % bus_period < bus_warning_ticks + bus_ticks
-  (is_due and flow_of_bus(soon / bus_period) == flow)
-    or @street.traffic.bus_to_watch(flow) is not none
+  bus_due(@day, @ticks, bus_warning_ticks) == flow or @street.traffic.bus_to_watch(flow) is not none
 }
 
-// The traffic thickens as night falls. This is given only the time, so it can't look at a route.
-fn demand_at(ticks: Int) -> Demand {
-  is_bus_due = bus_period <= ticks < round_ticks and ticks % bus_period < bus_ticks
-  bus = if is_bus_due { some(flow_of_bus(ticks / bus_period)) } else { none }
-  Demand { scooters: 2.4 + dusk_at(ticks), bus }
+// The way of the bus that's trying to set out in this tick, or that's due within `notice` ticks.
+fn bus_due(day: Day?, ticks: Int, notice: Int) -> Flow? {
+  period = (try conditions_of(day).bus_period) * ticks_a_second
+  number = (ticks + notice) / period
+  due = number * period
+  if 0 < due < nightfall(day) and ticks < due + bus_ticks { flow_of_bus(number) } else { none }
+}
+
+// The traffic thickens as night falls. This is given only the day and the time, so it can't look at
+// a route.
+fn demand_at(day: Day?, ticks: Int) -> Demand {
+  share = F64(conditions_of(day).scooters) / 100.0
+  Demand { scooters: (2.4 + dusk_at(day, ticks)) * share, bus: bus_due(day, ticks, 0) }
 }

@@ -149,3 +149,119 @@ test "a horn that began for someone on the pavement sounds afresh once they're i
   expect loss == 1230 and honk_ticks.filter(tick => 1227 <= tick <= 1230) == [1227, 1230]
   expect score == 815 and honk_ticks.size == 48
 }
+
+test "each day has its own daylight, and then 45 seconds to finish" {
+  (day, seconds) = each(
+    (Day.monday, 60),
+    (Day.tuesday, 90),
+    (Day.wednesday, 120),
+    (Day.thursday, 120),
+    (Day.friday, 120),
+  )
+  var round = Round.on(day)
+  expect round.seconds_left() == seconds
+  while not round.is_over() {
+    expect round.is_night() == (round.ticks >= seconds * 30)
+    if round.ticks == seconds * 15 { expect round.dusk() == 0.5 }
+    round.send(0, [])
+    round.tick()
+  }
+
+  expect round.ticks == (seconds + 45) * 30
+}
+
+test "a day has its evening's crowd, and its share of the scooters from before the start" {
+  (day, evening, share) = each(
+    (Day.monday, 11, 0.5),
+    (Day.tuesday, 12, 0.75),
+    (Day.wednesday, 13, 1.0),
+    (Day.thursday, 14, 1.0),
+    (Day.friday, 15, 1.25),
+  )
+  var street = Street(evening)
+  for _ in 0..360 { street.tick(Demand { scooters: 2.4 * share }) }
+  round = Round.on(day)
+  expect round.street.traffic.riders.map(rider => rider.id)
+    == street.traffic.riders.map(rider => rider.id)
+  expect places(round) == places(Round(evening))
+  expect demand_at(day, round.seconds_left() * 30).scooters == 3.4 * share
+}
+
+test "a day's buses keep to its timetable, and take turns to go west and east" {
+  day = each(Day.all)
+  timetable: List<Int> = match day {
+    :monday => []
+    :tuesday => [26, 52, 78]
+    :wednesday => [26, 52, 78, 104]
+    :thursday => [16, 32, 48, 64, 80, 96, 112]
+    :friday => [20, 40, 60, 80, 100]
+  }
+
+  var round = Round.on(day), buses = Set<Int>()
+  while not round.is_over() {
+    round.tick()
+    for rider in round.street.traffic.riders {
+      if rider.vehicle != :bus or buses.has(rider.id) { continue }
+      expect 0 <= round.ticks - timetable[buses.size] * 30 < 60
+      expect rider.flow == if buses.size % 2 == 0 { :west } else { :east }
+      buses.add(rider.id)
+    }
+  }
+
+  expect buses.size == timetable.size
+}
+
+// The lanes that have a warning after each tick of a round in which nothing is done.
+fn warnings_on(day: Day) -> List<List<Flow>> {
+  var round = Round.on(day), warnings = List<List<Flow>>()
+  loop {
+    warnings.push(Flow.all.filter(flow => round.warns_of_bus(flow)))
+    if round.is_over() { return warnings }
+    round.tick()
+  }
+}
+
+test "no bus is announced on Monday, which ends at a minute if nothing is done" {
+  warnings = warnings_on(:monday)
+  expect warnings.size == 1801 and warnings.all(flows => flows.is_empty())
+}
+
+test "Thursday's first warning starts at 9 seconds, and its last runs from 105 to the end" {
+  warnings = warnings_on(:thursday)
+  expect warnings.find_where(flows => not flows.is_empty()) == 270 and warnings[270] == [:west]
+  expect not warnings[3149].has(:west) and warnings[3150..].all(flows => flows.has(:west))
+}
+
+test "a bus that would be due at nightfall isn't announced" {
+  expect warnings_on(:friday)[113 * 30..].all(flows => flows.is_empty())
+}
+
+// How many got across, how many of them quietly, and the score.
+fn tally(round: Round) -> (Int, Int, Int) {
+  awards = round.street.awards()
+  (awards.size, awards.count(award => award.is_quiet), round.street.score())
+}
+
+test "plain play gets 28 across on Monday, and 41 on Tuesday" {
+  (day, figures) = each((Day.monday, (28, 25, 590)), (Day.tuesday, (41, 32, 795)))
+  var round = Round.on(day)
+  while not round.is_over() {
+    autoplay.play(edit round)
+    round.tick()
+  }
+
+  expect tally(round) == figures
+}
+
+test "sending everyone straight across alone on Tuesday gets 44 across, and only 14 quietly" {
+  var round = Round.on(:tuesday)
+  while not round.is_over() {
+    for id in 0..round.street.walkers.size {
+      if is_waiting(round.street.walkers, id) { round.send(id, []) }
+    }
+
+    round.tick()
+  }
+
+  expect tally(round) == (44, 14, 585)
+}

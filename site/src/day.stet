@@ -1,0 +1,23 @@
+// The five days of the week: how each differs from a free evening, and what it asks for.
+
+// Times are in seconds. `scooters` is a percentage of a free evening's rate.
+pub data Conditions { daylight: Int, scooters: Int, bus_period: Int? }
+
+// `evening` is the number of the evening whose dice the day uses.
+pub table Day | label: Str  | evening: Int {
+  monday      | "Monday"    | 11
+  tuesday     | "Tuesday"   | 12
+  wednesday   | "Wednesday" | 13
+  thursday    | "Thursday"  | 14
+  friday      | "Friday"    | 15
+}
+
+// A round that has no day is a free evening.
+pub table conditions_of(day: Day?) -> Conditions {
+  some(:monday)    => Conditions { daylight: 60, scooters: 50, bus_period: none }
+  some(:tuesday)   => Conditions { daylight: 90, scooters: 75, bus_period: 26 }
+  some(:wednesday) => Conditions { daylight: 120, scooters: 100, bus_period: 26 }
+  some(:thursday)  => Conditions { daylight: 120, scooters: 100, bus_period: 16 }
+  some(:friday)    => Conditions { daylight: 120, scooters: 125, bus_period: 20 }
+  none             => Conditions { daylight: 120, scooters: 100, bus_period: 26 }
+}
