@@ -10,6 +10,7 @@ import ./walker { Walker }
 pub table explain(refusal: Refusal) -> Str {
   :already_together => "They're already together."
   :already_crossing => "It's too late to join them. They've set out."
+  :given_up         => "It's too late to join them. They've given up."
   :other_curb       => "They're on different curbs."
   :nobody_calm      => "Two nervous people can't steady each other. Find a straw hat."
   :too_many         => "That's too many. Someone in green leads two others, and an elder in blue four."

@@ -28,5 +28,5 @@ pub fn play(edit round: Round) {
 }
 
 fn is_free(walker: Walker, is_calm: Bool) -> Bool {
-  walker.mind.plan is :wait(_) and walker.mind.temper.is_calm == is_calm
+  walker.is_waiting_to_lead() and walker.mind.temper.is_calm == is_calm
 }

@@ -1,5 +1,6 @@
 // Whole rounds, with random meddling on top of plain play, checked for what the proofs leave out.
 import random { Rng }
+import ./day { Day }
 import ./party { is_waiting, leader_of }
 import ./street { Street }
 import ./trail { Sighting }
@@ -59,10 +60,23 @@ fn expect_losses_heard(before: [Walker], street: Street) {
   expect street.honks.map(honk => party[honk.walker]).sorted() == expected.sorted()
 }
 
+fn is_unsent(walkers: [Walker], id: Int) -> Bool {
+  is_waiting(walkers, id) or walkers[id].has_given_up
+}
+
 test "however a round is played, all who set out walk across, and the nervous panic only if alone" {
   set_time_limit(180s)
   seed = each(0..12)
-  var round = Round(seed), rng = random.new(seed), panicked = Set<Int>()
+  expect_rules_kept(Round(seed), seed, least_across: 30)
+}
+
+test "so they do on every day of the week, where those who give up stay out of the road" {
+  set_time_limit(180s)
+  expect_rules_kept(Round.on(each(Day.all)), each(0..2), least_across: 20)
+}
+
+fn expect_rules_kept(take round: Round, seed: Int, least_across: Int) {
+  var rng = random.new(seed), panicked = Set<Int>()
   while not round.is_over() {
     play(edit round)
     if not round.is_night() and rng.chance(0.06) { meddle(edit round, edit rng) }
@@ -73,17 +87,17 @@ test "however a round is played, all who set out walk across, and the nervous pa
     expect_losses_heard(before, round.street)
     for id, walker in round.street.walkers {
       expect walker.velocity().length() < 4.01
-      expect not (walker.is_on_road() and is_waiting(round.street.walkers, id))
+      expect not (walker.is_on_road() and is_unsent(round.street.walkers, id))
       if walker.mind.mood.is_panic { panicked.add(id) }
     }
   }
 
   walkers = round.street.walkers
-  expect round.street.awards().size >= 30
+  expect round.street.awards().size >= least_across
   for id, walker in walkers {
     size = members_with(walkers, id).size
     expect size <= if walkers[leader_of(walkers, id)].mind.temper == :elder { 5 } else { 3 }
-    expect (walker.award is none) == is_waiting(walkers, id)
+    expect (walker.award is none) == is_unsent(walkers, id)
     is_nervous = walker.mind.temper is :freezer | :bolter
     expect panicked.has(id) == (is_nervous and size == 1 and walker.award is not none)
   }

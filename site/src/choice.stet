@@ -5,7 +5,7 @@ import ./walker { Walker }
 // Steps through the waiting parties, along the north curb and then the south one.
 pub fn next_waiting(walkers: [Walker], current: Int?, step: Int) -> Int? {
   var waiting =
-    List.filled_by(walkers.size, id => id).filter(id => walkers[id].mind.plan is :wait(_))
+    List.filled_by(walkers.size, id => id).filter(id => walkers[id].is_waiting_to_lead())
   waiting.sort_by(id => (Int(walkers[id].home), walkers[id].position().x.ordered_bits()))
   at = waiting.find_where(id => current == id) else return waiting.first()
   waiting[(at + step).floor_mod(waiting.size)]

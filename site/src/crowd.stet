@@ -11,14 +11,17 @@ const errand_chance = 0.4
 const farthest_errand = 13.0
 
 // Returns someone new for this curb, or none if it's full.
-pub fn newcomer(edit rng: Rng, side: Side, walkers: [Walker]) -> Walker? {
-  on_pavement = walkers.filter(walker => walker.home == side and walker.depth() < 0.0)
+pub fn newcomer(edit rng: Rng, side: Side, walkers: [Walker], tick: Int = 0) -> Walker? {
+  on_pavement = walkers.filter(walker => {
+    walker.home == side and walker.depth() < 0.0 and not walker.has_given_up
+  })
+
   x = try rng.choice(spots.filter(spot => is_free(spot, on_pavement)))
   waiting = on_pavement.filter(walker => walker.mind.plan is :wait(_))
   temper = choose_temper(edit rng, waiting.map(walker => walker.mind.temper))
   stalls = Stall.all.filter(stall => stall.side != side and (stall.x - x).abs() < farthest_errand)
   errand = if rng.chance(errand_chance) { rng.choice(stalls) } else { none }
-  Walker(temper, side, x, errand: errand)
+  Walker(temper, side, x, errand: errand, turned_up: tick)
 }
 
 fn is_free(spot: F64, walkers: [Walker]) -> Bool {

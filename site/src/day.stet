@@ -1,7 +1,8 @@
 // The five days of the week: how each differs from a free evening, and what it asks for.
 
-// Times are in seconds. `scooters` is a percentage of a free evening's rate.
-pub data Conditions { daylight: Int, scooters: Int, bus_period: Int? }
+// Times are in seconds. `scooters` is a percentage of a free evening's rate. Without a `patience`,
+// people wait for ever.
+pub data Conditions { daylight: Int, scooters: Int, bus_period: Int?, patience: Int? = none }
 
 // `evening` is the number of the evening whose dice the day uses.
 pub table Day | label: Str  | evening: Int {
@@ -16,8 +17,8 @@ pub table Day | label: Str  | evening: Int {
 pub table conditions_of(day: Day?) -> Conditions {
   some(:monday)    => Conditions { daylight: 60, scooters: 50, bus_period: none }
   some(:tuesday)   => Conditions { daylight: 90, scooters: 75, bus_period: 26 }
-  some(:wednesday) => Conditions { daylight: 120, scooters: 100, bus_period: 26 }
-  some(:thursday)  => Conditions { daylight: 120, scooters: 100, bus_period: 16 }
-  some(:friday)    => Conditions { daylight: 120, scooters: 125, bus_period: 20 }
+  some(:wednesday) => Conditions { daylight: 120, scooters: 100, bus_period: 26, patience: 25 }
+  some(:thursday)  => Conditions { daylight: 120, scooters: 100, bus_period: 16, patience: 20 }
+  some(:friday)    => Conditions { daylight: 120, scooters: 125, bus_period: 20, patience: 15 }
   none             => Conditions { daylight: 120, scooters: 100, bus_period: 26 }
 }

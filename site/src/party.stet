@@ -40,6 +40,17 @@ pub spec fn have_calm_leaders(walkers: [Walker]) -> Bool {
   }
 }
 
+// A party gives up whole or not at all, and nobody in one that's been sent has given up.
+pub spec fn give_up_together(walkers: [Walker]) -> Bool {
+  every walker in walkers {
+    match walker.mind.plan {
+      :wait(_) => true
+      :cross(_) => not walker.has_given_up
+      :follow(id, _) => walkers.get(id)?.has_given_up == walker.has_given_up
+    }
+  }
+}
+
 // Nobody ever leaves a party. One that has set out keeps its leader, and never goes back to
 // waiting.
 pub spec fn keeps_parties_whole(before: [Walker], after: [Walker]) -> Bool {
@@ -75,6 +86,8 @@ pub spec fn may_join(walkers: [Walker], a: Int, b: Int) -> Bool {
   not are_together(walkers, a, b)
     and not has_set_out(walkers, a)
     and not has_set_out(walkers, b)
+    and walkers.get(a)?.has_given_up == false
+    and walkers.get(b)?.has_given_up == false
     and walkers.get(a)?.home == walkers.get(b)?.home
     and (could_lead(walkers, a, size) or could_lead(walkers, b, size))
 }
@@ -97,7 +110,7 @@ pub fn members_with(walkers: [Walker], id: Int) -> List<Int> {
 }
 
 pub fn is_waiting(walkers: [Walker], id: Int) -> Bool {
-  walkers[leader_of(walkers, id)].mind.plan is :wait(_)
+  walkers[leader_of(walkers, id)].is_waiting_to_lead()
 }
 
 pub fn has_stepped_off(walkers: [Walker], id: Int) -> Bool {
@@ -106,15 +119,16 @@ pub fn has_stepped_off(walkers: [Walker], id: Int) -> Bool {
   members_with(walkers, id).any(member => walkers[member].depth() > 0.0)
 }
 
-pub type Refusal = already_together | already_crossing | other_curb | nobody_calm | too_many
+pub type Refusal = already_together | already_crossing | given_up | other_curb | nobody_calm | too_many
 
 // Says who would lead if one walker's party joined another's, or fails with why they can't.
 pub fn leader_if_joined(walkers: [Walker], guest: Int, host: Int) -> Int fails Refusal {
   claim if succeeds { walkers[result].mind.temper is :calm | :elder }
-  claim if have_calm_leaders(walkers) { succeeds == may_join(walkers, guest, host) }
+  claim if have_calm_leaders(walkers) and give_up_together(walkers) { succeeds == may_join(walkers, guest, host) }
 
   (a, b) = (leader_of(walkers, guest), leader_of(walkers, host))
   if a == b { fail Refusal.already_together }
+  if walkers[a].has_given_up or walkers[b].has_given_up { fail Refusal.given_up }
   if not is_waiting(walkers, a) or not is_waiting(walkers, b) { fail Refusal.already_crossing }
   if walkers[a].home != walkers[b].home { fail Refusal.other_curb }
 

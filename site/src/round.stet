@@ -4,13 +4,14 @@ import ./crowd { newcomer }
 import ./day { Day, conditions_of }
 import ./honk { every_loss_is_heard }
 import ./party {
-  are_together, has_set_out, is_waiting, keeps_parties_whole, leader_of, may_join, nobody_sets_out,
+  are_together, has_set_out, is_waiting, keeps_parties_whole, leader_of, may_join, members_with,
+  nobody_sets_out,
 }
 import ./rider { Flow }
 import ./road { Side, ticks_a_second }
 import ./street {
   Street, carries_on, keeps_awards, keeps_honks, keeps_trails, leaves_one_footprint, looks_the_same,
-  records_honks, takes_the_route,
+  nobody_gives_up, records_honks, takes_the_route,
 }
 import ./traffic { Demand }
 import ./vector { Vector }
@@ -47,6 +48,8 @@ pub type Round {
   claim every pub method except [tick] { keeps_honks(old @street.walkers, @street.walkers) }
   claim every pub method { keeps_awards(old @street.walkers, @street.walkers) }
   claim every pub method { keeps_parties_whole(old @street.walkers, @street.walkers) }
+  // Only time makes anyone give up, and nothing brings them back.
+  claim every pub method except [tick] { nobody_gives_up(old @street.walkers, @street.walkers) }
   // Nobody sets out unless the player sends them.
   claim every pub method except [send] { nobody_sets_out(old @street.walkers, @street.walkers) }
 
@@ -105,8 +108,11 @@ pub fn Round.can_steer(self, id: Int) -> Bool {
     @street.walkers[leader_of(@street.walkers, id)].award is none
   }
 
+  claim if @street.walkers[id].has_given_up { not result }
+
   walkers = @street.walkers
   walkers[id].award is none
+    and not walkers[id].has_given_up
     and walkers[leader_of(walkers, id)].award is none
     and not (@is_night() and is_waiting(walkers, id))
 }
@@ -114,9 +120,11 @@ pub fn Round.can_steer(self, id: Int) -> Bool {
 pub fn Round.send(edit self, id: Int, stroke: [Vector]) {
   claim if @ticks >= last_light(@day) { nobody_sets_out(old @street.walkers, @street.walkers) }
 
-  // Otherwise a route is never ignored, if it's for someone who has yet to get across.
+  // Otherwise a route is never ignored, if it's for someone who still means to get across.
   spec before = old @street.walkers
-  claim if before[id].award is none and (@ticks < last_light(@day) or has_set_out(before, id)) {
+  claim if before[id].award is none
+      and not before[id].has_given_up
+      and (@ticks < last_light(@day) or has_set_out(before, id)) {
     takes_the_route(before, @street.walkers, leader_of(before, id), stroke)
   }
 
@@ -128,6 +136,27 @@ pub fn Round.join(edit self, guest: Int, host: Int) {
   claim if fails { identical(self, old self) } else { are_together(@street.walkers, guest, host) }
 
   @street.join(guest, host)
+}
+
+// How many more ticks this walker's party will wait. It's none if they aren't waiting, if they'd
+// wait for ever, or if night has fallen.
+pub fn Round.patience_left(self, id: Int) -> Int? {
+  patience = (try conditions_of(@day).patience) * ticks_a_second
+  walkers = @street.walkers
+  if @is_night() or not is_waiting(walkers, id) { return none }
+  latest = try members_with(walkers, id).map(member => walkers[member].turned_up).max()
+  latest + patience - @ticks
+}
+
+// It's daylight, the party hasn't been sent, and every one of them has waited the day's patience.
+spec fn is_out_of_patience(walkers: [Walker], id: Int, day: Day?, ticks: Int) -> Bool {
+  seconds = if day == :wednesday { 25 } else if day == :thursday { 20 } else { 15 }
+  day is some(:wednesday | :thursday | :friday)
+    and ticks < last_light(day)
+    and not has_set_out(walkers, id)
+    and every other, walker in walkers {
+      if are_together(walkers, id, other) { ticks - walker.turned_up >= seconds * 30 }
+    }
 }
 
 // The same people, and perhaps a newcomer, who has yet to take a step.
@@ -145,6 +174,12 @@ pub fn Round.tick(edit self) {
   claim every id, walker in old @street.walkers { carries_on(walker, @street.walkers[id]) }
   claim every_loss_is_heard(old @street.walkers, @street.walkers, @street.honks)
 
+  // People give up just when their party's patience runs out.
+  claim every id, walker in old @street.walkers {
+    @street.walkers[id].has_given_up
+      == (walker.has_given_up or is_out_of_patience(old @street.walkers, id, @day, @ticks))
+  }
+
   // The traffic is worked out from itself, the clock and the trails of those present, and no more.
   claim any present: List<Walker> {
     seen = present.map(walker => walker.trail.sighting())
@@ -155,6 +190,7 @@ pub fn Round.tick(edit self) {
   }
 
   @ticks += 1
+  @lose_patience()
   if @ticks % arrival_ticks == 0 and not @is_night() {
     @welcome(Side.all[@ticks / arrival_ticks % 2])
   }
@@ -172,8 +208,16 @@ pub fn Round.tick(edit self) {
   @street.tick(demand_at(@day, @ticks))
 }
 
+fn Round.lose_patience(edit self) {
+  for id in 0..@street.walkers.size {
+    if @patience_left(id) is some(ticks) and ticks <= 0 { @street.give_up(id) }
+  }
+}
+
 fn Round.welcome(edit self, side: Side) {
-  if newcomer(edit @rng, side, @street.walkers) is some(walker) { @street.welcome(walker) }
+  if newcomer(edit @rng, side, @street.walkers, tick: @ticks) is some(walker) {
+    @street.welcome(walker)
+  }
 }
 
 fn flow_of_bus(number: Int) -> Flow {

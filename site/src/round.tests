@@ -1,5 +1,7 @@
 import ./autoplay
+import ./choice
 import ./exposure { Exposure }
+import ./party { Refusal }
 
 test "left alone, the curbs fill up and the round ends at two minutes with no score" {
   var round = Round(1)
@@ -264,4 +266,94 @@ test "sending everyone straight across alone on Tuesday gets 44 across, and only
   }
 
   expect tally(round) == (44, 14, 585)
+}
+
+fn run_to(edit round: Round, tick: Int) {
+  while round.ticks < tick { round.tick() }
+}
+
+fn given_up(round: Round) -> List<Int> {
+  walkers = round.street.walkers
+  List.filled_by(walkers.size, id => id).filter(id => walkers[id].has_given_up)
+}
+
+test "on Wednesday the first six give up in tick 750, free their spots and walk back indoors" {
+  var round = Round.on(:wednesday)
+  run_to(edit round, 749)
+  expect given_up(round).is_empty() and [0, 5].all(id => round.patience_left(id) == 1)
+  expect round.street.walkers.count(walker => walker.home == :south) == 8
+  round.tick()
+  expect given_up(round) == [0, 1, 2, 3, 4, 5]
+  for id in 0..6 {
+    expect not is_waiting(round.street.walkers, id) and not round.can_steer(id)
+  }
+
+  run_to(edit round, 770)
+  expect round.street.walkers.last() is some(walker)
+    and walker.turned_up == 770
+    and walker.home == :south
+  expect not round.street.walkers[..6].any(walker => walker.is_indoors())
+  run_to(edit round, 840)
+  expect round.street.walkers[..6].all(walker => walker.is_indoors() and walker.depth() < -3.5)
+}
+
+test "left alone, people give up from Wednesday on, but not at nightfall or after it" {
+  (day, count) = each(
+    (Day.monday, 0),
+    (Day.tuesday, 0),
+    (Day.wednesday, 46),
+    (Day.thursday, 48),
+    (Day.friday, 50),
+  )
+  var round = Round.on(day)
+  while not round.is_over() { round.tick() }
+  expect given_up(round).size == count
+  if count > 0 {
+    expect round.ticks == 3600 and round.street.walkers.size == 57
+  }
+
+  run_to(edit round, 4500)
+  expect given_up(round).size == count
+}
+
+// Wednesday after tick 889, with walker 0 paired with someone who turned up in tick 140.
+fn with_a_late_partner() -> Round {
+  var round = Round.on(:wednesday)
+  run_to(edit round, 150)
+  expect round.street.walkers[7].turned_up == 140
+  round.join(0, 7)
+  run_to(edit round, 889)
+  expect not given_up(round).has(0) and not given_up(round).has(7)
+  round
+}
+
+test "a party lasts as long as its latest arrival, and then can't be sent, joined or chosen" {
+  var round = with_a_late_partner()
+  round.tick()
+  expect given_up(round) == [0, 1, 2, 3, 4, 5, 6, 7]
+
+  gone = round.street.walkers
+  for id in [0, 7] {
+    round.send(id, [])
+    for other in 8..gone.size {
+      expect round.join(id, other) fails Refusal.given_up
+      expect round.join(other, id) fails Refusal.given_up
+    }
+  }
+
+  expect round.street.walkers == gone
+  var chosen: Int? = none
+  for _ in gone {
+    chosen = choice.next_waiting(gone, chosen, 1)
+    expect chosen is some(id) and id > 7
+  }
+}
+
+test "a party that's sent in its last tick doesn't give up, and scores" {
+  var round = with_a_late_partner()
+  round.send(each(0, 7), [])
+  while not round.is_over() { round.tick() }
+  for id in [0, 7] {
+    expect not given_up(round).has(id) and round.street.walkers[id].points() >= 10
+  }
 }

@@ -4,7 +4,7 @@ import ./conflict { Conflict, are_real }
 import ./honk { adds_no_needless_honk, every_loss_is_heard, honks_among }
 import ./mind { keeps_to_the_plan, listening_left }
 import ./party {
-  are_together, has_set_out, has_stepped_off, have_calm_leaders, is_gathering, is_past_the_curb,
+  are_together, give_up_together, has_set_out, has_stepped_off, have_calm_leaders, is_gathering, is_past_the_curb, is_waiting,
   keeps_parties_whole, leader_if_joined, leader_of, line_up, may_join, members_with,
   nobody_sets_out,
 }
@@ -42,6 +42,9 @@ pub type Street {
   claim have_calm_leaders(@walkers)
   claim every pub method { keeps_parties_whole(old @walkers, @walkers) }
   claim every pub method except [send] { nobody_sets_out(old @walkers, @walkers) }
+  // Giving up is for good, and for a whole party that hasn't been sent.
+  claim give_up_together(@walkers)
+  claim every pub method except [give_up] { nobody_gives_up(old @walkers, @walkers) }
 
 pub proof fn nobody_panics_in_company(street: Street, id: Int, other: Int) {
   claim if id != other and are_together(street.walkers, id, other) {
@@ -67,6 +70,7 @@ pub spec fn keeps_awards(before: [Walker], after: [Walker]) -> Bool {
   after.size >= before.size and every i, walker in before {
     after[i].home == walker.home
       and after[i].errand == walker.errand
+      and after[i].turned_up == walker.turned_up
       and after[i].mind.temper == walker.mind.temper
       and (walker.award is none or after[i].award == walker.award)
   }
@@ -75,6 +79,12 @@ pub spec fn keeps_awards(before: [Walker], after: [Walker]) -> Bool {
 pub spec fn keeps_honks(before: [Walker], after: [Walker]) -> Bool {
   after.size >= before.size
     and every i, walker in before { after[i].was_honked_at == walker.was_honked_at }
+}
+
+// Nobody gives up, and nobody who had comes back.
+pub spec fn nobody_gives_up(before: [Walker], after: [Walker]) -> Bool {
+  after.size >= before.size
+    and every i, walker in before { after[i].has_given_up == walker.has_given_up }
 }
 
 // Whether a honk at `target` counts against this walker.
@@ -125,7 +135,7 @@ pub fn Street.sightings(self) -> List<Sighting> {
 }
 
 pub fn Street.welcome(edit self, take walker: Walker) {
-  proved require walker.mind.plan is not :follow(_, _)
+  proved require walker.mind.plan is not :follow(_, _) and not walker.has_given_up
 
   if @traffic.is_clear_of(person_at(walker.position())) { @walkers.push(walker) }
 }
@@ -213,17 +223,32 @@ pub fn Street.send(edit self, id: Int, stroke: [Vector]) {
   // Drawing a route changes nothing about the traffic, and nothing that a rider can see.
   claim identical(@traffic, old @traffic) and looks_the_same(old @walkers, @walkers)
 
-  // The route goes to the party's leader, unless they're already across, and to nobody else.
+  // The route goes to the party's leader, unless they're across or have given up, and to nobody
+  // else.
   spec led_by = leader_of(old @walkers, id)
-  claim takes_the_route(old @walkers, @walkers, led_by, stroke)
+  claim (old @walkers)[id].has_given_up or takes_the_route(old @walkers, @walkers, led_by, stroke)
   claim every other, walker in old @walkers {
     other == led_by or identical(@walkers[other], walker)
   }
 
   edit leader = @walkers[leader_of(@walkers, id)]
-  if leader.award is none {
+  if leader.award is none and not leader.has_given_up {
     leader.mind.cross(route_along(leader.home, leader.position(), stroke))
   }
+}
+
+// Sends a walker's whole party back indoors, unless it has set out.
+pub fn Street.give_up(edit self, id: Int) {
+  claim looks_the_same(old @walkers, @walkers)
+  claim every other, walker in old @walkers {
+    identical(@walkers[other].mind, walker.mind)
+      and @walkers[other].has_given_up
+        == (walker.has_given_up
+          or (are_together(old @walkers, id, other) and not has_set_out(old @walkers, id)))
+  }
+
+  if not is_waiting(@walkers, id) { return }
+  for member in members_with(@walkers, id) { @walkers[member].give_up() }
 }
 
 pub fn Street.tick(edit self, demand: Demand) {

@@ -14,11 +14,14 @@ const waiting_depth = -0.9
 const hurry_pace = 4.0
 const catching_up_pace = 1.6
 
+// `turned_up` is the tick in which they came out.
 pub type Walker {
   pub readonly home: Side,
   pub readonly errand: Stall?,
+  pub readonly turned_up: Int,
   pub readonly trail: Trail,
   pub readonly award: Award? = none,
+  pub readonly has_given_up: Bool = false,
   pub mind: Mind,
   pub was_honked_at: Bool = false,
 }
@@ -27,17 +30,36 @@ pub type Walker {
   // The curbs are written out here, so that a slip in `is_across` can't move the finish.
   claim (@award is not none)
     == if @home == :north { @trail.here.y >= 15.0 } else { @trail.here.y <= 3.0 }
+  // Whoever has given up is never in the road, and never scores.
+  claim if @has_given_up { @award is none and not is_off_pavement(@home, @trail.here) }
 
-pub fn Walker.new(temper: Temper, home: Side, x: F64, errand: Stall? = none) -> Walker {
+pub spec fn is_off_pavement(home: Side, point: Vector) -> Bool {
+  if home == :north { point.y > 3.0 } else { point.y < 15.0 }
+}
+
+pub fn Walker.new(temper: Temper, home: Side, x: F64, errand: Stall? = none, turned_up: Int = 0) -> Walker {
   mind = Mind(temper, home.point(x, waiting_depth))
-  Walker { home, errand, trail: Trail(doorway(home, x)), mind }
+  Walker { home, errand, turned_up, trail: Trail(doorway(home, x)), mind }
 }
 
 pub fn Walker.position(self) -> Vector { @trail.here }
 pub fn Walker.velocity(self) -> Vector { (@trail.here - @trail.ticks_ago(1)) / tick_seconds }
 pub fn Walker.depth(self) -> F64 { @home.depth_of(@trail.here) }
 pub fn Walker.is_on_road(self) -> Bool { @depth() > 0.0 and @award is none }
-pub fn Walker.is_indoors(self) -> Bool { @depth() > @home.depth_of(doorway(@home.opposite(), 0.0)) }
+
+pub fn Walker.is_indoors(self) -> Bool {
+  if @has_given_up { return @depth() < @home.depth_of(doorway(@home, 0.0)) }
+  @depth() > @home.depth_of(doorway(@home.opposite(), 0.0))
+}
+
+// Whether this walker is waiting at the head of a party, even a party of one.
+pub fn Walker.is_waiting_to_lead(self) -> Bool { @mind.plan is :wait(_) and not @has_given_up }
+
+pub fn Walker.give_up(edit self) {
+  require not (@depth() > 0.0)
+
+  @has_given_up = true
+}
 
 pub fn Walker.points(self) -> Int {
   claim if @award is some(award) { result == award.points() } else { result == 0 }
@@ -53,6 +75,9 @@ pub fn Walker.route_left(self) -> List<Vector> {
 
 // Where a walker would like to be after this tick. Someone who's alone is their own `leader`.
 pub fn Walker.next_step(self, leader: Walker) -> Vector {
+  claim if @has_given_up { not is_off_pavement(@home, result) }
+
+  if @has_given_up { return @step_toward(Vector { y: -@home.forward }) }
   velocity = @velocity() + (@wanted_velocity(leader) - @velocity()) * 0.3
   @position() + velocity * tick_seconds
 }
@@ -89,6 +114,7 @@ pub spec fn scores_fairly(before: Walker, after: Walker) -> Bool {
 
 // This is the only way that a walker moves, or scores.
 pub fn Walker.step_to(edit self, to: Vector) {
+  proved require not (@has_given_up and is_off_pavement(@home, to))
   claim if old @award is some(award) { @award == award }
   claim scores_fairly(old self, self)
   claim @home == old @home
