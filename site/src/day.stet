@@ -1,4 +1,5 @@
-// The five days of the week: how each differs from a free evening, and what it asks for.
+// The five days of the week, and how each differs from a free evening.
+import json { Json }
 
 // Times are in seconds. `scooters` is a percentage of a free evening's rate. Without a `patience`,
 // people wait for ever.
@@ -12,6 +13,11 @@ pub table Day | label: Str  | evening: Int {
   thursday    | "Thursday"  | 14
   friday      | "Friday"    | 15
 }
+
+Day is Json
+
+pub fn Day.before(self) -> Day? { Day.all.get(Int(self) - 1) }
+pub fn Day.after(self) -> Day? { Day.all.get(Int(self) + 1) }
 
 // A round that has no day is a free evening.
 pub table conditions_of(day: Day?) -> Conditions {

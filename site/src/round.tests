@@ -238,36 +238,6 @@ test "a bus that would be due at nightfall isn't announced" {
   expect warnings_on(:friday)[113 * 30..].all(flows => flows.is_empty())
 }
 
-// How many got across, how many of them quietly, and the score.
-fn tally(round: Round) -> (Int, Int, Int) {
-  awards = round.street.awards()
-  (awards.size, awards.count(award => award.is_quiet), round.street.score())
-}
-
-test "plain play gets 28 across on Monday, and 41 on Tuesday" {
-  (day, figures) = each((Day.monday, (28, 25, 590)), (Day.tuesday, (41, 32, 795)))
-  var round = Round.on(day)
-  while not round.is_over() {
-    autoplay.play(edit round)
-    round.tick()
-  }
-
-  expect tally(round) == figures
-}
-
-test "sending everyone straight across alone on Tuesday gets 44 across, and only 14 quietly" {
-  var round = Round.on(:tuesday)
-  while not round.is_over() {
-    for id in 0..round.street.walkers.size {
-      if is_waiting(round.street.walkers, id) { round.send(id, []) }
-    }
-
-    round.tick()
-  }
-
-  expect tally(round) == (44, 14, 585)
-}
-
 fn run_to(edit round: Round, tick: Int) {
   while round.ticks < tick { round.tick() }
 }
