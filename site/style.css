@@ -56,6 +56,7 @@ h1 em { color: #ffc53d; }
 .figures > div { display: block; min-width: 4.2rem; }
 .figures dt { color: #a9a1b8; font-size: 0.65rem; letter-spacing: 0.08em; text-transform: uppercase; }
 .figures dd { margin: 0; font-size: 1.4rem; font-variant-numeric: tabular-nums; line-height: 1.1; }
+.figures small { color: #a9a1b8; font-size: 0.6em; font-weight: 400; }
 .figures > :first-child dd { color: #ffc53d; font-weight: 700; }
 
 /* The picture at the end */
@@ -104,12 +105,47 @@ h1 em { color: #ffc53d; }
 .pause-card > * { margin: 0; }
 .pause-card { background: #12101c; }
 
-/* A card's button has the focus. It stays in view, or the browser would scroll down to it.
-   The shadow hides the text that scrolls behind it. */
-.title-card .primary, .pause-card .primary {
+/* A card's main button has the focus. It stays in view, or the browser would scroll down to it.
+   The shadow hides the text that scrolls behind it, and the padding keeps a focused day clear of it. */
+.title-card, .pause-card { scroll-padding-bottom: 5rem; }
+
+.title-card footer, .pause-card footer {
   position: sticky;
   bottom: 0;
+  display: flex;
+  gap: 0.5rem;
+  background: #12101c;
   box-shadow: 0 1.2rem 0.3rem 1.7rem #12101c;
+}
+
+.title-card footer button, .pause-card footer button { flex: auto; height: auto; padding-inline: 0.5rem; }
+
+.week, .week ol { display: grid; gap: 0.4rem; margin: 0; padding: 0; list-style: none; }
+.week { color: #c9c1d4; }
+.week li { margin: 0; }
+
+.week button {
+  display: grid;
+  grid-template-columns: 1fr auto;
+  gap: 0 0.5rem;
+  width: 100%;
+  height: auto;
+  padding: 0.4rem 0.75rem;
+  text-align: start;
+  white-space: normal;
+}
+
+.week button:disabled { opacity: 0.65; }
+.week b { display: flex; align-items: center; gap: 0.4rem; }
+.week small { grid-column: 1 / -1; color: #c9c1d4; font-weight: 400; }
+
+.star { color: #a9a1b8; font-size: 1.15em; }
+.star.earned { color: #ffc53d; }
+
+/* Where there's room, the week stands beside the rules. */
+@media (min-width: 1000px) and (min-height: 521px) {
+  .title-card { grid-template-columns: 1fr 18rem; column-gap: 2rem; width: 46rem; }
+  .title-card .week { grid-area: 1 / 2 / span 4; grid-template-rows: auto 1fr; }
 }
 
 .how-to { display: grid; gap: 0.8rem; margin: 0; padding: 0; color: #c9c1d4; }

@@ -6,6 +6,7 @@ import ./game
 import ./keyboard
 import ./sound { Speaker, WebAudio }
 import ./stage { Stage }
+import ./stars { Goal, goals_of, tally_of }
 
 with Speaker = WebAudio {}
 
@@ -35,15 +36,21 @@ view Page() {
 }
 
 view Scoreboard() {
-  live awards = game.round.street.awards()
+  live tally = tally_of(game.round)
   live seconds = game.round.seconds_left()
   live clock = if game.round.is_night() and @seconds > 0 { "To finish" } else { "Daylight" }
 
   <h1>"Walk Slowly, " <em>"Keep Going"</em></h1>
   <dl class="figures">
-    <div><dt>"Score"</dt><dd>{game.round.street.score()}</dd></div>
-    <div><dt>"Across"</dt><dd>{@awards.size}</dd></div>
-    <div><dt>"Quietly"</dt><dd>{@awards.count(award => award.is_quiet)}</dd></div>
+    for goal in [Goal.score, Goal.across, Goal.quietly] {
+      <div>
+        <dt>{goal.label}</dt>
+        <dd>
+          {@tally.at(goal)}
+          if game.round.day is some(day) { <small>"/{goals_of(day).at(goal)}"</small> }
+        </dd>
+      </div>
+    }
     <div><dt>{@clock}</dt><dd>"{@seconds / 60}:{(@seconds % 60).zero_pad(2)}"</dd></div>
   </dl>
   <button

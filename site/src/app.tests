@@ -165,7 +165,7 @@ test "pausing stops the clock" {
 // Whether all of something is in the part of its card that shows, and clear of the card's button.
 fn is_in_view(tab: test_tabs.BrowserTab, target: Str, card: Str) -> Bool {
   (box, frame) = (tab.bounding_box(css("{card} {target}")), tab.bounding_box(css(card)))
-  box.y >= max(frame.y, 0.0) and box.y + box.height <= tab.bounding_box(css("{card} button")).y
+  box.y >= max(frame.y, 0.0) and box.y + box.height <= tab.bounding_box(css("{card} .primary")).y
 }
 
 test "on a low screen the pause card opens at its top, and P or Enter resumes" {
@@ -187,7 +187,7 @@ test "on any screen, each card opens at its top with its button in view and read
   tab.visit("/")
   for (card, title) in [(".title-card", "h1"), (".pause-card", "h2")] {
     wait(500ms)
-    button = tab.bounding_box(css("{card} button"))
+    button = tab.bounding_box(css("{card} .primary"))
     expect is_in_view(tab, title, card) and button.y + button.height <= F64(height)
     tab.press("enter")
     expect not tab.is_visible(css(card))

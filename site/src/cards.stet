@@ -1,9 +1,12 @@
 // The cards that lie over the street before a round, and while it's paused.
+import icons { Icon }
 import widgets/dialog
 import widgets/shortcuts
 import ./award { crossing_points, errand_points, quiet_points }
+import ./day { Day }
 import ./game
 import ./keyboard
+import ./stars { Goal }
 
 pub view TitleCard() {
   <section class="title-card">
@@ -12,11 +15,48 @@ pub view TitleCard() {
       "There are no signals here. The scooters will flow around anyone whose next step they can "
       "guess. See how many people you can get across before nightfall."
     </p>
+    <Week/>
     <HowToPlay/>
-    <button class="primary" autofocus on.click={game.start(game.evening)}>
-      "Step off the curb"
-    </button>
+    <footer>
+      <button class="primary" autofocus on.click={game.step_off()}>"Step off the curb"</button>
+      <button on.click={game.start_evening(game.any_evening())}>"Free evening"</button>
+    </footer>
   </section>
+}
+
+view Week() {
+  <div class="week">
+    <p>"Each goal that you reach earns a star. Two stars on a day open the next."</p>
+    <ol>
+      for day in Day.all { <li><DayButton day={day}/></li> }
+    </ol>
+  </div>
+}
+
+view DayButton(day: Day) {
+  live is_open = game.stars.is_open(day)
+  live standing = if @is_open { "{game.stars.count(day)} of 3 stars" } else { "locked" }
+
+  <button
+    aria-label="{day.label}, {@standing}"
+    aria-describedby="about-{day.name}"
+    disabled={not @is_open}
+    on.click={game.start_day(day)}
+  >
+    <b>
+      {day.label} if not @is_open { <Icon name={icons.lock}/> }
+    </b>
+    <span>
+      for goal in Goal.all { <Star is_earned={game.stars.has(day, goal)}/> }
+    </span>
+    <small id="about-{day.name}">{day.summary}</small>
+  </button>
+}
+
+pub view Star(is_earned: Bool) {
+  <span class="star" class.earned={is_earned} aria-hidden="true">
+    if is_earned { "★" } else { "☆" }
+  </span>
 }
 
 pub view PauseCard() {
@@ -35,7 +75,9 @@ pub view PauseCard() {
       "can lead four."
     </p>
     <shortcuts.Sheet class="wide-only" commands={keyboard.commands}/>
-    <button class="primary" autofocus on.click={game.resume()}>"Keep going"</button>
+    <footer>
+      <button class="primary" autofocus on.click={game.resume()}>"Keep going"</button>
+    </footer>
   </dialog.Dialog>
 }
 

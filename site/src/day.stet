@@ -6,12 +6,12 @@ import json { Json }
 pub data Conditions { daylight: Int, scooters: Int, bus_period: Int?, patience: Int? = none }
 
 // `evening` is the number of the evening whose dice the day uses.
-pub table Day | label: Str  | evening: Int {
-  monday      | "Monday"    | 11
-  tuesday     | "Tuesday"   | 12
-  wednesday   | "Wednesday" | 13
-  thursday    | "Thursday"  | 14
-  friday      | "Friday"    | 15
+pub table Day | label: Str  | evening: Int | summary: Str {
+  monday      | "Monday"    | 11           | "One minute, light traffic and no bus."
+  tuesday     | "Tuesday"   | 12           | "Longer and busier, and the bus runs."
+  wednesday   | "Wednesday" | 13           | "Full traffic. People wait 25 seconds."
+  thursday    | "Thursday"  | 14           | "More buses. People wait 20 seconds."
+  friday      | "Friday"    | 15           | "Rush hour. People wait 15 seconds."
 }
 
 Day is Json

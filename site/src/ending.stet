@@ -18,7 +18,7 @@ fn develop(canvas: HTMLCanvasElement) {
 action save_picture() {
   skip if running
 
-  name = "walk-slowly-evening-{game.evening}.png"
+  name = "walk-slowly-evening-{game.round.evening}.png"
   canvas = document.element("canvas#photograph")
   picture = await canvas.blob("image/png") else return
   Files.download(File([picture], name))
@@ -36,12 +36,12 @@ pub view Photograph() {
 
 pub view Farewell() {
   <p role="status" class="caption">
-    <b>"Evening no. {game.evening}."</b>
+    <b>"Evening no. {game.round.evening}."</b>
     " {game.exposure.honks.size.with_noun("honk", "honks")}. Your best score is {game.best_score}."
   </p>
   <button on.click={save_picture()}><Icon name={icons.download}/>"Save"</button>
-  <button on.click={game.start(game.evening)}>"Retry"</button>
-  <button class="primary" autofocus on.click={game.start(game.any_evening())}>
+  <button on.click={game.retry()}>"Retry"</button>
+  <button class="primary" autofocus on.click={game.start_evening(game.any_evening())}>
     "Another evening"
   </button>
 }

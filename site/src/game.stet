@@ -4,25 +4,30 @@ import storage
 import ./advice
 import ./autoplay
 import ./choice { nearest_host, next_waiting }
+import ./day { Day }
 import ./drag { Drag }
 import ./exposure { Exposure }
 import ./party { Refusal, leader_of }
 import ./road { tick_seconds }
 import ./round { Round }
 import ./sound
+import ./stars { Stars, outcome_of }
 import ./vector { Vector }
 
 pub type Phase = title | playing | paused | finished
 
 pub var phase = Phase.title
 
-// An evening's number decides who turns up in it. A link can name one, as in `?evening=7`.
-pub var evening = router.query("evening")?.to_int() else any_evening()
+// A link can name a free evening, as in `?evening=7`.
+var named_evening = router.query("evening")?.to_int()
 pub var round = demonstration()
 pub var exposure = Exposure()
 
 live record = storage.slot("best-score", 0)
 pub live best_score = @record.value
+
+live saved_stars = storage.slot("stars", Stars())
+pub live stars = @saved_stars.value
 
 // How far the latest tick is ahead of the screen's clock, in seconds.
 pub var lag = 0.0
@@ -56,10 +61,27 @@ fn demonstration() -> Round {
   shown
 }
 
-pub fn start(number: Int) {
+pub fn step_off() {
+  if @named_evening is some(number) {
+    start_evening(number)
+  } else {
+    start_day(@stars.latest_open_day())
+  }
+}
+
+pub fn start_evening(number: Int) { start(Round(number)) }
+
+pub fn start_day(day: Day) {
+  if @stars.is_open(day) { start(Round.on(day)) }
+}
+
+pub fn retry() {
+  if @round.day is some(day) { start_day(day) } else { start_evening(@round.evening) }
+}
+
+fn start(take fresh: Round) {
   sound.wake()
-  @evening = number
-  @round = Round(number)
+  @round = fresh
   @exposure = Exposure()
   @lag = 0.0
   @refusal = none
@@ -107,8 +129,13 @@ fn tick_round() {
 fn finish() {
   @phase = :finished
   call_off()
-  score = @round.street.score()
-  if score > @best_score { @record.set(score) }
+  if outcome_of(@round) is some(outcome) {
+    // This adds to the newest saved stars, which another tab may have changed.
+    _ = @saved_stars.change(saved => saved.earn(outcome))
+  } else {
+    score = @round.street.score()
+    if score > @best_score { @record.set(score) }
+  }
 }
 
 pub fn grab(at: Vector) {

@@ -1,5 +1,9 @@
 // Helpers for page tests, which give positions in the street's meters.
 import test_tabs { BrowserTab, TestColor, css, open_tab, role, wait }
+import ./autoplay
+import ./choice { next_waiting }
+import ./party { is_waiting, leader_of }
+import ./round { Round }
 import ./vector { Vector }
 
 // These people are waiting on the north curb when evening 2 begins. The first two want bread.
@@ -64,5 +68,54 @@ pub fn send_everyone(tab: BrowserTab) {
   for _ in 0..6 {
     tab.press("right")
     tab.press("g")
+  }
+}
+
+// Takes a round that has just begun to tick 10. From there, each `wait_ticks` is exact. The page's
+// clock is left half a tick short, so that rounding can't change how many have passed.
+pub fn fall_in_step(tab: BrowserTab) {
+  wait(250ms)
+  tab.set_frame_rate(15)
+  wait(67ms)
+  tab.set_frame_rate(6)
+}
+
+// `ticks` is a multiple of 5.
+pub fn wait_ticks(ticks: Int) { wait(1s * ticks / 30) }
+
+// Does with the pointer and the keys whatever plain play does to `round`, which the tab is in step
+// with.
+fn copy_plain_move(tab: BrowserTab, edit round: Round) {
+  before = copy round.street.walkers
+  autoplay.play(edit round)
+  after = round.street.walkers
+  var paired = copy before
+  for id, walker in before {
+    leader = leader_of(after, id)
+    if leader == leader_of(before, id) { continue }
+    drag_between(tab, walker.position(), before[leader].position())
+    paired[id].mind.follow(leader, 0.0)
+  }
+
+  for id, walker in paired {
+    if not walker.is_waiting_to_lead() or is_waiting(after, id) { continue }
+    var chosen: Int? = none
+    while chosen != id {
+      chosen = next_waiting(paired, chosen, 1)
+      tab.press("right")
+    }
+
+    tab.press("g")
+  }
+}
+
+// The tab has just begun `round`. This plays it plainly, and stops at `last_tick`.
+pub fn play_plainly(tab: BrowserTab, take round: Round, last_tick: Int) {
+  copy_plain_move(tab, edit round)
+  fall_in_step(tab)
+  while round.ticks < last_tick {
+    wait_ticks(if round.ticks == 0 { 90 } else { 100 })
+    for _ in 0..100 { round.tick() }
+    copy_plain_move(tab, edit round)
   }
 }

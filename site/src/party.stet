@@ -119,12 +119,20 @@ pub fn has_stepped_off(walkers: [Walker], id: Int) -> Bool {
   members_with(walkers, id).any(member => walkers[member].depth() > 0.0)
 }
 
-pub type Refusal = already_together | already_crossing | given_up | other_curb | nobody_calm | too_many
+pub type Refusal =
+  | already_together
+  | already_crossing
+  | given_up
+  | other_curb
+  | nobody_calm
+  | too_many
 
 // Says who would lead if one walker's party joined another's, or fails with why they can't.
 pub fn leader_if_joined(walkers: [Walker], guest: Int, host: Int) -> Int fails Refusal {
   claim if succeeds { walkers[result].mind.temper is :calm | :elder }
-  claim if have_calm_leaders(walkers) and give_up_together(walkers) { succeeds == may_join(walkers, guest, host) }
+  claim if have_calm_leaders(walkers) and give_up_together(walkers) {
+    succeeds == may_join(walkers, guest, host)
+  }
 
   (a, b) = (leader_of(walkers, guest), leader_of(walkers, host))
   if a == b { fail Refusal.already_together }

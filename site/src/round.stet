@@ -30,8 +30,9 @@ const bus_ticks = 2 * ticks_a_second
 // This is about how long it takes to walk to the far bus lane.
 const bus_warning_ticks = 7 * ticks_a_second
 
-// A free evening has no `day`.
+// An evening's number decides who turns up in it. A free evening has no `day`.
 pub type Round {
+  pub readonly evening: Int,
   pub readonly day: Day?,
   pub readonly street: Street,
   pub readonly ticks: Int = 0,
@@ -57,7 +58,7 @@ pub fn Round.new(seed: Int) -> Round { begin(seed, none) }
 pub fn Round.on(day: Day) -> Round { begin(day.evening, day) }
 
 fn begin(seed: Int, day: Day?) -> Round {
-  var round = Round { day, street: Street(seed), rng: random.stream(seed, 1) }
+  var round = Round { evening: seed, day, street: Street(seed), rng: random.stream(seed, 1) }
   for _ in 0..first_arrivals {
     for side in Side.all { round.welcome(side) }
   }

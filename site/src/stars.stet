@@ -66,7 +66,7 @@ pub type Stars { earned: List<Star> = [] }
 
 Goal is Json
 Star is Json
-Stars is Json
+pub Stars is Json
 
 pub fn Stars.new() -> Stars {
   claim every day: Day { result.count(day) == 0 }

@@ -4,9 +4,9 @@ import ./conflict { Conflict, are_real }
 import ./honk { adds_no_needless_honk, every_loss_is_heard, honks_among }
 import ./mind { keeps_to_the_plan, listening_left }
 import ./party {
-  are_together, give_up_together, has_set_out, has_stepped_off, have_calm_leaders, is_gathering, is_past_the_curb, is_waiting,
-  keeps_parties_whole, leader_if_joined, leader_of, line_up, may_join, members_with,
-  nobody_sets_out,
+  are_together, give_up_together, has_set_out, has_stepped_off, have_calm_leaders, is_gathering,
+  is_past_the_curb, is_waiting, keeps_parties_whole, leader_if_joined, leader_of, line_up, may_join,
+  members_with, nobody_sets_out,
 }
 import ./road { are_apart, person_at, tick_seconds }
 import ./route { route_along }

@@ -37,7 +37,13 @@ pub spec fn is_off_pavement(home: Side, point: Vector) -> Bool {
   if home == :north { point.y > 3.0 } else { point.y < 15.0 }
 }
 
-pub fn Walker.new(temper: Temper, home: Side, x: F64, errand: Stall? = none, turned_up: Int = 0) -> Walker {
+pub fn Walker.new(
+  temper: Temper,
+  home: Side,
+  x: F64,
+  errand: Stall? = none,
+  turned_up: Int = 0,
+) -> Walker {
   mind = Mind(temper, home.point(x, waiting_depth))
   Walker { home, errand, turned_up, trail: Trail(doorway(home, x)), mind }
 }

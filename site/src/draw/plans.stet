@@ -53,7 +53,8 @@ fn paint_offer(brush: Brush, walkers: [Walker], guest: Walker, host: Int, color:
 pub fn paint_suggestion(brush: Brush, round: Round, seconds: F64) {
   walkers = round.street.walkers
   if round.is_night() or walkers.any(walker => walker.mind.plan is :cross(_)) { return }
-  first = walkers.first_where(walker => walker.mind.temper.is_calm and not walker.has_given_up) else return
+  first = walkers.first_where(walker => walker.mind.temper.is_calm and not walker.has_given_up)
+    else return
   share = (seconds / 2.5).floor_mod(1.0)
   start = first.home.point(first.position().x, -0.2)
   tip = first.home.point(start.x, 8.0 * share)
