@@ -67,8 +67,19 @@ h1 em { color: #ffc53d; }
   outline-offset: -5px;
 }
 
-.is-finished footer { flex-wrap: wrap; }
+/* The picture shrinks to leave room for however many lines there are under it. */
+.is-finished { grid-template-rows: auto minmax(0, auto) auto; height: 100dvh; }
+#photograph { width: auto; max-width: 100%; max-height: 100%; margin: auto; }
+
+.is-finished footer { flex-wrap: wrap; gap: 0.3rem 1.2rem; padding-block: 0.4rem; }
 .bar .caption { margin-right: auto; }
+.caption strong, .goals strong { color: #ffc53d; }
+
+.choices { display: flex; flex-wrap: wrap; justify-content: center; gap: 0.4rem; }
+
+.goals { display: flex; gap: 0.8rem; margin: 0; padding: 0; color: #a9a1b8; list-style: none; }
+.goals li { margin: 0; text-align: center; white-space: nowrap; }
+.goals .met { color: #f4ecdf; }
 
 @media (prefers-reduced-motion: no-preference) {
   #photograph { animation: develop 2.5s ease-out; }
@@ -104,11 +115,10 @@ h1 em { color: #ffc53d; }
 .title-card .primary { min-height: 2.75rem; font-size: 1.05rem; }
 .pause-card > * { margin: 0; }
 .pause-card { background: #12101c; }
+.pause-card .briefing { color: #f4ecdf; }
 
 /* A card's main button has the focus. It stays in view, or the browser would scroll down to it.
-   The shadow hides the text that scrolls behind it, and the padding keeps a focused day clear of it. */
-.title-card, .pause-card { scroll-padding-bottom: 5rem; }
-
+   The shadow hides the text that scrolls behind it. */
 .title-card footer, .pause-card footer {
   position: sticky;
   bottom: 0;
@@ -133,6 +143,8 @@ h1 em { color: #ffc53d; }
   padding: 0.4rem 0.75rem;
   text-align: start;
   white-space: normal;
+  /* A day that gets the focus scrolls clear of the card's buttons. */
+  scroll-margin-bottom: 5rem;
 }
 
 .week button:disabled { opacity: 0.65; }
@@ -182,11 +194,19 @@ h1 em { color: #ffc53d; }
 @media (max-width: 720px), (max-height: 520px) {
   .bar h1 { display: none; }
   .bar [role=status] { font-size: 0.95rem; }
-  .bar .caption { width: 100%; margin-top: 0.4rem; }
-  .is-finished { --bars: 9rem; }
+  .bar .caption { width: 100%; }
+  .goals { font-size: 0.8rem; }
+  .choices button { padding-inline: 0.5rem; }
   .figures > div { min-width: 3.4rem; }
   .title-card { left: 50%; gap: 0.8rem; padding: 1.25rem; translate: -50% -50%; }
   .title-card h1 { font-size: 2.1rem; }
+}
+
+@media (max-width: 480px) {
+  .figures > div { min-width: 3rem; }
+  .figures dt { letter-spacing: 0.03em; white-space: nowrap; }
+  .figures dd:has(small) { font-size: 1.1rem; line-height: 1.4; }
+  .verdict { display: block; }
 }
 
 @media (max-width: 350px) {
@@ -197,7 +217,7 @@ h1 em { color: #ffc53d; }
 @media (max-height: 520px) and (orientation: landscape) {
   .game { --bars: 5rem; }
   .bar { min-height: 2.3rem; }
-  .bar .caption { width: auto; margin-top: 0; }
+  .bar .caption { width: auto; }
   .figures { gap: 1rem; }
   .figures > div { display: flex; align-items: baseline; gap: 0.4rem; }
 }

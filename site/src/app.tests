@@ -195,6 +195,15 @@ test "on any screen, each card opens at its top with its button in view and read
   }
 }
 
+test "a day that's reached with the keys scrolls clear of the title's buttons" {
+  tab = open_tab("/")
+  tab.resize(568, 320)
+  wait(500ms)
+  tab.press("shift+tab")
+  wait(500ms)
+  expect tab.is_focused("Monday, 0 of 3 stars") and is_in_view(tab, ".week :focus", ".title-card")
+}
+
 test "P both pauses and resumes, once for each press, however long it's held" {
   tab = start_evening()
   for is_paused in [true, false, true, false] {

@@ -3,10 +3,10 @@ import icons { Icon }
 import widgets/dialog
 import widgets/shortcuts
 import ./award { crossing_points, errand_points, quiet_points }
-import ./day { Day }
+import ./day { Day, conditions_of }
 import ./game
 import ./keyboard
-import ./stars { Goal }
+import ./stars { Goal, goals_of }
 
 pub view TitleCard() {
   <section class="title-card">
@@ -67,6 +67,7 @@ pub view PauseCard() {
     on.keydown={keyboard.press(event)}
   >
     <h2>"Paused"</h2>
+    if game.round.day is some(day) { <Briefing day={day}/> }
     <HowToPlay/>
     <p>
       "Each walker scores {crossing_points} at the far curb, {quiet_points} more if nobody honked "
@@ -77,8 +78,24 @@ pub view PauseCard() {
     <shortcuts.Sheet class="wide-only" commands={keyboard.commands}/>
     <footer>
       <button class="primary" autofocus on.click={game.resume()}>"Keep going"</button>
+      <button on.click={game.show_week()}>"The week"</button>
     </footer>
   </dialog.Dialog>
+}
+
+view Briefing(day: Day) {
+  goals = goals_of(day)
+
+  <p class="briefing">
+    <b>"{day.label}'s goals:"</b>
+    " {goals.across} across, {goals.quietly} quietly and {goals.score} points. "
+    if conditions_of(day).patience is some(seconds) {
+      "Patience is {seconds} seconds, counted from a party's latest arrival. "
+      "A ring shows when it's running out."
+    } else {
+      "Patience is endless."
+    }
+  </p>
 }
 
 view HowToPlay() {

@@ -11,7 +11,7 @@ import ./party { Refusal, leader_of }
 import ./road { tick_seconds }
 import ./round { Round }
 import ./sound
-import ./stars { Stars, outcome_of }
+import ./stars { Goal, Stars, outcome_of }
 import ./vector { Vector }
 
 pub type Phase = title | playing | paused | finished
@@ -28,6 +28,9 @@ pub live best_score = @record.value
 
 live saved_stars = storage.slot("stars", Stars())
 pub live stars = @saved_stars.value
+
+// The goals whose stars the latest day to end was the first to earn.
+pub var new_stars: List<Goal> = []
 
 // How far the latest tick is ahead of the screen's clock, in seconds.
 pub var lag = 0.0
@@ -88,6 +91,12 @@ fn start(take fresh: Round) {
   @phase = :playing
 }
 
+// A round that isn't over is abandoned, and earns nothing.
+pub fn show_week() {
+  @phase = :title
+  @round = demonstration()
+}
+
 pub fn pause() {
   if @phase == :playing { @phase = :paused }
   call_off()
@@ -131,7 +140,7 @@ fn finish() {
   call_off()
   if outcome_of(@round) is some(outcome) {
     // This adds to the newest saved stars, which another tab may have changed.
-    _ = @saved_stars.change(saved => saved.earn(outcome))
+    @new_stars = @saved_stars.change(saved => saved.earn(outcome))
   } else {
     score = @round.street.score()
     if score > @best_score { @record.set(score) }

@@ -33,9 +33,24 @@ fn week(tab: BrowserTab) -> List<Text> {
   })
 }
 
+fn goals(tab: BrowserTab) -> List<Text> { tab.texts(css(".goals li")) }
+fn choices(tab: BrowserTab) -> List<Text> { tab.texts(css(".choices button")) }
+
+// Nothing runs off the side of the screen, and the ending's buttons are above its foot.
+fn fits(tab: BrowserTab, width: Int, height: Int) -> Bool {
+  tab.resize(width, height)
+  wait(250ms)
+  (picture, footer) = (tab.bounding_box(css("canvas")), tab.bounding_box(css("footer.bar")))
+  not tab.overflows_horizontally(css("html"))
+    and tab.bounding_box(css("header")).y >= 0.0
+    and picture.y + picture.height <= footer.y + 1.0
+    and footer.y + footer.height <= F64(height) + 1.0
+}
+
 const first_visit: List<Text> = ["☆☆☆", "locked", "locked", "locked", "locked"]
 
 test "on a first visit only Monday is open, and stepping off the curb starts it" {
+  set_time_limit(180s)
   tab = open_title()
   expect week(tab) == first_visit
   expect tab.texts(css(".week b")) == ["Monday", "Tuesday", "Wednesday", "Thursday", "Friday"]
@@ -43,6 +58,23 @@ test "on a first visit only Monday is open, and stepping off the curb starts it"
   tab.click("Step off the curb")
   expect tab.texts(css(".figures dt")) == ["Score", "Across", "Quietly", "Daylight"]
   expect figures(tab) == ["0/500", "0/20", "0/15", "1:00"]
+
+  wait(59s)
+  expect figures(tab)[3] == "0:01"
+  wait(1500ms)
+  expect hint(tab) == "Monday. 0 honks. 0 gave up."
+  expect goals(tab) == ["☆ Across missed", "☆ Quietly missed", "☆ Score missed"]
+  expect choices(tab) == ["Save", "The week", "Retry"] and tab.is_focused("Retry")
+
+  // The browser encodes the picture in real time, which a screenshot takes and a wait doesn't.
+  tab.click("Save")
+  for _ in 0..100 {
+    if tab.downloads().is_empty() { tab.screenshot("monday") }
+  }
+
+  expect tab.downloads()[0].name == "walk-slowly-monday.png"
+  tab.click("The week")
+  expect week(tab) == first_visit and tab.is_focused("Step off the curb")
 }
 
 test "stepping off the curb starts the latest open day, and keys or a click start any other" {
@@ -81,13 +113,19 @@ test "plain play on Monday earns three stars, which outlast a reload and a worse
   play_plainly(tab, Round.on(:monday), 1700)
   wait(25s)
   expect figures(tab) == ["590/500", "28/20", "25/15", "0:00"]
+  expect goals(tab)
+    == ["★ Across met, new star", "★ Quietly met, new star", "★ Score met, new star"]
+  expect fits(tab, 320, 480) and fits(tab, 568, 320) and fits(tab, 800, 600) and fits(tab, 640, 480)
 
   tab.reload()
   expect week(tab) == ["★★★", "☆☆☆", "locked", "locked", "locked"]
   tab.set_frame_rate(4)
   tab.click("Monday, 3 of 3 stars")
   wait(61s)
-  expect figures(tab) == ["0/500", "0/20", "0/15", "0:00"]
+  expect goals(tab) == ["★ Across missed", "★ Quietly missed", "★ Score missed"]
+  expect choices(tab) == ["Save", "The week", "Retry", "Next day"] and tab.is_focused("Next day")
+  tab.click("Next day")
+  expect figures(tab) == ["0/700", "0/30", "0/22", "1:30"]
   tab.reload()
   expect week(tab)[0] == "★★★" and tab.stored(:local, "best-score") == "40"
 }
@@ -101,5 +139,91 @@ test "the evening that the address names plays as it always did, and changes no 
   wait(30s)
   expect figures(tab)[0] == "915"
   expect hint(tab) == "Evening no. 2. 31 honks. Your best score is 1200."
-  expect tab.stored(:local, "stars") == two_stars_on([:monday])
+  expect tab.stored(:local, "stars") == two_stars_on([:monday]) and goals(tab).is_empty()
+  expect choices(tab) == ["Save", "The week", "Retry", "Another evening"] and fits(tab, 320, 480)
+
+  tab.click("Another evening")
+  tab.press("p")
+  tab.click("The week")
+  tab.click("Step off the curb")
+  expect figures(tab) == ["0", "0", "0", "2:00"]
+}
+
+fn briefing(tab: BrowserTab) -> Text { tab.texts(css(".briefing")).join("") }
+
+test "the pause card gives a day's goals and patience" {
+  tab = open_title(passed: 3)
+  tab.click("Step off the curb")
+  tab.press("p")
+  expect briefing(tab)
+    .starts_with("Thursday's goals: 46 across, 26 quietly and 900 points. Patience is 20 seconds")
+  tab.click("The week")
+  expect tab.is_focused("Step off the curb")
+  tab.click("Monday, 2 of 3 stars")
+  tab.press("p")
+  expect briefing(tab)
+    == "Monday's goals: 20 across, 15 quietly and 500 points. Patience is endless."
+  tab.click("The week")
+  tab.click("Free evening")
+  tab.press("p")
+  expect tab.is_visible("Paused") and briefing(tab) == ""
+}
+
+test "a round that has reached every goal earns nothing if it's abandoned" {
+  set_time_limit(180s)
+  tab = open_title(width: 320, height: 568)
+  tab.click("Step off the curb")
+  play_plainly(tab, Round.on(:monday), 1700)
+  expect test_tabs.becomes_true(20s, () => figures(tab)[0].starts_with("5"))
+  expect not tab.overflows_horizontally(css("html"))
+  tab.press("p")
+  expect figures(tab)[..3] == ["500/500", "24/20", "21/15"] and tab.is_visible("Paused")
+  tab.click("The week")
+  wait(20s)
+  expect week(tab) == first_visit and tab.stored(:local, "stars") is none
+}
+
+// Sends everyone off alone, soon after they turn up, until the round is over.
+fn rush(tab: BrowserTab) {
+  pages.send_everyone(tab)
+  while goals(tab).is_empty() {
+    wait(2s)
+    for key in ["right", "g"] { tab.press(key) }
+  }
+}
+
+test "stars that are earned in two open tabs add up" {
+  set_time_limit(300s)
+  (first, second) = (open_title(passed: 1), open_title())
+  second.hide()
+  first.click("Step off the curb")
+  rush(first)
+  expect goals(first) == ["★ Across met, new star", "☆ Quietly missed", "☆ Score missed"]
+  expect not choices(first).has("Next day")
+
+  second.show()
+  second.click("Step off the curb")
+  play_plainly(second, Round.on(:tuesday), 1500)
+  wait(41s)
+  expect figures(second) == ["515/700", "26/30", "22/22", "0:00"]
+  expect goals(second) == ["★ Across missed", "★ Quietly met, new star", "☆ Score missed"]
+  expect choices(second).has("Next day")
+  for tab in [first, second] {
+    tab.reload()
+    expect week(tab) == ["★★☆", "★★☆", "☆☆☆", "locked", "locked"]
+  }
+}
+
+test "Friday's second star finishes the week, and counts one that this tab hadn't heard of" {
+  set_time_limit(240s)
+  tab = open_title(passed: 4)
+  tab.click("Step off the curb")
+  saved = two_stars_on([:thursday]).replace("[", `[{"day":"friday","goal":"score"},`)
+  tab.store(:local, "stars", saved, is_heard: false)
+  rush(tab)
+  expect goals(tab) == ["★ Across met, new star", "☆ Quietly missed", "★ Score missed"]
+  expect hint(tab).ends_with("0 gave up. You've finished the week!")
+  expect choices(tab) == ["Save", "The week", "Retry"] and fits(tab, 320, 480)
+  tab.click("Retry")
+  expect figures(tab) == ["0/850", "0/50", "0/22", "2:00"]
 }
