@@ -132,6 +132,10 @@ fn tick_round() {
   for honk in @round.street.honks { sound.honk(honk.rider) }
   @exposure.record(@round.street, @round.ticks)
   if @round.is_night() { @chosen = none }
+  if (@held?.walker else @chosen) is some(id) and @round.street.walkers[id].has_given_up {
+    call_off()
+  }
+
   if @round.is_over() { finish() }
 }
 

@@ -1,6 +1,8 @@
 // The week, as it's played on the page.
 import test_tabs { BrowserTab, css, open_tab, wait }
-import ./pages { figures, hint, play_plainly }
+import ./pages {
+  color_at, drag_between, fall_in_step, figures, hint, hold, play_plainly, wait_ticks,
+}
 
 with test_tabs
 
@@ -226,4 +228,74 @@ test "Friday's second star finishes the week, and counts one that this tab hadn'
   expect choices(tab) == ["Save", "The week", "Retry"] and fits(tab, 320, 480)
   tab.click("Retry")
   expect figures(tab) == ["0/850", "0/50", "0/22", "2:00"]
+}
+
+// Wednesday at tick 10, and where people are standing in it by tick 180 if nothing is done.
+fn open_wednesday() -> (BrowserTab, List<Vector>) {
+  var twin = Round.on(:wednesday)
+  for _ in 0..180 { twin.tick() }
+  tab = open_title(passed: 2, width: 960, height: 600)
+  tab.click("Step off the curb")
+  fall_in_step(tab)
+  (tab, twin.street.walkers.map(walker => walker.position()))
+}
+
+// Whether someone's ring is there on a slant ahead of them, and on a slant behind.
+fn ring_of(tab: BrowserTab, at: Vector) -> List<Bool> {
+  ahead = if at.y < 9.0 { 0.566 } else { -0.566 }
+
+  // A stall's lantern may brighten its red a little.
+  colors = [ahead, -ahead].map(y => color_at(tab, at + Vector { x: 0.566, y }))
+  colors.map(color => color.r == 255 and 93 <= color.g < 120 and 82 <= color.b < 100)
+}
+
+test "a ring shrinks through the last 8 seconds, and then a choice is called off" {
+  set_time_limit(180s)
+  (tab, places) = open_wednesday()
+  tab.press("right")
+  wait_ticks(495)
+  expect places[..6].all(at => ring_of(tab, at) == [false, false])
+  wait_ticks(5)
+  expect places[..6].all(at => ring_of(tab, at) == [true, true])
+  expect ring_of(tab, places[7]) == [false, false]
+  wait_ticks(120)
+  expect ring_of(tab, places[0]) == [true, false]
+
+  wait_ticks(115)
+  expect hint(tab).ends_with("G to go.")
+  wait_ticks(5)
+  expect not hint(tab).ends_with("G to go.")
+}
+
+test "a drag is called off when its party gives up, but not if it's let go in time" {
+  set_time_limit(240s)
+  is_in_time = each(false, true)
+  (tab, places) = open_wednesday()
+  wait_ticks(170)
+  drag_between(tab, places[0], places[7])
+  wait_ticks(705)
+
+  // By now, in tick 885, they've lined up where one of them stood.
+  var twin = Round.on(:wednesday)
+  for _ in 0..180 { twin.tick() }
+  twin.join(0, 7)
+  at = places[leader_of(twin.street.walkers, 0)]
+  hold(tab, at, at + Vector { y: 4.0 })
+  expect hint(tab).starts_with("Let go to start them across.")
+  if not is_in_time { wait_ticks(5) }
+  expect tab.is_visible(css("canvas.holding")) == is_in_time
+  tab.pointer_up()
+  tab.set_frame_rate(4)
+  wait(20s)
+  expect figures(tab)[1] == if is_in_time { "2/42" } else { "0/42" }
+}
+
+test "when nothing is done on Wednesday, the ending says that 46 gave up" {
+  set_time_limit(180s)
+  tab = open_title(passed: 2)
+  tab.click("Step off the curb")
+  wait(121s)
+
+  // The honk is at a newcomer who's hurrying up to the curb.
+  expect hint(tab) == "Wednesday. 1 honk. 46 gave up."
 }

@@ -76,6 +76,13 @@ pub fn Brush.ring(self, at: Vector, radius: F64, width: F64, color: Str) {
   @stroke(width, color)
 }
 
+// This share of a ring, with its middle at `angle`.
+pub fn Brush.arc(self, at: Vector, radius: F64, angle: F64, share: F64, width: F64, color: Str) {
+  @pen.begin_path()
+  @pen.arc(at.x, at.y, radius, angle - share * pi, angle + share * pi)
+  @stroke(width, color)
+}
+
 pub fn Brush.line(self, points: [Vector], width: F64, color: Str) {
   @pen.begin_path()
   for point in points { @pen.line_to(point.x, point.y) }

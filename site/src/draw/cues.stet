@@ -1,7 +1,7 @@
 // Signs of what people are thinking: what riders expect, who's startled, and who wants what.
 import browser
 import ../rider { Flow, Rider, Vehicle }
-import ../road { street_length }
+import ../road { street_length, ticks_a_second }
 import ../round { Round }
 import ../steering { is_startled_by }
 import ../street { Street }
@@ -13,6 +13,9 @@ import ./brush { Brush }
 import ./people { color_of, shown_at }
 import ./scenery { symbol_of }
 
+// A ring shows this much of the end of a party's patience.
+const ring_ticks = 8 * ticks_a_second
+
 pub fn paint_ground_cues(brush: Brush, round: Round, lag: F64) {
   street = round.street
   for flow in Flow.all {
@@ -21,11 +24,18 @@ pub fn paint_ground_cues(brush: Brush, round: Round, lag: F64) {
     }
   }
 
-  for walker in street.walkers {
+  for id, walker in street.walkers {
     if walker.is_on_road() {
       paint_expectation(brush, shown_at(walker, lag), walker.trail.sighting())
+    } else if round.patience_left(id) is some(ticks) and ticks <= ring_ticks {
+      paint_patience(brush, walker, shown_at(walker, lag), F64(ticks) / F64(ring_ticks))
     }
   }
+}
+
+// The ring shrinks toward the road, where no bubble or neighbor hides the last of it.
+fn paint_patience(brush: Brush, walker: Walker, at: Vector, share: F64) {
+  brush.arc(at, 0.8, Vector { y: walker.home.forward }.angle(), share, 0.16, "#ff5d52")
 }
 
 // Marks the part of its lane that a bus has yet to pass over, more brightly as it gets near.
@@ -87,7 +97,7 @@ fn paint_horn(brush: Brush, rider: Rider, at: Vector, seconds: F64) {
 }
 
 fn paint_thought(brush: Brush, walker: Walker, at: Vector) {
-  if walker.award is not none { return }
+  if walker.award is not none or walker.has_given_up { return }
   behind = at - Vector { y: walker.home.forward * 0.85 }
   if walker.mind.mood.is_panic {
     words = if walker.mind.mood == :frozen { "I can't!" } else { "Run!" }
