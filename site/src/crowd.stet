@@ -12,6 +12,8 @@ const farthest_errand = 13.0
 
 // Returns someone new for this curb, or none if it's full.
 pub fn newcomer(edit rng: Rng, side: Side, walkers: [Walker], tick: Int = 0) -> Walker? {
+  claim if result is some(walker) { walker.turned_up == tick }
+
   on_pavement = walkers.filter(walker => {
     walker.home == side and walker.depth() < 0.0 and not walker.has_given_up
   })

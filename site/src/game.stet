@@ -75,6 +75,9 @@ pub fn step_off() {
 pub fn start_evening(number: Int) { start(Round(number)) }
 
 pub fn start_day(day: Day) {
+  // A locked day can't be played.
+  claim before Round.on(asked) { Stars.is_open(day: asked) returned true }
+
   if @stars.is_open(day) { start(Round.on(day)) }
 }
 

@@ -32,6 +32,7 @@ pub type Mind {
 }
   // Nobody who's calm, or who has someone's hand to hold, ever freezes or bolts.
   claim if @mood is :frozen | :bolting { not @temper.is_calm and @plan is not :follow(_, _) }
+  claim @mood == :steady or @plan is :cross(_)
   claim if @has_yet_to_listen { @mood.is_panic }
   claim if @mood == :listening { 0 <= @ticks_in_mood < 24 }
 
@@ -49,7 +50,8 @@ pub spec fn listening_left(mind: Mind) -> Int {
 pub fn Mind.new(temper: Temper, spot: Vector) -> Mind { Mind { temper, plan: :wait(spot) } }
 
 fn Mind.set_mood(edit self, mood: Mood) {
-  proved require not mood.is_panic or (not @temper.is_calm and @plan is :cross(_))
+  proved require mood == :steady or @plan is :cross(_)
+  proved require not (mood.is_panic and @temper.is_calm)
 
   @mood = mood
   @ticks_in_mood = 0

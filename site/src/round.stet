@@ -54,8 +54,17 @@ pub type Round {
   // Nobody sets out unless the player sends them.
   claim every pub method except [send] { nobody_sets_out(old @street.walkers, @street.walkers) }
 
-pub fn Round.new(seed: Int) -> Round { begin(seed, none) }
-pub fn Round.on(day: Day) -> Round { begin(day.evening, day) }
+pub fn Round.new(seed: Int) -> Round {
+  claim result.day is none
+
+  begin(seed, none)
+}
+
+pub fn Round.on(day: Day) -> Round {
+  claim result.day == day
+
+  begin(day.evening, day)
+}
 
 fn begin(seed: Int, day: Day?) -> Round {
   var round = Round { evening: seed, day, street: Street(seed), rng: random.stream(seed, 1) }
@@ -142,6 +151,10 @@ pub fn Round.join(edit self, guest: Int, host: Int) {
 // How many more ticks this walker's party will wait. It's none if they aren't waiting, if they'd
 // wait for ever, or if night has fallen.
 pub fn Round.patience_left(self, id: Int) -> Int? {
+  claim (result is some(ticks) and ticks <= 0)
+    == (@street.walkers.get(id)?.has_given_up == false
+      and is_out_of_patience(@street.walkers, id, @day, @ticks))
+
   patience = (try conditions_of(@day).patience) * ticks_a_second
   walkers = @street.walkers
   if @is_night() or not is_waiting(walkers, id) { return none }
@@ -181,6 +194,11 @@ pub fn Round.tick(edit self) {
       == (walker.has_given_up or is_out_of_patience(old @street.walkers, id, @day, @ticks))
   }
 
+  // A newcomer's patience runs from this tick.
+  claim every id in (old @street.walkers).size..@street.walkers.size {
+    @street.walkers[id].turned_up == @ticks and not @street.walkers[id].has_given_up
+  }
+
   // The traffic is worked out from itself, the clock and the trails of those present, and no more.
   claim any present: List<Walker> {
     seen = present.map(walker => walker.trail.sighting())
@@ -210,12 +228,23 @@ pub fn Round.tick(edit self) {
 }
 
 fn Round.lose_patience(edit self) {
+  claim looks_the_same(old @street.walkers, @street.walkers)
+  claim every id, walker in old @street.walkers {
+    identical(@street.walkers[id].mind, walker.mind)
+      and @street.walkers[id].has_given_up
+        == (walker.has_given_up or is_out_of_patience(old @street.walkers, id, @day, @ticks))
+  }
+
   for id in 0..@street.walkers.size {
     if @patience_left(id) is some(ticks) and ticks <= 0 { @street.give_up(id) }
   }
 }
 
 fn Round.welcome(edit self, side: Side) {
+  claim every id in (old @street.walkers).size..@street.walkers.size {
+    @street.walkers[id].turned_up == @ticks
+  }
+
   if newcomer(edit @rng, side, @street.walkers, tick: @ticks) is some(walker) {
     @street.welcome(walker)
   }

@@ -52,6 +52,15 @@ pub proof fn nobody_panics_in_company(street: Street, id: Int, other: Int) {
   }
 }
 
+// Someone who's been sent is never turned back, and someone who has gone never gets a point.
+pub proof fn giving_up_harms_no_crossing(street: Street, id: Int) {
+  claim if street.walkers.get(id) is some(walker) and walker.has_given_up {
+    not has_set_out(street.walkers, id)
+      and not is_past_the_curb(street.walkers, id)
+      and walker.points() == 0
+  }
+}
+
 pub fn Street.new(seed: Int) -> Street { Street { traffic: Traffic(seed) } }
 
 pub fn Street.awards(self) -> List<Award> { @walkers.filter_map(walker => walker.award) }
