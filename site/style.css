@@ -217,7 +217,7 @@ h1 em { color: #ffc53d; }
 @media (max-height: 520px) and (orientation: landscape) {
   .game { --bars: 5rem; }
   .bar { min-height: 2.3rem; }
-  .bar .caption { width: auto; }
+  .bar .caption { width: auto; margin-right: 0; }
   .figures { gap: 1rem; }
   .figures > div { display: flex; align-items: baseline; gap: 0.4rem; }
 }

@@ -11,7 +11,7 @@ import ./party { Refusal, leader_of }
 import ./road { tick_seconds }
 import ./round { Round }
 import ./sound
-import ./stars { Goal, Stars, outcome_of }
+import ./stars { Goal, Outcome, Stars, outcome_of }
 import ./vector { Vector }
 
 pub type Phase = title | playing | paused | finished
@@ -26,8 +26,11 @@ pub var exposure = Exposure()
 live record = storage.slot("best-score", 0)
 pub live best_score = @record.value
 
-live saved_stars = storage.slot("stars", Stars())
+live saved_stars = storage.slot("stars", Stars(), on.outside_change: restore_stars())
 pub live stars = @saved_stars.value
+
+// Every day that has ended in this tab.
+var outcomes: List<Outcome> = []
 
 // The goals whose stars the latest day to end was the first to earn.
 pub var new_stars: List<Goal> = []
@@ -148,10 +151,18 @@ fn finish() {
   if outcome_of(@round) is some(outcome) {
     // This adds to the newest saved stars, which another tab may have changed.
     @new_stars = @saved_stars.change(saved => saved.earn(outcome))
+    @outcomes.push(outcome)
   } else {
     score = @round.street.score()
     if score > @best_score { @record.set(score) }
   }
+}
+
+// A browser's storage has no lock, so a tab that saved at the same moment may have written over
+// this one's stars.
+fn restore_stars() {
+  if @saved_stars.found is none { return }
+  for outcome in copy @outcomes { _ = @saved_stars.change(saved => saved.earn(outcome)) }
 }
 
 pub fn grab(at: Vector) {

@@ -216,6 +216,19 @@ test "stars that are earned in two open tabs add up" {
   }
 }
 
+test "a star comes back if a tab that saved at the same moment wrote over it" {
+  set_time_limit(180s)
+  tab = open_title()
+  tab.click("Step off the curb")
+  rush(tab)
+  expect goals(tab)[0] == "★ Across met, new star"
+  tab.store(:local, "stars", `{"earned":[{"day":"tuesday","goal":"score"}]}`)
+  wait(250ms)
+  tab.reload()
+  expect week(tab)[0].starts_with("★")
+  expect tab.stored(:local, "stars")?.contains("tuesday") == true
+}
+
 test "Friday's second star finishes the week, and counts one that this tab hadn't heard of" {
   set_time_limit(240s)
   tab = open_title(passed: 4)
