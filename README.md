@@ -38,7 +38,7 @@ With the keys, ← and → choose someone, H pairs them, G sends them, P pauses 
 - Nobody gives up once they're sent, or from nightfall on. A ring that nightfall will cut short still shows until then.
 - **Stars.** The last three columns are goals. When a round ends, each goal that it reached earns that goal's star, and stars from different rounds add up. A round that's left by "The week" earns nothing.
 - Monday is open, and two stars on a day open the next. Friday's second star finishes the week, and each of Friday's endings says so from then on.
-- Stars are kept in the browser, and shared by its tabs. If what's saved can't be read, there are none.
+- Stars are kept in the browser, and shared by its tabs. If what's saved can't be read, there are none. If they can't be saved, the page says so, and they last until it's reloaded.
 - "Step off the curb" starts the latest open day. If the address ends in `?evening=7`, it starts that free evening instead. "Free evening" starts a random one.
 - Free evenings have no goals, and the best score belongs to them alone.
 
@@ -50,13 +50,14 @@ With the keys, ← and → choose someone, H pairs them, G sends them, P pauses 
 - Walking up to a vehicle's side isn't a conflict. The walker waits, and the rider neither brakes nor honks. In a pile-up, that wait can be over half a minute.
 - In a heavy jam an announced bus may not come.
 - Walkers don't block each other.
+- A rider may honk at a newcomer who's hurrying up to the curb, so a round in which nobody is sent can still have a honk.
 
 ## The rules, and what's proved
 
 The proofs are about calls that return, and don't rule out a crash. They mostly cover the methods of `Street` and `Round`, and stop at the page that calls them. Most of the rules about what mustn't change are on those two types, so a method that's added later has to keep them too.
 
 **Riders go by a walker's visible recent motion, and never by your route.**
-- Proved: in each tick of a round, the traffic is worked out from the traffic itself, the clock and the walkers' trails, with nothing else. Drawing a route or pairing people changes none of those.
+- Proved: in each tick of a round, the traffic is worked out from the traffic itself, the day, the clock and the walkers' trails, with nothing else. Drawing a route or pairing people changes none of those.
 - Proved: a step, or a whole tick, adds to a trail only the place where its walker then stands. A trail goes back at most 48 ticks, or 1.6 seconds.
 - Only tested: that riders use a trail well, aiming for the gap that a steady walker leaves. Also that a route's later bends don't show in how someone walks, or in where newcomers appear.
 
@@ -78,19 +79,29 @@ The proofs are about calls that return, and don't rule out a crash. They mostly 
 - Proved: nobody loses the quiet bonus without a new honk at their party in that tick. Each horn that starts is one honk. If none starts for the party, exactly one of the horns that cost them the bonus sounds afresh, and a horn sounds afresh for no other reason.
 
 **Nervous walkers freeze or bolt unless they're paired with calm ones.**
-- Proved: two parties are joined exactly when both are waiting on the same curb, and one of them has a calm leader with enough hands. A refusal changes nothing.
+- Proved: two parties are joined exactly when both are waiting on the same curb, neither has given up, and one of them has a calm leader with enough hands. A refusal changes nothing.
 - Proved: every follower has a calm leader, nobody ever leaves a party, and one that has set out keeps its leader. A route goes to the leader, whoever is dragged.
 - Proved: nobody who's calm, or who has company, ever freezes or bolts. Someone nervous who's crossing alone does, once they're frightened enough.
 - Only tested: that a crossing always frightens them that much, and that a party walks abreast. A vehicle can come between its members, and a bus can leave a follower many meters behind. They stay paired, and hurry after their leader once it has passed.
 
-It's also proved that:
-- Nobody sets out until they're sent, or after nightfall. By day a leader is always given the route that's made from your line, unless they or the walker you dragged is across.
-- A lane has a warning just when a bus has yet to go by in it, or its timetable has one within seven seconds.
+**Whoever gives up never steps into the road or scores, and nobody who's been sent gives up.**
+- Proved: someone who has given up has no award, and their whole party is on its own pavement and hasn't been sent. They can't be steered or paired, and nothing brings them back. That they're on the pavement at the moment they give up is checked each time, and tested.
+- Proved: someone gives up in a tick exactly when it's still daylight, their party hasn't been sent, and all of it has waited the day's patience. Nobody does on Monday, on Tuesday or in a free evening. A newcomer's patience runs from the tick in which they turn up.
+- Only tested: that the first six count from the round's start, the ring, the walk indoors, the freed spots, that the keys pass over them, and that a drag or a choice is called off.
+
+**A star is earned only by reaching its goal in a finished round of that day, and is never lost. A locked day can't be played.**
+- Proved: a round has an outcome just when it's a day's and it's over, and the outcome has that round's day and figures. An outcome adds exactly the stars whose goals it reached, and says which are new. Nothing that's done to the stars removes one, or locks a day.
+- Proved: a day is open just when it's Monday or the day before has two stars, and `start_day` starts a day only after finding it open.
+- Only tested: the goals' figures, that the buttons go through `start_day`, and saving, with reloads and two tabs. A test also wins each day's three stars in one round, making less than one move a second.
+
+The earlier rules are proved for every day, as for a free evening. It's also proved that:
+- Nobody sets out until they're sent, or after nightfall. By day a leader is always given the route that's made from your line, unless they or the walker you dragged is across, or they've given up.
+- A lane has a warning just when a bus has yet to go by in it, or the day's timetable has one within seven seconds.
 - The clock counts the seconds until nightfall, and then until 45 seconds after it, rounded up. It's at zero just when the round is over.
 - The room that's kept for one walker's floating points never touches another's. That each walker has a figure, and that its lettering fits, is only tested.
 - Recording a tick adds one spark for each of its honks, within the picture's ends. Where it goes, and that it's painted, is only tested.
 
-Making a route from a line, when a bus comes and when it has gone by, dragging, the keys, the cards, the end of a round, the scoreboard, the fan, the rest of the drawing and the picture are only tested.
+A day's dice and its share of the scooters, making a route from a line, when a bus comes and when it has gone by, dragging, the keys, the cards, the end of a round, the scoreboard, the fan, the rest of the drawing and the picture are only tested.
 
 No test can listen, so tests check which notes the page gives its speaker: a horn for each honk, a chime for each arrival, and none when it's muted. Nothing checks that those notes become sound, which is the job of `wake` and `WebAudio` in sound.stet.
 
@@ -105,7 +116,8 @@ It's all in site/src.
 | street, honk | The walkers and the traffic together, with the main claims, and which horns are heard |
 | trail, steering, rider, conflict, traffic | What riders see, choose and do. None of them imports a walker or a route |
 | mind, walker, party, route, award, crowd | The people |
-| road, round, exposure | The measurements, the clock, and what the picture is made from |
+| road, round, exposure | The measurements, the clock and people's patience, and what the picture is made from |
+| day, stars | How the days differ, their goals, and which of them are open |
 | drag, choice, advice, autoplay | What a gesture means, what to say about it, and the player behind the title |
 | game, keyboard, sound | The page's state |
 | app, stage, cards, ending, camera, draw/ | The views and the painting |
