@@ -15,6 +15,7 @@ It's written in Stet, whose pages are experimental. It has only been tried in Ch
 - **Drag someone who's crossing** to correct them. They stop to listen, and the riders see that. Someone in a panic takes the new line, and stops once the panic is over.
 - The fan in front of a walker shows where riders expect them to go. It turns wide and red when they can't tell.
 - Scooters need room, so don't send too many parties at once. The bus can't swerve at all, and arrows mark its lane.
+- The bus gives way to an elder, and to the party that an elder leads. If they're going to be in its lane when it gets there, it slows early and gently, stops short of them if it has to, and goes on once they've all passed. It doesn't slow for an elder who's waiting on the curb, who will be well clear by then, or who won't get there until it has gone by.
 - A party that's blocked by one stopped vehicle makes way for another that it's holding up, so it may leave your line for a few steps.
 - A walker scores 10 at the far curb, 10 more if nobody honked at their party, and 5 more for arriving at the stall in their bubble. Their points float behind them as they arrive, and move back if they'd touch someone else's.
 - A honk costs nothing until one of the party has stepped off the curb, though it's in the round's count. A bonus is never lost in silence: a horn that's already sounding sounds afresh if it's the one that costs it.
@@ -34,7 +35,7 @@ With the keys, ← and → choose someone, H pairs them, G sends them, P pauses 
 | A free evening | any | 120 s | 100% | 26 s | endless | | | |
 
 - Dusk and the thickening traffic follow the day's daylight. A bus is due at each multiple of its period before nightfall, westbound first.
-- **Patience** runs from when someone turns up, or from the round's start. A waiting party lasts as long as its latest arrival, and a shrinking ring shows its last 8 seconds. Then they all give up and walk back indoors. Their spots are free at once, they can't be dragged, paired or chosen, and a drag or a choice of them is called off.
+- **Patience** runs from when someone turns up, or from the round's start. A waiting party lasts as long as its latest arrival, and a shrinking ring shows its last 8 seconds. Then they all give up and walk back indoors, drawn faded. Their spots are free at once, they can't be dragged, paired or chosen, and a drag or a choice of them is called off.
 - Nobody gives up once they're sent, or from nightfall on. A ring that nightfall will cut short still shows until then.
 - **Stars.** The last three columns are goals. When a round ends, each goal that it reached earns that goal's star, and stars from different rounds add up. A round that's left by "The week" earns nothing.
 - Monday is open, and two stars on a day open the next. Friday's second star finishes the week, and each of Friday's endings says so from then on.
