@@ -6,7 +6,7 @@ import ./mind { keeps_to_the_plan, listening_left }
 import ./party {
   are_together, give_up_together, has_set_out, has_stepped_off, have_calm_leaders, is_gathering,
   is_past_the_curb, is_waiting, keeps_parties_whole, leader_if_joined, leader_of, line_up, may_join,
-  members_with, nobody_sets_out,
+  members_with, nobody_sets_out, sightings_of,
 }
 import ./road { are_apart, person_at, tick_seconds }
 import ./route { route_along }
@@ -138,9 +138,9 @@ pub spec fn carries_on(before: Walker, after: Walker) -> Bool {
 }
 
 pub fn Street.sightings(self) -> List<Sighting> {
-  claim identical(result, @walkers.map(walker => walker.trail.sighting()))
+  claim identical(result, sightings_of(@walkers))
 
-  @walkers.map(walker => walker.trail.sighting())
+  sightings_of(@walkers)
 }
 
 pub fn Street.welcome(edit self, take walker: Walker) {
@@ -261,8 +261,8 @@ pub fn Street.give_up(edit self, id: Int) {
 }
 
 pub fn Street.tick(edit self, demand: Demand) {
-  // Of the walkers, the traffic depends on their trails and nothing else.
-  spec seen = (old @walkers).map(walker => walker.trail.sighting())
+  // Of the walkers, the traffic depends on their trails and who's with an elder, and nothing else.
+  spec seen = sightings_of(old @walkers)
   claim identical(@traffic, (old @traffic).advanced(seen, demand))
 
   // A trail gains nothing but the place where its walker stands.

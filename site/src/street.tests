@@ -93,6 +93,18 @@ test "a party needs a calm leader with hands to spare, on the same curb" {
   expect street.join(0, 5) fails Refusal.already_crossing
 }
 
+fn elders_seen(street: Street) -> List<Int?> { street.sightings().map(seen => seen.elder) }
+
+test "riders see who's with an elder once they step forward, and not when they're paired or sent" {
+  var street = street_with([:freezer, :elder, :elder, :calm, :bolter, :elder])
+  before = street.sightings()
+  for (guest, host) in [(0, 1), (2, 1), (4, 3)] { street.join(guest, host) }
+  for id in [1, 3] { street.send(id, []) }
+  expect street.sightings() == before and before.all(seen => seen.elder is none)
+  run(edit street, 4)
+  expect elders_seen(street) == [1, 1, 1, none, none, none]
+}
+
 test "steady walkers draw far fewer honks than nervous or corrected ones" {
   set_time_limit(180s)
   expect honks_at([:calm]) <= 15

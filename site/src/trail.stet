@@ -1,4 +1,4 @@
-// All that a rider can know of a walker: where they've just been, and what that suggests.
+// What a rider can know of a walker: where they've just been, and what that suggests.
 import ./road { tick_seconds }
 import ./vector { Vector }
 
@@ -39,8 +39,9 @@ fn Trail.velocity(self, glances_ago: Int) -> Vector {
   (@ticks_ago(ticks) - @ticks_ago(ticks + glance_ticks)) / (F64(glance_ticks) * tick_seconds)
 }
 
-// `doubt` runs from 0, for someone whose pace hasn't changed, to 1, for someone unreadable.
-pub data Sighting { position: Vector, velocity: Vector, doubt: F64 }
+// `doubt` runs from 0, for someone whose pace hasn't changed, to 1, for someone unreadable. For an
+// elder's party that has stepped forward, `elder` is its leader's position among the sightings.
+pub data Sighting { position: Vector, velocity: Vector, doubt: F64, elder: Int? = none }
 
 pub fn Trail.sighting(self) -> Sighting {
   Sighting { position: @here, velocity: @velocity(0), doubt: min(@unsteadiness(), 1.0) }
