@@ -149,7 +149,7 @@ test "a horn that's already sounding sounds afresh when it costs a party its bon
 test "a horn that began for someone on the pavement sounds afresh once they're in the road" {
   (score, honk_ticks, loss) = played_plainly(7, 21)
   expect loss == 1230 and honk_ticks.filter(tick => 1227 <= tick <= 1230) == [1227, 1230]
-  expect score == 815 and honk_ticks.size == 48
+  expect score == 835 and honk_ticks.size == 42
 }
 
 test "each day has its own daylight, and then 45 seconds to finish" {

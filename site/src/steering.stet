@@ -1,5 +1,6 @@
 // How a rider picks a line and a pace. These functions only propose, and traffic.stet has the last
 // word on where anyone goes. They're given sightings and never walkers, so they can't see a route.
+import ./courtesy { courteous_speed }
 import ./rider { Pace, Rider }
 import ./road { Side, person_radius }
 import ./trail { Sighting }
@@ -52,7 +53,12 @@ fn passing(rider: Rider, walker: Sighting) -> Passing {
   distance = rider.distance_to(walker.position)
   seconds = max(distance - reach, 0.0) / closing
   first = walker.expected_in(seconds).y
-  last = walker.expected_in(max(distance + reach, 0.0) / closing).y
+
+  // The bus doesn't honk at an elder's party that would only meet its side, so just its nose
+  // counts.
+  is_courteous = rider.vehicle == :bus and walker.elder is not none
+  beyond = if is_courteous { person_radius - rider.vehicle.half_length } else { reach }
+  last = walker.expected_in(max(distance + beyond, 0.0) / closing).y
   Passing { seconds, low: min(first, last), high: max(first, last) }
 }
 
@@ -105,7 +111,7 @@ pub fn choose_pace(rider: Rider, walkers: [Sighting], riders: [Rider]) -> Pace {
     :ride(_) => every walker in walkers { not must_stop_for(rider, walker) }
   }
 
-  var speed = rider.cruise
+  var speed = courteous_speed(rider, walkers, riders)
   for i, walker in walkers {
     // A rider who's already alongside keeps going, or each would wait for the other for ever.
     gap = gap_before(rider, walker)
