@@ -34,6 +34,12 @@ fn expect_nobody_hurt(street: Street) {
   }
 }
 
+fn expect_buses_in_lane(street: Street) {
+  for bus in street.traffic.riders.filter(rider => rider.vehicle == :bus) {
+    expect bus.position.y == bus.flow.line(2.2)
+  }
+}
+
 // Whoever is honked at is close ahead, and is either near the rider's line or heading for it.
 fn expect_fair_honks(street: Street, seen: [Sighting]) {
   for conflict in street.traffic.conflicts {
@@ -83,6 +89,7 @@ fn expect_rules_kept(take round: Round, seed: Int, least_across: Int) {
     (before, seen) = (round.street.walkers, round.street.sightings())
     round.tick()
     expect_nobody_hurt(round.street)
+    expect_buses_in_lane(round.street)
     expect_fair_honks(round.street, seen)
     expect_losses_heard(before, round.street)
     for id, walker in round.street.walkers {

@@ -1,6 +1,13 @@
 import ./autoplay { obvious_stroke }
+import ./helpers { scooter_at, seen_at }
 import ./rider { Flow }
+import ./road { Side }
 import ./round { Round }
+import ./steering { choose_line, choose_pace }
+import ./street { Street }
+import ./traffic { Demand }
+import ./vector { Vector }
+import ./walker { Walker }
 
 // What a round's buses did, by its ticks. `slowed` has the first tick of each slow spell.
 type Watch {
@@ -84,4 +91,107 @@ test "no bus slows for elders who wait on the curbs" {
   watch.run_to(90)
   expect watch.round.street.walkers.count(walker => walker.mind.temper == :elder) == 3
   expect watch.slowed.is_empty() and watch.warnings_ended == [1097, 1901, 2662]
+}
+
+// An elder's party of this size, lined up at the curb of an empty street.
+fn street_with_party(home: Side, x: F64, size: Int) -> Street {
+  var street = Street(1)
+  street.welcome(Walker(:elder, home, x))
+  for guest in 1..size {
+    street.welcome(Walker(:freezer, home, x))
+    street.join(guest, 0)
+  }
+
+  for _ in 0..120 { street.tick(Demand { scooters: 0.0 }) }
+  street
+}
+
+// Sends the party, and a bus 15 seconds into the run. Returns whether the bus slowed.
+fn bus_slows(take street: Street, flow: Flow, stroke: [Vector], sent: Int) -> Bool {
+  var speed = 4.0, has_slowed = false, ticks_since_passed = 0
+  for tick in 0..1400 {
+    if tick == sent { street.send(0, stroke) }
+    street.tick(Demand { scooters: 0.0, bus: if tick == 450 { flow } else { none } })
+    expect street.traffic.conflicts.is_empty()
+    bus = street.traffic.riders.first() else continue
+    expect bus.position.y == flow.line(2.2) and speed - bus.speed < 2.01 / 30.0
+    speed = bus.speed
+    if speed < 4.0 { has_slowed = true }
+
+    // It never comes between them, and it's back at full speed two seconds after they've passed.
+    beyond = street.walkers.map(walker => walker.depth() - walker.home.depth_of(bus.position))
+    is_level = street.walkers.any(walker => bus.distance_to(walker.position()).abs() < 3.8)
+    expect not is_level or beyond.all(y => y > 0.0) or beyond.all(y => y < 0.0)
+    if beyond.all(y => y > 1.37) { ticks_since_passed += 1 }
+    expect ticks_since_passed < 60 or speed == 4.0
+  }
+
+  expect street.traffic.riders.is_empty()
+  has_slowed
+}
+
+test "whenever a party sets out, on any straight line, the bus is gentle, silent and goes on" {
+  set_time_limit(120s)
+  (home, flow, size) = (each(Side.all), each(Flow.all), each(1, 5))
+  slant = each(-2.0, -0.7, 0.0, 0.7, 2.0)
+  street = street_with_party(home, 16.0 - 5.0 * slant, size)
+  stroke = [home.point(16.0 + 8.2 * slant, 12.3)]
+  expect List.filled_by(28, i => bus_slows(street, flow, stroke, 25 * i)).has(true)
+}
+
+test "the bus slows just when an elder would be in its lane as it went by, give or take a second" {
+  (home, flow) = (each(Side.all), each(Flow.all))
+  street = street_with_party(home, 16.0, 1)
+  for sent in 0..750 by 10 {
+    // The bus reaches them 6.47 seconds after it sets out, and takes 2.06 to go by. They walk 3.33
+    // or 7.73 meters to its lane at 0.8 a second, and take 3.43 seconds to cross it.
+    walk = if (flow == :west) == (home == :north) { 3.33 } else { 7.73 }
+    enters = F64(sent) / 30.0 + walk / 0.8 - 21.47
+    spare = max(enters - 2.06, -enters - 3.43)
+    if not (0.0 < spare < 1.0) { expect bus_slows(street, flow, [], sent) == (spare <= 0.0) }
+  }
+}
+
+test "the bus does just the same for two routes, until the elder visibly takes one" {
+  var straight = street_with_party(:north, 16.0, 3)
+  var turning = copy straight
+  bend = Vector { x: 16.0, y: 6.0 }
+  straight.send(0, [bend])
+  turning.send(0, [bend, Vector { x: 4.0, y: 11.0 }])
+  while straight.walkers[0].position() == turning.walkers[0].position() {
+    straight.tick(Demand { scooters: 0.0, bus: :west })
+    turning.tick(Demand { scooters: 0.0, bus: :west })
+    expect straight.traffic.riders == turning.traffic.riders
+  }
+
+  expect straight.traffic.riders[0].speed < 4.0
+}
+
+// A westbound bus at full speed. Its nose is 3.8 meters ahead of `x`.
+fn bus_at(x: F64) -> Rider {
+  Rider { ..scooter_at(x, 6.8), vehicle: :bus, flow: :west, cruise: 4.0, speed: 4.0 }
+}
+
+fn with_elder(walker: Sighting) -> Sighting { Sighting { ..walker, elder: 0 } }
+
+test "the bus waits for a straggler who's held up, but not for a stranger, or for one at its side" {
+  bus = Rider { ..bus_at(20.0), speed: 0.0 }
+  (elder, behind) = (with_elder(seen_at(14.0, 9.0, speed: 0.8)), seen_at(14.8, 5.0))
+  expect courteous_speed(bus, [elder, with_elder(behind)], [bus]) == 0.0
+  expect courteous_speed(bus, [elder, behind], [bus]) == 4.0
+
+  at_its_side = with_elder(seen_at(16.4, 5.4))
+  expect courteous_speed(bus, [elder, with_elder(behind), at_its_side], [bus]) == 4.0
+}
+
+test "an elder who's suddenly right in front of the bus is still a conflict" {
+  walker = with_elder(seen_at(15.0, 6.8, speed: each(0.0, 0.8)))
+  expect choose_pace(bus_at(20.0), [walker], []) == :conflict(0)
+}
+
+test "a scooter treats an elder as it does anyone else" {
+  scooter = scooter_at(0.0, 11.9)
+  walker = seen_at(each(1.5, 2.5, 5.0, 10.0), each(9.9, 11.0, 11.9), speed: each(0.0, 0.8))
+  expect choose_pace(scooter, [with_elder(walker)], []) == choose_pace(scooter, [walker], [])
+  expect choose_line(scooter, [with_elder(walker)], []) == choose_line(scooter, [walker], [])
 }

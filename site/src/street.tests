@@ -138,8 +138,8 @@ test "a honk counts against a whole party, but not before one of them is past th
 }
 
 // Someone who's on their way across, and has got this far.
-fn crossing_at(x: F64, y: F64, home: Side = :north) -> Walker {
-  var walker = Walker(:calm, home, x)
+fn crossing_at(x: F64, y: F64, home: Side = :north, temper: Temper = :calm) -> Walker {
+  var walker = Walker(temper, home, x)
   walker.mind.cross([])
   for _ in 0..60 { walker.step_to(Vector { x, y }) }
   walker
@@ -237,10 +237,10 @@ test "two scooters don't wait for ever, each for a walker whom the other is bloc
 }
 
 // Vehicles that have stopped at random places near the middle of the road.
-fn strew_vehicles(edit street: Street, edit rng: Rng) {
+fn strew_vehicles(edit street: Street, edit rng: Rng, bus_chance: F64) {
   for id in 0..2 + rng.below(40) {
     flow = Flow.all[id % 2]
-    is_bus = id < 2 and rng.chance(0.3)
+    is_bus = id < 2 and rng.chance(bus_chance)
     line = if is_bus { 2.2 } else { 0.4 + 1.5 * rng.float().powi(2) }
     var rider = scooter_at(12.0 + 8.0 * rng.float(), flow.line(line), id: 1000 + id)
     if is_bus { rider.vehicle = :bus }
@@ -249,10 +249,10 @@ fn strew_vehicles(edit street: Street, edit rng: Rng) {
 }
 
 // People from both curbs, wherever there's room among the vehicles. Some follow a neighbor.
-fn strew_walkers(edit street: Street, edit rng: Rng) {
+fn strew_walkers(edit street: Street, edit rng: Rng, temper: Temper) {
   for i in 0..40 {
     (x, y) = (13.0 + 6.0 * rng.float(), 7.5 + 3.0 * rng.float())
-    street.welcome(crossing_at(x, y, home: Side.all[i % 2]))
+    street.welcome(crossing_at(x, y, home: Side.all[i % 2], temper: temper))
   }
 
   for id, walker in copy street.walkers {
@@ -269,10 +269,10 @@ fn strew_walkers(edit street: Street, edit rng: Rng) {
 }
 
 // Everyone is headed straight across, from within 3 meters of the middle of the street.
-fn expect_jam_to_clear(seed: Int) {
+fn expect_jam_to_clear(seed: Int, temper: Temper = :calm, bus_chance: F64 = 0.3) {
   var street = Street(seed), rng = random.new(seed)
-  strew_vehicles(edit street, edit rng)
-  strew_walkers(edit street, edit rng)
+  strew_vehicles(edit street, edit rng, bus_chance)
+  strew_walkers(edit street, edit rng, temper)
   for _ in 0..45 {
     if street.awards().size < street.walkers.size { run(edit street, 1) }
     for walker in street.walkers { expect (walker.position().x - 16.0).abs() < 7.0 }
@@ -284,6 +284,11 @@ fn expect_jam_to_clear(seed: Int) {
 test "any jam clears within overtime, and takes nobody far out of their way" {
   set_time_limit(120s)
   expect_jam_to_clear(each(0..150))
+}
+
+test "so does a jam of elders' parties, with buses that give way to them" {
+  set_time_limit(120s)
+  expect_jam_to_clear(each(0..100), temper: :elder, bus_chance: 0.9)
 }
 
 test "someone who makes way isn't herded down the street" { expect_jam_to_clear(592) }
