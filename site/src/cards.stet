@@ -73,7 +73,7 @@ pub view PauseCard() {
       "Each walker scores {crossing_points} at the far curb, {quiet_points} more if nobody honked "
       "at their party once it had stepped out, and {errand_points} more for arriving at the stall "
       "that they wanted. Someone in green can lead two others. An elder, in blue, is slower but "
-      "can lead four."
+      "can lead four. The bus gives way to an elder."
     </p>
     <shortcuts.Sheet class="wide-only" commands={keyboard.commands}/>
     <footer>

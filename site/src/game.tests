@@ -171,6 +171,13 @@ test "the pause card gives a day's goals and patience" {
   expect tab.is_visible("Paused") and briefing(tab) == ""
 }
 
+test "the pause card says that the bus gives way, on a day and in a free evening" {
+  tab = open_title(passed: 1)
+  tab.click(each("Tuesday, 0 of 3 stars", "Free evening"))
+  tab.press("p")
+  expect tab.has_text(css(".pause-card"), "The bus gives way to an elder.")
+}
+
 test "a round that has reached every goal earns nothing if it's abandoned" {
   set_time_limit(180s)
   tab = open_title(width: 320, height: 568)
