@@ -352,8 +352,7 @@ test "the second bus is announced even while the first is still held up" {
     wait(500ms)
   }
 
-  // A passing headlight may be on the label at first.
-  expect test_tabs.becomes_true(2s, () => hex_at(tab, Vector { x: 1.8, y: 10.9 }) == "#ffc53d")
+  expect hex_at(tab, Vector { x: 1.8, y: 10.9 }) == "#ffc53d"
 }
 
 // Whether one of a route's green dots lies between two points.

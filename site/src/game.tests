@@ -1,8 +1,9 @@
 // The week, as it's played on the page.
 import test_tabs { BrowserTab, css, open_tab, wait }
 import ./pages {
-  color_at, drag_between, fall_in_step, figures, hint, hold, play_plainly, wait_ticks,
+  color_at, drag_between, fall_in_step, figures, hex_at, hint, hold, play_plainly, wait_ticks,
 }
+import ./walker { Walker }
 
 with test_tabs
 
@@ -285,6 +286,58 @@ test "a ring shrinks through the last 8 seconds, and then a choice is called off
   expect hint(tab).ends_with("G to go.")
   wait_ticks(5)
   expect not hint(tab).ends_with("G to go.")
+}
+
+// Whether any of someone's hat or hair has its own color, with nothing showing through.
+fn is_solid(tab: BrowserTab, walker: Walker) -> Bool {
+  color = if walker.mind.temper.is_calm { "#f6e3ad" } else { "#241a1e" }
+  [-0.23, -0.1, 0.1, 0.23].any(x => hex_at(tab, walker.position() + Vector { x }) == color)
+}
+
+test "those who have given up are faded, and those who are still waiting aren't" {
+  set_time_limit(180s)
+  (tab, places) = open_wednesday()
+  var twin = Round.on(:wednesday)
+  for _ in 0..745 { twin.tick() }
+  wait_ticks(735)
+  expect twin.street.walkers.all(walker => is_solid(tab, walker))
+
+  for _ in 0..20 { twin.tick() }
+  wait_ticks(20)
+  for id, walker in twin.street.walkers { expect is_solid(tab, walker) == (id >= 6) }
+
+  // Their shoulders can still be seen, against the spots that they've left.
+  for id, walker in twin.street.walkers[..6] {
+    shoulder = color_at(tab, walker.position() + Vector { x: 0.35 })
+    spot = color_at(tab, places[id] + Vector { y: 0.3 * walker.home.forward })
+    expect (shoulder.r - spot.r).abs() + (shoulder.g - spot.g).abs() > 30
+  }
+}
+
+test "no scooter covers the words Bus soon, though some ride under them" {
+  set_time_limit(180s)
+  (tab, _) = open_wednesday()
+  var twin = Round.on(:wednesday), frames_with_a_scooter = 0
+  for _ in 0..570 { twin.tick() }
+  wait_ticks(560)
+
+  // The label is 2.8 meters by 0.8, and these spots are on its letters or just round them.
+  label = Vector { x: 30.2, y: 6.8 }
+  spots =
+    List.filled_by(15, i => label + Vector { x: 0.5 * F64(i % 5 - 2), y: 0.28 * F64(i / 5 - 1) })
+  first = spots.map(spot => hex_at(tab, spot))
+  expect first.count(color => color == "#ffc53d") >= 10
+  while not twin.street.traffic.riders.any(rider => rider.vehicle == :bus) {
+    expect spots.map(spot => hex_at(tab, spot)) == first
+    if twin.street.traffic.riders.any(rider => rider.position.distance_to(label) < 0.6) {
+      frames_with_a_scooter += 1
+    }
+
+    for _ in 0..5 { twin.tick() }
+    wait_ticks(5)
+  }
+
+  expect frames_with_a_scooter > 0
 }
 
 test "a drag is called off when its party gives up, but not if it's let go in time" {

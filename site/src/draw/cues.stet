@@ -50,9 +50,15 @@ fn paint_bus_lane(brush: Brush, flow: Flow, bus: Rider?) {
       brush.line([tip + back - wing, tip, tip + back + wing], 0.14, "#ffc53d")
     })
   }
+}
 
-  if bus is none {
-    brush.tag("Bus soon", Vector { x: street_length / 2.0 - 14.2 * flow.sign, y }, "#ffc53d")
+// Labels the lane of a bus that has yet to set out.
+pub fn paint_bus_notices(brush: Brush, round: Round) {
+  for flow in Flow.all {
+    if round.warns_of_bus(flow) and round.street.traffic.bus_to_watch(flow) is none {
+      at = Vector { x: street_length / 2.0 - 14.2 * flow.sign, y: flow.line(bus_line) }
+      brush.tag("Bus soon", at, "#ffc53d")
+    }
   }
 }
 

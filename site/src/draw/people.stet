@@ -19,18 +19,26 @@ pub fn paint_people(brush: Brush, walkers: [Walker], seconds: F64, lag: F64) {
   for walker in walkers {
     if walker.is_indoors() { continue }
     at = shown_at(walker, lag)
-    brush.faded(0.22, () => brush.disc(at.x, at.y, 0.62, color_of(walker.mind.temper)))
+    opacity = opacity_of(walker)
+    brush.faded(0.22 * opacity, () => brush.disc(at.x, at.y, 0.62, color_of(walker.mind.temper)))
     if walker.mind.plan is :follow(leader, _) {
       hand = shown_at(walkers[leader], lag)
-      if at.distance_to(hand) < 1.8 { brush.line([at, hand], 0.11, skin) }
+      if at.distance_to(hand) < 1.8 { brush.faded(opacity, () => brush.line([at, hand], 0.11, skin)) }
     }
   }
 
   for id, walker in walkers {
     if walker.is_indoors() { continue }
     angle = facing(walker) + fidget(walker, seconds + F64(id) * 1.7)
-    brush.placed(shown_at(walker, lag), angle, () => paint_person(brush, walker))
+    brush.faded(opacity_of(walker), () => {
+      brush.placed(shown_at(walker, lag), angle, () => paint_person(brush, walker))
+    })
   }
+}
+
+// Those who have given up are faded, so that they aren't taken for people who are still waiting.
+fn opacity_of(walker: Walker) -> F64 {
+  if walker.has_given_up { 0.3 } else { 1.0 }
 }
 
 // People look mostly where they're going, and partly at the far curb.

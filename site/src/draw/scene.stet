@@ -3,7 +3,7 @@ import ../drag { Drag }
 import ../road { tick_seconds }
 import ../round { Round }
 import ./brush { Brush }
-import ./cues { paint_ground_cues, paint_overhead_cues }
+import ./cues { paint_bus_notices, paint_ground_cues, paint_overhead_cues }
 import ./people { paint_people }
 import ./plans { paint_drag, paint_routes, paint_suggestion, ring_party }
 import ./points { paint_points }
@@ -16,6 +16,7 @@ pub fn paint_scene(brush: Brush, round: Round, held: Drag?, chosen: Int?, lag: F
   paint_ground_cues(brush, round, lag)
   paint_routes(brush, round.street.walkers)
   paint_vehicles(brush, round.street.traffic.riders, round.dusk(), lag)
+  paint_bus_notices(brush, round)
   if held is some(drag) { paint_drag(brush, round, drag) }
   if chosen is some(id) { ring_party(brush, round.street.walkers, id, "#fff") }
   paint_people(brush, round.street.walkers, seconds, lag)
