@@ -21,6 +21,11 @@ type Crossing { enters: F64, leaves: F64, entry_gap: F64, least_gap: F64 }
 
 // The fastest that a rider will go, for the sake of the elders' parties that they can see.
 pub fn courteous_speed(rider: Rider, walkers: [Sighting], riders: [Rider]) -> F64 {
+  // It's never a scooter that slows, and never for anyone else.
+  claim if rider.vehicle == :scooter or every walker in walkers { walker.elder is none } {
+    identical(result, rider.cruise)
+  }
+
   var speed = rider.cruise
   if rider.vehicle != :bus { return speed }
   for id, walker in walkers {

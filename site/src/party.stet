@@ -123,8 +123,23 @@ pub fn has_stepped_off(walkers: [Walker], id: Int) -> Bool {
   members_with(walkers, id).any(member => walkers[member].depth() > 0.0)
 }
 
+// A walker is seen to be with an elder just when one leads them, and they've stepped forward from
+// where people wait, 0.9 meters back from the curb.
+pub spec fn visible_elder(walkers: [Walker], id: Int) -> Int? {
+  walker = try walkers.get(id)
+  leader = leader_of(walkers, id)
+  is_led = walker.depth() > -0.7 and walkers.get(leader)?.mind.temper == :elder
+  if is_led { leader } else { none }
+}
+
 // What riders see of everyone: their trails, and who has stepped forward with an elder.
 pub fn sightings_of(walkers: [Walker]) -> List<Sighting> {
+  claim result.size == walkers.size
+  claim every id, walker in walkers {
+    identical(result[id], Sighting { ..walker.trail.sighting(), elder: result[id].elder })
+      and result[id].elder == visible_elder(walkers, id)
+  }
+
   List.filled_by(walkers.size, id => {
     Sighting { ..walkers[id].trail.sighting(), elder: elder_seen_with(walkers, id) }
   })

@@ -109,6 +109,7 @@ pub fn as_speed(speed: F64) -> Speed {
 pub fn Rider.top_drift(self) -> F64 { min(@vehicle.swerve, 0.5 + 0.35 * @speed) }
 
 pub fn Rider.lean(edit self) {
+  if @vehicle == :bus { return }
   wanted = ((@aim - @position.y) * 2.5).clamp(-@top_drift(), @top_drift())
   @drift += (wanted - @drift) * 0.2
 }

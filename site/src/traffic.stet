@@ -29,6 +29,8 @@ pub type Traffic {
   claim every i in 0..@riders.size {
     every j in 0..@riders.size { i == j or are_apart(@riders[i].body(), @riders[j].body()) }
   }
+  // No bus is ever moving sideways.
+  claim every rider in @riders { rider.vehicle != :bus or rider.drift == 0.0 }
 
 pub fn Traffic.new(seed: Int) -> Traffic { Traffic { rng: random.new(seed) } }
 
@@ -46,10 +48,17 @@ pub spec fn touches_nobody(riders: [Rider], walkers: [Sighting]) -> Bool {
   }
 }
 
+spec fn never_swerves(before: Rider, after: Rider) -> Bool {
+  before.vehicle != :bus
+    or before.position.y.is_nan()
+    or (after.vehicle == :bus and after.position.y == before.position.y)
+}
+
 // Every rider reacts, and is still in the traffic afterward unless they've ridden off its far end.
 pub spec fn all_react(before: Traffic, after: Traffic, walkers: [Sighting]) -> Bool {
   after.moved.size == before.riders.size and every i, moved in after.moved {
     reacts(before.riders[i], moved, walkers, after.conflicts)
+      and never_swerves(before.riders[i], moved)
       and (moved.has_left() or any rider in after.riders { identical(rider, moved) })
   }
 }
@@ -75,6 +84,7 @@ fn Traffic.move_everyone(edit self, walkers: [Sighting]) {
   claim if touches_nobody(old @riders, walkers) { touches_nobody(@riders, walkers) }
   claim @riders.size == old @riders.size
   claim every i, rider in old @riders { reacts(rider, @riders[i], walkers, @conflicts) }
+  claim every i, rider in old @riders { never_swerves(rider, @riders[i]) }
   claim are_real(@conflicts, old @riders, walkers)
 
   spec before = @riders
@@ -82,6 +92,7 @@ fn Traffic.move_everyone(edit self, walkers: [Sighting]) {
   for i in 0..@riders.size {
     invariant every j in i..before.size { identical(@riders[j], before[j]) }
     invariant every j in 0..i { reacts(before[j], @riders[j], walkers, @conflicts) }
+    invariant every j in 0..i { never_swerves(before[j], @riders[j]) }
 
     @steer(i, walkers)
     proof only_the_aim_matters(before[i], @riders[i], walkers)
@@ -129,6 +140,7 @@ fn Traffic.roll(edit self, i: Int, walkers: [Sighting]) {
 
   claim changes_only(i, old @riders, @riders) and identical(@riders[i].aim, old @riders[i].aim)
   claim reacts(old @riders[i], @riders[i], walkers, @conflicts)
+  claim never_swerves(old @riders[i], @riders[i])
   claim identical(@conflicts, old @conflicts) or any walker in 0..walkers.size {
     is_conflict(old @riders[i], walkers[walker])
       and identical(@conflicts, old @conflicts + [Conflict { walker, rider: old @riders[i] }])
@@ -153,6 +165,9 @@ fn Traffic.roll(edit self, i: Int, walkers: [Sighting]) {
 fn Traffic.farthest_safe_place(self, i: Int, rider: Rider, walkers: [Sighting]) -> Vector? {
   claim if result is some(place) { @has_room(rider.body_at(place), walkers, except: i) }
   claim if result is some(place) { moves_at(rider.speed, rider.flow, rider.position.x, place.x) }
+  claim if result is some(place) and rider.drift == 0.0 {
+    rider.position.y.is_nan() or place.y == rider.position.y
+  }
 
   step = rider.velocity() * tick_seconds
   for attempt in [step, Vector { x: step.x }, Vector { y: step.y }] {
@@ -190,6 +205,7 @@ fn Traffic.forget_one_who_left(edit self) {
 
 // A rider who has no room to join goes another way.
 pub fn Traffic.admit(edit self, rider: Rider, walkers: [Sighting]) {
+  proved require rider.vehicle != :bus or rider.drift == 0.0
   claim if touches_nobody(old @riders, walkers) { touches_nobody(@riders, walkers) }
 
   if @has_room(rider.body(), walkers) { @riders.push(rider) }

@@ -23,7 +23,9 @@ pub fn paint_people(brush: Brush, walkers: [Walker], seconds: F64, lag: F64) {
     brush.faded(0.22 * opacity, () => brush.disc(at.x, at.y, 0.62, color_of(walker.mind.temper)))
     if walker.mind.plan is :follow(leader, _) {
       hand = shown_at(walkers[leader], lag)
-      if at.distance_to(hand) < 1.8 { brush.faded(opacity, () => brush.line([at, hand], 0.11, skin)) }
+      if at.distance_to(hand) < 1.8 {
+        brush.faded(opacity, () => brush.line([at, hand], 0.11, skin))
+      }
     }
   }
 
