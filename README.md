@@ -50,6 +50,9 @@ With the keys, ← and → choose someone, H pairs them, G sends them, P pauses 
 - A leader doesn't wait for a follower who's cut off. Once the leader is across, the follower can't be corrected.
 - Walking up to a vehicle's side isn't a conflict. The walker waits, and the rider neither brakes nor honks. In a pile-up, that wait can be over half a minute.
 - In a heavy jam an announced bus may not come.
+- The bus judges an elder's party by its recent motion, from the moment it steps forward. A correction, a late bend in its route or a scooter that holds it up can still surprise the bus into hard braking or a honk. A bus that has stopped for someone else still honks if the party then walks up to its bumper.
+- If it's too late to stop short of an elder's party that has yet to reach its lane, the bus goes first, without a honk.
+- Scooters overtake a bus that's giving way, and may honk at the party as it comes out from in front of it.
 - Walkers don't block each other.
 - A rider may honk at a newcomer who's hurrying up to the curb, so a round in which nobody is sent can still have a honk.
 
@@ -58,7 +61,7 @@ With the keys, ← and → choose someone, H pairs them, G sends them, P pauses 
 The proofs are about calls that return, and don't rule out a crash. They mostly cover the methods of `Street` and `Round`, and stop at the page that calls them. Most of the rules about what mustn't change are on those two types, so a method that's added later has to keep them too.
 
 **Riders go by a walker's visible recent motion, and never by your route.**
-- Proved: in each tick of a round, the traffic is worked out from the traffic itself, the day, the clock and the walkers' trails, with nothing else. Drawing a route or pairing people changes none of those.
+- Proved: in each tick of a round, the traffic is worked out from the traffic itself, the day, the clock, the walkers' trails and who's seen to be with an elder, with nothing else. Drawing a route changes none of those. Pairing people can change only the last, and not for anyone who's standing back where people wait.
 - Proved: a step, or a whole tick, adds to a trail only the place where its walker then stands. A trail goes back at most 48 ticks, or 1.6 seconds.
 - Only tested: that riders use a trail well, aiming for the gap that a steady walker leaves. Also that a route's later bends don't show in how someone walks, or in where newcomers appear.
 
@@ -72,6 +75,11 @@ The proofs are about calls that return, and don't rule out a crash. They mostly 
 - Proved: in each tick of the street, every rider who has a conflict honks, and slows down or is stopped. The honk is recorded against a walker that they have the conflict with, and against just one if there are several. No rider who's on the street starts honking without a conflict.
 - Proved: someone right at a rider's bumper is always a conflict. So is someone whom the rider judges too close to steer round or to stop gently for.
 - Only tested: that judgment, which the claims share with the code, the sizes of the rectangles and the bumper's reach, and that the street keeps moving. A street where nothing moved would satisfy the proofs, so tests play whole rounds: carefully, carelessly and at random. Others start from a random jam, which has to clear.
+
+**The bus gives way to an elder, and never swerves.**
+- Proved: no tick moves a bus sideways.
+- Proved: someone is seen to be with an elder exactly when their party's leader is one, and they've come within 0.7 meters of the curb or passed it. Giving way never slows a scooter, or a bus that sees no such person.
+- Only tested: that people wait farther back than that, when and how gently the bus slows, that it lets the whole party pass without a honk, and that it goes on afterward. Tests send parties from both curbs, at many moments and slants, against buses from both ways. Also that a scooter treats an elder as it does anyone else.
 
 **Each walker scores once, on reaching the far curb.**
 - Proved: a walker has an award exactly when they're at or past the far curb. No tick, route, pairing or newcomer changes an award or removes a walker.
@@ -88,7 +96,7 @@ The proofs are about calls that return, and don't rule out a crash. They mostly 
 **Whoever gives up never steps into the road or scores, and nobody who's been sent gives up.**
 - Proved: someone who has given up has no award, and their whole party is on its own pavement and hasn't been sent. They can't be steered or paired, and nothing brings them back. That they're on the pavement at the moment they give up is checked each time, and tested.
 - Proved: someone gives up in a tick exactly when it's still daylight, their party hasn't been sent, and all of it has waited the day's patience. Nobody does on Monday, on Tuesday or in a free evening. A newcomer's patience runs from the tick in which they turn up.
-- Only tested: that the first six count from the round's start, the ring, the walk indoors, the freed spots, that the keys pass over them, and that a drag or a choice is called off.
+- Only tested: that the first six count from the round's start, the ring, the faded walk indoors, the freed spots, that the keys pass over them, and that a drag or a choice is called off.
 
 **A star is earned only by reaching its goal in a finished round of that day, and is never lost. A locked day can't be played.**
 - Proved: a round has an outcome just when it's a day's and it's over, and the outcome has that round's day and figures. An outcome adds exactly the stars whose goals it reached, and says which are new. Nothing that's done to the stars removes one, or locks a day.
@@ -115,7 +123,7 @@ It's all in site/src.
 | Files | What they hold |
 |-|-|
 | street, honk | The walkers and the traffic together, with the main claims, and which horns are heard |
-| trail, steering, rider, conflict, traffic | What riders see, choose and do. None of them imports a walker or a route |
+| trail, steering, courtesy, rider, conflict, traffic | What riders see, choose and do. None of them imports a walker or a route |
 | mind, walker, party, route, award, crowd | The people |
 | road, round, exposure | The measurements, the clock and people's patience, and what the picture is made from |
 | day, stars | How the days differ, their goals, and which of them are open |
