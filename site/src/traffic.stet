@@ -30,7 +30,7 @@ pub type Traffic {
     every j in 0..@riders.size { i == j or are_apart(@riders[i].body(), @riders[j].body()) }
   }
   // No bus is ever moving sideways.
-  claim every rider in @riders { rider.vehicle != :bus or rider.drift == 0.0 }
+  claim every rider in @riders { keeps_straight(rider) }
 
 pub fn Traffic.new(seed: Int) -> Traffic { Traffic { rng: random.new(seed) } }
 
@@ -48,7 +48,15 @@ pub spec fn touches_nobody(riders: [Rider], walkers: [Sighting]) -> Bool {
   }
 }
 
+spec fn keeps_straight(rider: Rider) -> Bool {
+  opaque
+
+  rider.vehicle != :bus or identical(rider.drift, 0.0)
+}
+
 spec fn never_swerves(before: Rider, after: Rider) -> Bool {
+  opaque
+
   before.vehicle != :bus
     or before.position.y.is_nan()
     or (after.vehicle == :bus and after.position.y == before.position.y)
@@ -205,7 +213,7 @@ fn Traffic.forget_one_who_left(edit self) {
 
 // A rider who has no room to join goes another way.
 pub fn Traffic.admit(edit self, rider: Rider, walkers: [Sighting]) {
-  proved require rider.vehicle != :bus or rider.drift == 0.0
+  proved require keeps_straight(rider)
   claim if touches_nobody(old @riders, walkers) { touches_nobody(@riders, walkers) }
 
   if @has_room(rider.body(), walkers) { @riders.push(rider) }
