@@ -58,31 +58,36 @@ With the keys, ← and → choose someone, H pairs them, G sends them, P pauses 
 
 ## The rules, and what's proved
 
-The proofs are about calls that return, and don't rule out a crash. They mostly cover the methods of `Street` and `Round`, and stop at the page that calls them. Most of the rules about what mustn't change are on those two types, so a method that's added later has to keep them too.
+The street moves in ticks, 30 to a second. A walker's trail is the list of places where they've just stood.
+
+The proofs hold on every day and in free evenings, with two gaps that they all share:
+- They cover the rules, mostly in `Street` and `Round`, and stop at the page that calls them. They don't rule out a crash.
+- Nothing proves that someone who's sent gets across, or stays near your line. A street where nothing moved would satisfy them. Tests play whole rounds and clear random jams, but REVIEWS.md has rounds in which an elder's party is pushed down the street and never arrives.
 
 **Riders go by a walker's visible recent motion, and never by your route.**
-- Proved: in each tick of a round, the traffic is worked out from the traffic itself, the day, the clock, the walkers' trails and who's seen to be with an elder, with nothing else. Drawing a route changes none of those. Pairing people can change only the last, and not for anyone who's standing back where people wait.
-- Proved: a step, or a whole tick, adds to a trail only the place where its walker then stands. A trail goes back at most 48 ticks, or 1.6 seconds.
+- Proved: all that the traffic knows of the walkers is their trails, and who has stepped forward with an elder. Otherwise it goes only by itself, the day and the clock. Drawing a route changes none of those, and pairing people changes only who's with an elder.
+- Proved: a trail gains only places where its walker has really stood, and goes back at most 1.6 seconds.
 - Only tested: that riders use a trail well, aiming for the gap that a steady walker leaves. Also that a route's later bends don't show in how someone walks, or in where newcomers appear.
 
 **Every correction surprises the traffic.**
-- Proved: a correction leaves the leader with 24 ticks of listening to do, even in a panic, and a tick takes one off only if it's spent listening. No tick changes a route, or makes up a correction.
+- Proved: every correction leaves the leader with 0.8 seconds of listening to do, and a panic only puts that off. Nothing but you changes a route or makes a correction.
 - Proved: a drag never offers a route for a party whose leader is across.
 - Only tested: that listening stops them, that the stop startles riders anywhere in the road but its last 10 centimeters, and that they then follow your line.
 
 **A conflict ends in braking and honking, with nobody hurt.**
 - Proved: no vehicle ever touches a walker or another vehicle. Each is taken to be a rectangle that lies along the street, so an elbow or a leaning scooter may be drawn a little outside it. This holds because every move is checked, on every tick, and one that would touch isn't made.
-- Proved: in each tick of the street, every rider who has a conflict honks, and slows down or is stopped. The honk is recorded against a walker that they have the conflict with, and against just one if there are several. No rider who's on the street starts honking without a conflict.
+- Proved: every rider who has a conflict honks, and slows down or is stopped. The honk is recorded against one of the walkers that they have the conflict with. No rider who's on the street starts honking without a conflict.
 - Proved: someone right at a rider's bumper is always a conflict. So is someone whom the rider judges too close to steer round or to stop gently for.
-- Only tested: that judgment, which the claims share with the code, the sizes of the rectangles and the bumper's reach, and that the street keeps moving. A street where nothing moved would satisfy the proofs, so tests play whole rounds: carefully, carelessly and at random. Others start from a random jam, which has to clear.
+- Only tested: that riders judge this well, the sizes of the rectangles, and the bumper's reach.
 
 **The bus gives way to an elder, and never swerves.**
-- Proved: no tick moves a bus sideways.
-- Proved: someone is seen to be with an elder exactly when their party's leader is one, and they've come within 0.7 meters of the curb or passed it. Giving way never slows a scooter, or a bus that sees no such person.
-- Only tested: that people wait farther back than that, when and how gently the bus slows, that it lets the whole party pass without a honk, and that it goes on afterward. Tests send parties from both curbs, at many moments and slants, against buses from both ways. Also that a scooter treats an elder as it does anyone else.
+- Proved: a bus never moves sideways.
+- Proved: someone has stepped forward with an elder exactly when their party's leader is one, and they've come within 0.7 meters of the curb or passed it. This rule asks only a bus to slow, and only when there's such a person. Scooters may still have to queue behind that bus.
+- Only tested: that the bus gives way at all, how gently, that it lets the whole party pass without a honk, and that it goes on afterward. Most of those tests have one party on a street with no scooters. With a second elder about, the bus can honk at a party or split it, as REVIEWS.md shows.
+- Only tested: that waiting people stand too far back to count, and that a scooter treats an elder as it does anyone else.
 
 **Each walker scores once, on reaching the far curb.**
-- Proved: a walker has an award exactly when they're at or past the far curb. No tick, route, pairing or newcomer changes an award or removes a walker.
+- Proved: a walker has points exactly when they're at or past the far curb. Nothing changes those points afterward, or removes a walker.
 - Proved: the score is 10 for each walker who's across, 10 more if they hadn't been honked at when they arrived, and 5 more if they arrived within 2.2 meters of their stall, along the street.
 - Proved: a honk costs nothing while the walker's whole party is on the pavement that it started from, going by where they stood when the rider reacted. Once any of them is past that curb it counts against them all, and against nobody else. It counts even if the horn was already sounding, and nothing takes it back.
 - Proved: nobody loses the quiet bonus without a new honk at their party in that tick. Each horn that starts is one honk. If none starts for the party, exactly one of the horns that cost them the bonus sounds afresh, and a horn sounds afresh for no other reason.
@@ -94,23 +99,24 @@ The proofs are about calls that return, and don't rule out a crash. They mostly 
 - Only tested: that a crossing always frightens them that much, and that a party walks abreast. A vehicle can come between its members, and a bus can leave a follower many meters behind. They stay paired, and hurry after their leader once it has passed.
 
 **Whoever gives up never steps into the road or scores, and nobody who's been sent gives up.**
-- Proved: someone who has given up has no award, and their whole party is on its own pavement and hasn't been sent. They can't be steered or paired, and nothing brings them back. That they're on the pavement at the moment they give up is checked each time, and tested.
+- Proved: someone who has given up has no points, and their whole party is on its own pavement and hasn't been sent. They can't be steered or paired, and nothing brings them back. That they're on the pavement at the moment they give up is checked each time, and tested.
 - Proved: someone gives up in a tick exactly when it's still daylight, their party hasn't been sent, and all of it has waited the day's patience. Nobody does on Monday, on Tuesday or in a free evening. A newcomer's patience runs from the tick in which they turn up.
 - Only tested: that the first six count from the round's start, the ring, the faded walk indoors, the freed spots, that the keys pass over them, and that a drag or a choice is called off.
 
 **A star is earned only by reaching its goal in a finished round of that day, and is never lost. A locked day can't be played.**
-- Proved: a round has an outcome just when it's a day's and it's over, and the outcome has that round's day and figures. An outcome adds exactly the stars whose goals it reached, and says which are new. Nothing that's done to the stars removes one, or locks a day.
-- Proved: a day is open just when it's Monday or the day before has two stars, and `start_day` starts a day only after finding it open.
-- Only tested: the goals' figures, that the buttons go through `start_day`, and saving, with reloads and two tabs. A test also wins each day's three stars in one round, making less than one move a second.
+- Proved: only a day's round that's over can earn stars. It earns exactly those whose goals it reached, and says which are new. No round takes a star away, or locks a day.
+- Proved: a day is open just when it's Monday or the day before has two stars. The function that starts a day checks that first.
+- Only tested: the goals' figures, that the buttons use that function, and that the page awards the stars and keeps them, through reloads and across tabs. A test also wins each day's three stars in one round, making less than one move a second.
 
-The earlier rules are proved for every day, as for a free evening. It's also proved that:
-- Nobody sets out until they're sent, or after nightfall. By day a leader is always given the route that's made from your line, unless they or the walker you dragged is across, or they've given up.
+It's also proved that:
+- A party gets a route only when you send it, and no waiting party can be sent after nightfall. That people stay on the pavement while they wait is only tested.
+- Before nightfall, a leader is always given the route that's made from your line, unless they or the walker you dragged is across, or they've given up.
 - A lane has a warning just when a bus has yet to go by in it, or the day's timetable has one within seven seconds.
 - The clock counts the seconds until nightfall, and then until 45 seconds after it, rounded up. It's at zero just when the round is over.
 - The room that's kept for one walker's floating points never touches another's. That each walker has a figure, and that its lettering fits, is only tested.
-- Recording a tick adds one spark for each of its honks, within the picture's ends. Where it goes, and that it's painted, is only tested.
+- Each honk that's recorded for the picture adds one spark, within the picture's ends. Where it goes, and that it's painted, is only tested.
 
-A day's dice and its share of the scooters, making a route from a line, when a bus comes and when it has gone by, dragging, the keys, the cards, the end of a round, the scoreboard, the fan, the rest of the drawing and the picture are only tested.
+The rest is only tested: who turns up on each day, how thick its traffic is, making a route from a line, when a bus comes and when it has gone by, when a round is over, dragging, the keys, the cards, the scoreboard, the drawing and the picture.
 
 No test can listen, so tests check which notes the page gives its speaker: a horn for each honk, a chime for each arrival, and none when it's muted. Nothing checks that those notes become sound, which is the job of `wake` and `WebAudio` in sound.stet.
 
