@@ -32,3 +32,40 @@ README.md names each of these as a limit, but each goes against what the ticket 
 - Pictures of Wednesday's street and ending, on wide and tall screens, for the faded walkers, the rings and "Bus soon".
 
 I didn't listen to the sound, or try any browser but Chromium.
+
+## 2027-01-08, a second review, at 2b9a553
+
+The code is the same as above, so that review's bug and questions are still open. I found one more bug. Places are (x, y) in meters from the top left of a wide screen, where the street is 32 by 18.
+
+### Bug: people on a hand-drawn slant crawl across a stopped bus's nose, and may never arrive
+
+It shows when the pointer passes through the points along the line, as a mouse or a finger does. It needs no elder and no large party.
+
+**Input.** Thursday, with no other moves. Draw each line straight, in 40 even pointer moves.
+1. After tick 3285, drag walker 44, at (14.1, 15.9), onto walker 50, at (21.7, 15.9). Draw walker 50 a line to the coffee stall, at (26.5, 2).
+2. After tick 3435, draw walker 48 a line from (2.7, 15.9) to (5.5, 2).
+3. After tick 3480, drag walker 47, at (2.7, 2.1), onto walker 53, at (17.9, 2.1). Draw walker 53 a line to (17.9, 16).
+
+**Right answer.** All five arrive. If each of the same lines is made in one jump of the pointer, they do, by 138 seconds, for 70 points. README.md says that people follow your line, and the title says that straw hats "never break their stride". The wait that README.md allows is at a vehicle's side, and here the way ahead is clear.
+
+**What it did.** Walkers 50 and 44 go 7 meters west along the bus's side, and reach its nose at 130 seconds. They then take over 34 seconds to cover 2.5 meters, mostly at 3 to 13 centimeters a second, where their pace is 105. Nothing is in front of them, and from 140 seconds nobody else is in the road. The bus stands and honks throughout. Overtime runs out with both in the road, and the ending shows Score 45 and Across 3. Lines of 15 or 80 moves also leave someone in the road. Correcting them straight across at 140 seconds frees them, though the game teaches you not to correct.
+
+**With one party.** Friday. At 14 seconds, drag walker 10, at (2.7, 15.9), onto walker 8, at (17.9, 15.9), and draw a line to (26.5, 2) in 40 moves. They slow to 12 centimeters a second at the bus's nose, and arrive at 45 seconds. With one jump of the pointer they arrive at 37.
+
+**How often.** I saw these endings and arrival times on the page in Chromium, and took the speeds from simulations of the same moves. In 32,567 simulated trials of one to three small parties, sent around a bus's time on hand-drawn lines, 163 had a bus's horn sounding for 15 seconds or more. All of those parties arrived. Losing points is rare: 2 of 9,424 such trials late on Thursday ended with someone in the road. In the worst of 2,400 whole rounds, a bus stood for over 90 seconds, four people never arrived, and the score was 680. The same moves in single jumps scored 840.
+
+### For the owner to decide
+
+4. **Should the letter keys work on a keyboard that isn't Latin?** With a Russian layout's key events, the keys in the places of H, G, P and M do nothing, though the arrows still choose someone and the hint says to press H or G.
+
+### What else I tried, and found nothing wrong with
+
+- In those 2,400 rounds, with hand-drawn lines, curves, corrections, and parties of up to three: nobody left the canvas, no waiting person stepped forward, every nervous person who crossed alone panicked, and no vehicle left its half of the road or stayed stopped once the road was empty.
+- The bus never honked at an elder's party of up to three that was sent by itself on a hand-drawn line, in 2,250 trials.
+- Starting a drag up to 1.5 meters beside someone, or with a hand that shakes by 20 centimeters, makes almost no difference to the quiet bonus.
+- Sound, which no test covers: after a start by Enter, the page's audio runs and puts out a signal that doesn't clip. I measured it, and didn't listen.
+- The best score after going Back to a page that the browser had kept, and a round of Monday with storage blocked altogether.
+- Pairing and sending by touch on a phone's screen, capital letters, and the keys after using Mute and the pause card.
+- Friday's ending at seven sizes from 320 by 480 to 2560 by 1080, the saved picture from a tall screen, and the clock after Retry. At 320 by 256 the ending needs scrolling.
+
+I tried no browser but Chromium.
