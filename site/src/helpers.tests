@@ -1,4 +1,5 @@
 import ./rider { Rider }
+import ./round { Round }
 import ./trail { Sighting }
 import ./vector { Vector }
 
@@ -10,4 +11,8 @@ pub fn scooter_at(x: F64, y: F64, id: Int = 0) -> Rider {
 // Someone who's walking south.
 pub fn seen_at(x: F64, y: F64, speed: F64 = 0.0, doubt: F64 = 0.0) -> Sighting {
   Sighting { position: Vector { x, y }, velocity: Vector { y: speed }, doubt }
+}
+
+pub fn run_to(edit round: Round, tick: Int) {
+  while round.ticks < tick { round.tick() }
 }

@@ -1,6 +1,7 @@
 import ./autoplay
 import ./choice
 import ./exposure { Exposure }
+import ./helpers { run_to }
 import ./party { Refusal }
 
 test "left alone, the curbs fill up and the round ends at two minutes with no score" {
@@ -236,10 +237,6 @@ test "Thursday's first warning starts at 9 seconds, and its last runs from 105 t
 
 test "a bus that would be due at nightfall isn't announced" {
   expect warnings_on(:friday)[113 * 30..].all(flows => flows.is_empty())
-}
-
-fn run_to(edit round: Round, tick: Int) {
-  while round.ticks < tick { round.tick() }
 }
 
 fn given_up(round: Round) -> List<Int> {
