@@ -244,7 +244,7 @@ fn strew_vehicles(edit street: Street, edit rng: Rng, bus_chance: F64) {
     line = if is_bus { 2.2 } else { 0.4 + 1.5 * rng.float().powi(2) }
     var rider = scooter_at(12.0 + 8.0 * rng.float(), flow.line(line), id: 1000 + id)
     if is_bus { rider.vehicle = :bus }
-    street.traffic.admit(Rider { ..rider, flow, speed: 0.0 }, [])
+    street.traffic.admit(Rider { ..rider, flow, speed: 0.0 }, street.sightings())
   }
 }
 
@@ -292,6 +292,47 @@ test "so does a jam of elders' parties, with buses that give way to them" {
 }
 
 test "someone who makes way isn't herded down the street" { expect_jam_to_clear(592) }
+
+// Rows of one to five, from both curbs, who are about to reach the vehicles that were strewn.
+fn strew_parties(edit street: Street, edit rng: Rng) {
+  for _ in 0..2 + rng.below(4) {
+    (home, size) = (Side.all[rng.below(2)], 1 + rng.below(5))
+    at = home.point(12.0 + 10.0 * rng.float(), 1.0 + 1.2 * rng.float())
+    temper = if size > 3 or rng.chance(0.3) { Temper.elder } else { Temper.calm }
+    leader = street.walkers.size
+    for place in [0.0, 0.8, -0.8, 1.6, -1.6][..size] {
+      var walker = crossing_at(at.x + place, at.y, home: home, temper: temper)
+      if place != 0.0 { walker.mind.follow(leader, place) }
+      street.welcome(walker)
+    }
+  }
+}
+
+// The parties set out first, so that the vehicles are strewn round them.
+fn parties_in_a_jam(edit rng: Rng) -> Street {
+  var street = Street(rng.below(1000))
+  strew_parties(edit street, edit rng)
+  run(edit street, 3, demand: Demand { scooters: 0.0 })
+  strew_vehicles(edit street, edit rng, 0.6)
+  street
+}
+
+test "traffic never carries a party of any size down the street, or drives any of it back" {
+  set_time_limit(180s)
+  var rng = random.new(each(0..300))
+  var street = parties_in_a_jam(edit rng)
+  lines = street.walkers.map(walker => walker.position().x)
+  for _ in 0..45 * 30 {
+    if street.awards().size == street.walkers.size { break }
+    street.tick(rush)
+    for id, walker in street.walkers {
+      expect (walker.position().x - lines[id]).abs() <= 3.0
+      expect not walker.is_on_road() or walker.velocity().y * walker.home.forward >= 0.0
+    }
+  }
+
+  expect street.awards().size == street.walkers.size
+}
 
 test "someone who has stopped to listen stays put, even in front of a bus" {
   var street = Street(1)
