@@ -8,6 +8,7 @@ import ./party {
   is_past_the_curb, is_waiting, keeps_parties_whole, leader_if_joined, leader_of, line_up, may_join,
   members_with, nobody_sets_out, sightings_of,
 }
+import ./rider { Rider }
 import ./road { are_apart, person_at, tick_seconds }
 import ./route { route_along }
 import ./traffic { Demand, Traffic, all_react }
@@ -348,18 +349,19 @@ fn Street.safe_step(self, here: Vector, wanted: Vector) -> Vector {
   [wanted, straight].first_where(place => @traffic.is_clear_of(person_at(place))) else here
 }
 
-// Two vehicles could each wait for ever for a party that the other is blocking. So a walker who's
-// blocked edges along the street, ahead of the one that they're holding up, and a follower whose
-// leader is blocked goes on across its path.
+// Someone who's holding up a vehicle gets out of its way. They edge along the street if they're
+// blocked and that helps, and a follower who'd be waiting for their leader goes on across its path.
 fn Street.making_way(self, id: Int) -> Vector? {
   claim if result is some(place) { @traffic.is_clear_of(person_at(place)) }
 
   (walker, leader) = (@walkers[id], @walkers[leader_of(@walkers, id)])
   if not walker.is_on_road() or leader.mind.mood != :steady { return none }
-  waiting = try @traffic.riders.first_where(rider => rider.is_held_up_by(walker.position()))
-  direction = if @is_blocked(walker) {
+  held_up = @held_up_by(walker)
+  if held_up.is_empty() { return none }
+  direction = if @blocker_of(walker) is some(blocker) {
+    waiting = try held_up.first_where(rider => @is_worth_edging(walker, blocker, rider))
     Vector { x: waiting.flow.sign }
-  } else if @is_blocked(leader) {
+  } else if @blocker_of(leader) is not none or walker.depth() > leader.depth() + 0.2 {
     Vector { y: walker.home.forward }
   } else {
     return none
@@ -369,10 +371,29 @@ fn Street.making_way(self, id: Int) -> Vector? {
   if person_at(to).is_in_view() and @traffic.is_clear_of(person_at(to)) { to } else { none }
 }
 
-// Whether a vehicle is standing across a walker's way.
-fn Street.is_blocked(self, walker: Walker) -> Bool {
+// Two vehicles that face each other could each wait for ever for someone whom the other is
+// blocking. Two that go the same way can't, since each waits only for what's farther ahead. So
+// anyone else edges only if they're a step from the blocker's nose, or they'd be herded down the
+// street.
+fn Street.is_worth_edging(self, walker: Walker, blocker: Rider, waiting: Rider) -> Bool {
+  if blocker.flow == waiting.flow {
+    return blocker.distance_to(walker.position()) > blocker.vehicle.half_length - 0.5
+  }
+
+  @walkers.any(other => {
+    @blocker_of(other)?.flow == waiting.flow
+      and @held_up_by(other).any(rider => rider.flow == blocker.flow)
+  })
+}
+
+fn Street.held_up_by(self, walker: Walker) -> List<Rider> {
+  @traffic.riders.filter(rider => rider.is_held_up_by(walker.position()))
+}
+
+// The vehicle that's standing across a walker's way.
+fn Street.blocker_of(self, walker: Walker) -> Rider? {
   ahead = person_at(walker.position() + Vector { y: 0.1 * walker.home.forward })
-  @traffic.riders.any(rider => rider.speed < 0.2 and not are_apart(rider.body(), ahead))
+  @traffic.riders.first_where(rider => rider.speed < 0.2 and not are_apart(rider.body(), ahead))
 }
 
 fn Street.wanted_step(self, id: Int) -> Vector {

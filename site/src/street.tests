@@ -317,9 +317,8 @@ fn parties_in_a_jam(edit rng: Rng) -> Street {
   street
 }
 
-test "traffic never carries a party of any size down the street, or drives any of it back" {
-  set_time_limit(180s)
-  var rng = random.new(each(0..300))
+fn expect_parties_to_keep_their_lines(seed: Int) {
+  var rng = random.new(seed)
   var street = parties_in_a_jam(edit rng)
   lines = street.walkers.map(walker => walker.position().x)
   for _ in 0..45 * 30 {
@@ -332,6 +331,19 @@ test "traffic never carries a party of any size down the street, or drives any o
   }
 
   expect street.awards().size == street.walkers.size
+}
+
+test "traffic never carries a party of any size down the street, or drives any of it back" {
+  set_time_limit(180s)
+  expect_parties_to_keep_their_lines(each(0..300))
+}
+
+test "nobody is herded along a queue that isn't waiting for anyone who's blocked" {
+  expect_parties_to_keep_their_lines(each(1571, 5459))
+}
+
+test "someone who's holding up vehicles from both ways makes way for the one that frees the jam" {
+  expect_parties_to_keep_their_lines(2668)
 }
 
 test "someone who has stopped to listen stays put, even in front of a bus" {

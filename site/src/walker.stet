@@ -99,7 +99,10 @@ fn Walker.wanted_velocity(self, leader: Walker) -> Vector {
     :follow(_, place) => {
       gap = leader.position() + Vector { x: place } - @position()
       limit = if @is_on_road() { catching_up_pace } else { hurry_pace }
-      (leader.velocity() + gap * 3.0).limited_to(limit)
+      wanted = (leader.velocity() + gap * 3.0).limited_to(limit)
+
+      // Whoever has got ahead waits there. Going back would stop the vehicle that they've passed.
+      if @is_on_road() and wanted.y * @home.forward < 0.0 { Vector { x: wanted.x } } else { wanted }
     }
     :cross(_) => {
       target = @route_left().first() else return Vector { y: @home.forward * pace }
