@@ -1,7 +1,7 @@
 // The week, as it's played on the page.
 import test_tabs { BrowserTab, css, open_tab, wait }
 import ./pages {
-  color_at, drag_between, fall_in_step, figures, hex_at, hint, hold, play_plainly, wait_ticks,
+  color_at, drag_between, fall_in_step, figures, hex_at, hint, hold, play_plainly, point_at, wait_ticks,
 }
 import ./walker { Walker }
 
@@ -371,4 +371,19 @@ test "when nothing is done on Wednesday, the ending says that 46 gave up" {
 
   // The honk is at a newcomer who's hurrying up to the curb.
   expect hint(tab) == "Wednesday. 1 honk. 46 gave up."
+}
+
+test "a pair whose line is drawn in many small moves is across on time, though a bus stops for them" {
+  set_time_limit(180s)
+  tab = open_title(passed: 4)
+  tab.click("Step off the curb")
+  fall_in_step(tab)
+  wait_ticks(410)
+  (leader, stall) = (Vector { x: 17.9, y: 15.9 }, Vector { x: 26.5, y: 2.0 })
+  drag_between(tab, Vector { x: 2.7, y: 15.9 }, leader)
+  hold(tab, leader, leader)
+  for move in 1..=40 { point_at(tab, leader + (stall - leader) * (F64(move) / 40.0)) }
+  tab.pointer_up()
+  wait_ticks(750)
+  expect figures(tab) == ["25/850", "2/50", "0/22", "1:21"]
 }
