@@ -346,6 +346,64 @@ test "someone who's holding up vehicles from both ways makes way for the one tha
   expect_parties_to_keep_their_lines(2668)
 }
 
+// A line from here to anywhere on the far curb, straight or bowed, with a few points or many.
+fn any_line(walker: Walker, edit rng: Rng) -> List<Vector> {
+  (from, to) = (walker.position(), walker.home.point(32.0 * rng.float(), 13.0))
+  (bow, points) = (if rng.chance(0.5) { 24.0 * rng.float() - 12.0 } else { 0.0 }, 1 + rng.below(80))
+  List.filled_by(points, i => {
+    share = F64(i + 1) / F64(points)
+    from + (to - from) * share + Vector { x: bow * share * (1.0 - share) }
+  })
+}
+
+// Whether someone has no reason to wait: they aren't listening or ahead of their leader, and
+// there's nothing in front of them.
+fn is_free_to_walk(street: Street, id: Int) -> Bool {
+  (walker, leader) = (street.walkers[id], street.walkers[leader_of(street.walkers, id)])
+  ahead = walker.position() + Vector { y: 0.1 * walker.home.forward }
+  walker.is_on_road()
+    and leader.mind.mood == :steady
+    and (walker.mind.plan is :cross(_) or leader.depth() > walker.depth() + 0.1)
+    and street.traffic.is_clear_of(person_at(ahead))
+}
+
+// Even on the steepest slant, an elder gets across at 0.36 meters a second.
+test "however a line is drawn, nobody crawls for half a second when the way across is clear" {
+  set_time_limit(180s)
+  var rng = random.new(each(0..300))
+  var street = parties_in_a_jam(edit rng)
+  for id, walker in copy street.walkers {
+    if walker.mind.plan is :cross(_) { street.send(id, any_line(walker, edit rng)) }
+  }
+
+  var slow_ticks = List.filled(street.walkers.size, 0)
+  for _ in 0..60 * 30 {
+    if street.awards().size == street.walkers.size { break }
+    street.tick(rush)
+    for id, walker in street.walkers {
+      is_slow = walker.velocity().y * walker.home.forward < 0.3 and is_free_to_walk(street, id)
+      slow_ticks[id] = if is_slow { slow_ticks[id] + 1 } else { 0 }
+      expect slow_ticks[id] < 15
+    }
+  }
+
+  expect street.awards().size == street.walkers.size
+}
+
+test "someone whose slant is blocked by a vehicle's nose walks past it at their usual pace" {
+  (temper, pace) = each((Temper.calm, 1.05), (Temper.elder, 0.8))
+  (slant, points) = (each(0.3, 1.0, 2.0), each(1, 15, 80))
+  var street = Street(1)
+  street.traffic.admit(Rider { ..scooter_at(10.0, 11.2), vehicle: :bus, speed: 0.0 }, [])
+  street.welcome(crossing_at(14.125, 9.9, temper: temper))
+  leg = Vector { x: -slant, y: 1.0 } * (5.4 / F64(points))
+  street.send(0, List.filled_by(points, i => Vector { x: 14.125, y: 9.9 } + leg * F64(i + 1)))
+  run(edit street, 2, demand: Demand { scooters: 0.0 })
+  before = street.walkers[0].depth()
+  run(edit street, 1, demand: Demand { scooters: 0.0 })
+  expect (street.walkers[0].depth() - before).is_near(pace, 0.05)
+}
+
 test "someone who has stopped to listen stays put, even in front of a bus" {
   var street = Street(1)
   street.traffic.admit(Rider { ..scooter_at(5.0, 11.0), vehicle: :bus, speed: 0.0 }, [])
