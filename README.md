@@ -17,6 +17,7 @@ It's written in Stet, whose pages are experimental. It has only been tried in Ch
 - Scooters need room, so don't send too many parties at once. The bus can't swerve at all, and arrows mark its lane.
 - The bus gives way to an elder, and to the party that an elder leads. If they're going to be in its lane when it gets there, it slows early and gently, stops short of them if it has to, and goes on once they've all passed. It doesn't slow for an elder who's waiting on the curb, who will be well clear by then, or who won't get there until it has gone by.
 - Someone who's blocked by one stopped vehicle, and is holding up another, usually just waits. They leave your line for a few steps only if they're almost at the blocker's nose, or if the two vehicles would wait for each other for ever.
+- Someone whose slant is blocked by a vehicle's nose walks straight past it, at their party's pace. They then head back to your line, no more steeply than a route may go, so they may miss their stall.
 - Nobody walks backward in the road. A follower who has got ahead waits there for their leader, and goes on across if they're holding up a vehicle.
 - A walker scores 10 at the far curb, 10 more if nobody honked at their party, and 5 more for arriving at the stall in their bubble. Their points float behind them as they arrive, and move back if they'd touch someone else's.
 - A honk costs nothing until one of the party has stepped off the curb, though it's in the round's count. A bonus is never lost in silence: a horn that's already sounding sounds afresh if it's the one that costs it.

@@ -1,7 +1,8 @@
 // The week, as it's played on the page.
 import test_tabs { BrowserTab, css, open_tab, wait }
 import ./pages {
-  color_at, drag_between, fall_in_step, figures, hex_at, hint, hold, play_plainly, point_at, wait_ticks,
+  color_at, drag_between, fall_in_step, figures, hex_at, hint, hold, play_plainly, point_at,
+  wait_ticks,
 }
 import ./walker { Walker }
 
@@ -140,8 +141,8 @@ test "the evening that the address names plays as it always did, and changes no 
   tab.click("Step off the curb")
   play_plainly(tab, Round(2), 3500)
   wait(30s)
-  expect figures(tab)[0] == "915"
-  expect hint(tab) == "Evening no. 2. 38 honks. Your best score is 1200."
+  expect figures(tab)[0] == "885"
+  expect hint(tab) == "Evening no. 2. 36 honks. Your best score is 1200."
   expect tab.stored(:local, "stars") == two_stars_on([:monday]) and goals(tab).is_empty()
   expect choices(tab) == ["Save", "The week", "Retry", "Another evening"] and fits(tab, 320, 480)
 
@@ -382,7 +383,10 @@ test "a pair whose line is drawn in many small moves is across on time, though a
   (leader, stall) = (Vector { x: 17.9, y: 15.9 }, Vector { x: 26.5, y: 2.0 })
   drag_between(tab, Vector { x: 2.7, y: 15.9 }, leader)
   hold(tab, leader, leader)
-  for move in 1..=40 { point_at(tab, leader + (stall - leader) * (F64(move) / 40.0)) }
+  for move in 1..=40 {
+    point_at(tab, leader + (stall - leader) * (F64(move) / 40.0))
+  }
+
   tab.pointer_up()
   wait_ticks(750)
   expect figures(tab) == ["25/850", "2/50", "0/22", "1:21"]

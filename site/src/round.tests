@@ -144,13 +144,13 @@ fn played_plainly(evening: Int, id: Int) -> (Int, List<Int>, Int?) {
 test "a horn that's already sounding sounds afresh when it costs a party its bonus" {
   (score, honk_ticks, loss) = played_plainly(2, 0)
   expect loss == 409 and honk_ticks.count(tick => tick == 409) == 1
-  expect score == 915 and honk_ticks.size == 38
+  expect score == 885 and honk_ticks.size == 36
 }
 
 test "a horn that began for someone on the pavement sounds afresh once they're in the road" {
-  (score, honk_ticks, loss) = played_plainly(7, 21)
-  expect loss == 1230 and honk_ticks.filter(tick => 1227 <= tick <= 1230) == [1227, 1230]
-  expect score == 855 and honk_ticks.size == 46
+  (score, honk_ticks, loss) = played_plainly(501, 7)
+  expect loss == 230 and honk_ticks.filter(tick => 228 <= tick <= 230) == [228, 230]
+  expect score == 985 and honk_ticks.size == 28
 }
 
 test "each day has its own daylight, and then 45 seconds to finish" {

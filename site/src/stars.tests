@@ -43,7 +43,7 @@ test "plain play earns Monday's three stars and opens Tuesday, and a worse round
 test "on Tuesday, sending everyone alone earns one star, and plain play the other two" {
   var stars = Stars()
   (careless, plain) = (outcome_on(:tuesday, :everyone_alone), outcome_on(:tuesday, :plain))
-  expect careless == ended(:tuesday, 44, 14, 585) and plain == ended(:tuesday, 41, 33, 805)
+  expect careless == ended(:tuesday, 44, 14, 585) and plain == ended(:tuesday, 41, 35, 825)
   expect stars.earn(careless) == [:across] and not stars.is_open(:wednesday)
   expect stars.earn(plain) == [:quietly, :score] and stars.is_open(:wednesday)
 }

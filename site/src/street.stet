@@ -334,19 +334,23 @@ fn Street.walk_everyone(edit self) {
 fn Street.walk(edit self, id: Int) {
   claim identical(@traffic, old @traffic)
 
-  to = @making_way(id) else @safe_step(@walkers[id].position(), @wanted_step(id))
+  to = @making_way(id) else @safe_step(id)
   fright = @fright_of(@walkers[id])
   @walkers[id].step_to(to)
   @walkers[id].mind.feel(fright)
 }
 
-// A walker who can't go on a slant edges straight past the vehicle's nose, since it's waiting for
+// A walker who can't go on a slant walks straight past the vehicle's nose, since it's waiting for
 // them. One who's blocked by its side waits for it to pass.
-fn Street.safe_step(self, here: Vector, wanted: Vector) -> Vector {
-  claim identical(result, here) or @traffic.is_clear_of(person_at(result))
+fn Street.safe_step(self, id: Int) -> Vector {
+  claim identical(result, @walkers[id].position()) or @traffic.is_clear_of(person_at(result))
 
-  straight = Vector { x: here.x, y: wanted.y }
-  [wanted, straight].first_where(place => @traffic.is_clear_of(person_at(place))) else here
+  (walker, leader) = (@walkers[id], @walkers[leader_of(@walkers, id)])
+  wanted = @wanted_step(id)
+  if @traffic.is_clear_of(person_at(wanted)) { return wanted }
+  straight = walker.step_toward(Vector { y: walker.home.forward }, leader)
+  can_pass = walker.is_on_road() and @traffic.is_clear_of(person_at(straight))
+  if can_pass { straight } else { walker.position() }
 }
 
 // Someone who's holding up a vehicle gets out of its way. They edge along the street if they're
@@ -367,7 +371,7 @@ fn Street.making_way(self, id: Int) -> Vector? {
     return none
   }
 
-  to = walker.step_toward(direction)
+  to = walker.step_toward(direction, leader)
   if person_at(to).is_in_view() and @traffic.is_clear_of(person_at(to)) { to } else { none }
 }
 

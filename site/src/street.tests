@@ -367,7 +367,12 @@ fn is_free_to_walk(street: Street, id: Int) -> Bool {
     and street.traffic.is_clear_of(person_at(ahead))
 }
 
-// Even on the steepest slant, an elder gets across at 0.36 meters a second.
+// Even on the steepest slant, an elder gets across at 0.36 meters a second. Only a follower who's
+// hurrying back to their leader's side has a reason to gain less.
+fn is_crawling(walker: Walker) -> Bool {
+  walker.velocity().y * walker.home.forward < 0.3 and walker.velocity().length() < 1.5
+}
+
 test "however a line is drawn, nobody crawls for half a second when the way across is clear" {
   set_time_limit(180s)
   var rng = random.new(each(0..300))
@@ -381,7 +386,7 @@ test "however a line is drawn, nobody crawls for half a second when the way acro
     if street.awards().size == street.walkers.size { break }
     street.tick(rush)
     for id, walker in street.walkers {
-      is_slow = walker.velocity().y * walker.home.forward < 0.3 and is_free_to_walk(street, id)
+      is_slow = is_crawling(walker) and is_free_to_walk(street, id)
       slow_ticks[id] = if is_slow { slow_ticks[id] + 1 } else { 0 }
       expect slow_ticks[id] < 15
     }

@@ -2,6 +2,7 @@
 import ./award { Award, Stall }
 import ./mind { Mind, Temper }
 import ./road { Side, street_width, tick_seconds }
+import ./route { steepest_slant }
 import ./trail { Trail, is_one_step_on }
 import ./vector { Vector }
 
@@ -83,17 +84,19 @@ pub fn Walker.route_left(self) -> List<Vector> {
 pub fn Walker.next_step(self, leader: Walker) -> Vector {
   claim if @has_given_up { not is_off_pavement(@home, result) }
 
-  if @has_given_up { return @step_toward(Vector { y: -@home.forward }) }
+  if @has_given_up { return @step_toward(Vector { y: -@home.forward }, self) }
   velocity = @velocity() + (@wanted_velocity(leader) - @velocity()) * 0.3
   @position() + velocity * tick_seconds
 }
 
-pub fn Walker.step_toward(self, direction: Vector) -> Vector {
-  @position() + direction * (@mind.temper.pace * tick_seconds)
+// A whole step, at the pace that their leader is setting.
+pub fn Walker.step_toward(self, direction: Vector, leader: Walker) -> Vector {
+  @position() + direction * (leader.pace() * tick_seconds)
 }
 
+fn Walker.pace(self) -> F64 { @mind.temper.pace * @mind.mood.haste }
+
 fn Walker.wanted_velocity(self, leader: Walker) -> Vector {
-  pace = @mind.temper.pace * @mind.mood.haste
   match @mind.plan {
     :wait(spot) => ((spot - @position()) * 3.0).limited_to(hurry_pace / 2.0)
     :follow(_, place) => {
@@ -105,8 +108,13 @@ fn Walker.wanted_velocity(self, leader: Walker) -> Vector {
       if @is_on_road() and wanted.y * @home.forward < 0.0 { Vector { x: wanted.x } } else { wanted }
     }
     :cross(_) => {
-      target = @route_left().first() else return Vector { y: @home.forward * pace }
-      (target - @position()) * (pace / @position().distance_to(target))
+      target = @route_left().first() else return Vector { y: @home.forward * @pace() }
+      gap = target - @position()
+
+      // Someone who's been put off their line heads back to it no more steeply than a route may go.
+      reach = gap.y.abs() * steepest_slant
+      heading = Vector { x: gap.x.clamp(-reach, reach), y: gap.y }
+      heading * (@pace() / heading.length())
     }
   }
 }
