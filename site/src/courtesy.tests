@@ -1,5 +1,7 @@
-import ./autoplay { obvious_stroke }
+import ./autoplay { obvious_stroke, play }
 import ./helpers { scooter_at, seen_at }
+import ./mind { Temper }
+import ./party { leader_of }
 import ./rider { Flow }
 import ./road { Side }
 import ./round { Round }
@@ -165,6 +167,54 @@ test "the bus does just the same for two routes, until the elder visibly takes o
   }
 
   expect straight.traffic.riders[0].speed < 4.0
+}
+
+// The bus's speed after each tick, and the ticks of its honks, while someone stands in its lane.
+fn bus_meets_one_standing(temper: Temper) -> (List<F64>, List<Int>) {
+  var walker = Walker(temper, :north, 16.0), street = Street(1)
+  walker.mind.cross([])
+  for _ in 0..60 { walker.step_to(Vector { x: 16.0, y: 6.8 }) }
+  street.welcome(walker)
+  var speeds = List<F64>(), honks = List<Int>()
+  for tick in 0..400 {
+    street.send(0, [])
+    street.tick(Demand { scooters: 0.0, bus: if tick == 60 { :west } else { none } })
+    speeds.push(street.traffic.riders.first()?.speed else 4.0)
+    if not street.honks.is_empty() { honks.push(tick) }
+  }
+
+  (speeds, honks)
+}
+
+test "the bus does for an elder who stands still just what it does for someone in green" {
+  (speeds, honks) = bus_meets_one_standing(:calm)
+  expect speeds.find_where(speed => speed < 4.0) == 242 and honks.first() == 242
+  expect bus_meets_one_standing(:elder) == (speeds, honks)
+}
+
+// How many elders' parties lose the quiet bonus to a bus, when this evening is played plainly.
+fn bonuses_lost_to_buses(evening: Int) -> Int {
+  var round = Round(evening), losers = Set<Int>()
+  while not round.is_over() {
+    play(edit round)
+    was_quiet = round.street.walkers.map(walker => not walker.was_honked_at)
+    round.tick()
+    walkers = round.street.walkers
+    for conflict in round.street.traffic.conflicts {
+      leader = leader_of(walkers, conflict.walker)
+      is_lost = was_quiet.get(leader) == true and walkers[leader].was_honked_at
+      if is_lost and conflict.rider.vehicle == :bus and walkers[leader].mind.temper == :elder {
+        losers.add(leader)
+      }
+    }
+  }
+
+  losers.size
+}
+
+test "in thirty evenings of plain play, the bus costs at most ten elders' parties their bonus" {
+  set_time_limit(300s)
+  expect List.filled_by(30, i => bonuses_lost_to_buses(i + 1)).sum() <= 10
 }
 
 // A westbound bus at full speed. Its nose is 3.8 meters ahead of `x`.
