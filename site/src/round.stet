@@ -5,7 +5,7 @@ import ./day { Day, conditions_of }
 import ./honk { every_loss_is_heard }
 import ./party {
   are_together, has_set_out, is_waiting, keeps_parties_whole, leader_of, may_join, members_with,
-  nobody_sets_out, sightings_of, visible_elder,
+  nobody_sets_out, visible_elder,
 }
 import ./rider { Flow }
 import ./road { Side, ticks_a_second }
@@ -205,9 +205,9 @@ pub fn Round.tick(edit self) {
     @street.walkers[id].turned_up == @ticks and not @street.walkers[id].has_given_up
   }
 
-  // The traffic is worked out from itself, the clock and what's seen of those present, and no more.
+  // The traffic is worked out from itself, the clock and the trails of those present, and no more.
   claim any present: List<Walker> {
-    seen = sightings_of(present)
+    seen = present.map(walker => walker.trail.sighting())
     adds_at_most_a_newcomer(old @street.walkers, present)
       and identical(@street.traffic, (old @street.traffic).advanced(seen, demand_at(@day, @ticks)))
       and records_honks(present, @street.walkers, @street.traffic.conflicts)

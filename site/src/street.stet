@@ -62,6 +62,14 @@ pub proof fn giving_up_harms_no_crossing(street: Street, id: Int) {
   }
 }
 
+// Whoever people are, whoever they're paired with and wherever they've been sent, the same trails
+// look the same to a rider.
+pub proof fn the_same_trails_look_the_same(one: Street, another: Street) {
+  claim if looks_the_same(one.walkers, another.walkers) {
+    identical(one.sightings(), another.sightings())
+  }
+}
+
 pub fn Street.new(seed: Int) -> Street { Street { traffic: Traffic(seed) } }
 
 pub fn Street.awards(self) -> List<Award> { @walkers.filter_map(walker => walker.award) }
@@ -139,7 +147,7 @@ pub spec fn carries_on(before: Walker, after: Walker) -> Bool {
 }
 
 pub fn Street.sightings(self) -> List<Sighting> {
-  claim identical(result, sightings_of(@walkers))
+  claim identical(result, @walkers.map(walker => walker.trail.sighting()))
 
   sightings_of(@walkers)
 }
@@ -262,8 +270,8 @@ pub fn Street.give_up(edit self, id: Int) {
 }
 
 pub fn Street.tick(edit self, demand: Demand) {
-  // Of the walkers, the traffic depends on their trails and who's with an elder, and nothing else.
-  spec seen = sightings_of(old @walkers)
+  // Of the walkers, the traffic depends on their trails and nothing else.
+  spec seen = (old @walkers).map(walker => walker.trail.sighting())
   claim identical(@traffic, (old @traffic).advanced(seen, demand))
 
   // A trail gains nothing but the place where its walker stands.
