@@ -16,6 +16,7 @@ It's written in Stet, whose pages are experimental. It has only been tried in Ch
 - The fan in front of a walker shows where riders expect them to go. It turns wide and red when they can't tell.
 - Scooters need room, so don't send too many parties at once. The bus can't swerve at all, and arrows mark its lane.
 - The bus gives way to an elder, and to the party that an elder leads. If they're going to be in its lane when it gets there, it slows early and gently, stops short of them if it has to, and goes on once they've all passed. It doesn't slow for an elder who's waiting on the curb, who will be well clear by then, or who won't get there until it has gone by.
+- The bus can't see who's an elder, only how people walk. It takes anyone who has kept to between 0.7 and 0.9 meters a second for 0.4 seconds on end, within the last 1.6, to be in an elder's party. So it does whoever is walking beside them, within 3.5 meters along the street and 1 across it.
 - Someone who's blocked by one stopped vehicle, and is holding up another, usually just waits. They leave your line for a few steps only if they're almost at the blocker's nose, or if the two vehicles would wait for each other for ever.
 - Someone whose slant is blocked by a vehicle's nose walks straight past it, at their party's pace. They then head back to your line, no more steeply than a route may go, so they may miss their stall.
 - Nobody walks backward in the road. A follower who has got ahead waits there for their leader, and goes on across if they're holding up a vehicle.
@@ -52,7 +53,8 @@ With the keys, ← and → choose someone, H pairs them, G sends them, P pauses 
 - A leader doesn't wait for a follower who's cut off. Once the leader is across, the follower can't be corrected.
 - Walking up to a vehicle's side isn't a conflict. The walker waits, and the rider neither brakes nor honks. In a pile-up, that wait can be over half a minute.
 - In a heavy jam an announced bus may not come.
-- The bus judges an elder's party by its recent motion, from the moment it steps forward. A correction, a late bend in its route or a scooter that holds it up can still surprise the bus into hard braking or a honk. A bus that has stopped for someone else still honks if the party then walks up to its bumper.
+- An elder's party has to walk for about 0.6 seconds before the bus can tell it from anyone else, and it can't again once they've stood, shuffled or hurried for 1.2. So it honks at an elder who stands in its lane, and doesn't wait for a follower who's stuck outside it. Someone else who happens to keep an elder's pace, as behind a slow scooter, is taken for one.
+- A correction, a late bend in its route or a scooter that holds it up can still surprise the bus into hard braking or a honk. A bus that has stopped for someone else still honks if the party then walks up to its bumper.
 - If it's too late to stop short of an elder's party that has yet to reach its lane, the bus goes first, without a honk.
 - Scooters overtake a bus that's giving way, and may honk at the party as it comes out from in front of it.
 - Walkers don't block each other.
@@ -67,7 +69,7 @@ The proofs hold on every day and in free evenings, with two gaps that they all s
 - Nothing proves that someone who's sent gets across, or stays near your line. A street where nothing moved would satisfy them. Tests play whole rounds and clear random jams, but REVIEWS.md has rounds in which an elder's party is pushed down the street and never arrives.
 
 **Riders go by a walker's visible recent motion, and never by your route.**
-- Proved: all that the traffic knows of the walkers is their trails, and who has stepped forward with an elder. Otherwise it goes only by itself, the day and the clock. Drawing a route changes none of those, and pairing people changes only who's with an elder.
+- Proved: all that the traffic knows of the walkers is their trails, so the same trails give the same traffic, whoever left them. Otherwise it goes only by itself, the day and the clock. Drawing a route or pairing people changes none of those.
 - Proved: a trail gains only places where its walker has really stood, and goes back at most 1.6 seconds.
 - Only tested: that riders use a trail well, aiming for the gap that a steady walker leaves. Also that a route's later bends don't show in how someone walks, or in where newcomers appear.
 
@@ -84,9 +86,9 @@ The proofs hold on every day and in free evenings, with two gaps that they all s
 
 **The bus gives way to an elder, and never swerves.**
 - Proved: a bus never moves sideways.
-- Proved: someone has stepped forward with an elder exactly when their party's leader is one, and they've come within 0.7 meters of the curb or passed it. This rule asks only a bus to slow, and only when there's such a person. Scooters may still have to queue behind that bus.
+- Proved: this rule asks only a bus to slow, and only when it sees someone with an elder's pace. Scooters may still have to queue behind that bus.
 - Only tested: that the bus gives way at all, how gently, that it lets the whole party pass without a honk, and that it goes on afterward. Most of those tests have one party on a street with no scooters. With a second elder about, the bus can honk at a party or split it, as REVIEWS.md shows.
-- Only tested: that waiting people stand too far back to count, and that a scooter treats an elder as it does anyone else.
+- Only tested: which trails show an elder's pace, that waiting people never do, who counts as walking beside them, and that a scooter treats an elder as it does anyone else.
 
 **Each walker scores once, on reaching the far curb.**
 - Proved: a walker has points exactly when they're at or past the far curb. Nothing changes those points afterward, or removes a walker.

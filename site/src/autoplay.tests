@@ -95,7 +95,7 @@ fn expect_rules_kept(take round: Round, seed: Int, least_across: Int) {
     for id, walker in round.street.walkers {
       expect walker.velocity().length() < 4.01
       expect not (walker.is_on_road() and is_unsent(round.street.walkers, id))
-      if seen.get(id)?.elder is not none { expect not is_unsent(round.street.walkers, id) }
+      if seen.get(id)?.has_elders_pace == true { expect not is_waiting(round.street.walkers, id) }
       if walker.mind.mood.is_panic { panicked.add(id) }
     }
   }

@@ -1,8 +1,9 @@
 // How the bus gives way to an elder's party. Like steering.stet, it only proposes, and it's given
-// sightings and never walkers, so it can't see a route.
+// sightings and never walkers, so it goes by how people walk, and can't see who they are.
 import ./rider { Rider }
 import ./road { person_radius, tick_seconds }
 import ./trail { Sighting }
+import ./vector { Vector }
 
 // The bus aims to stop this far short of a party, and needs the least to keep them off its bumper.
 const standoff = 1.2
@@ -15,26 +16,45 @@ const firm_braking = 2.0
 // Anyone who's getting across more slowly than this is taken to be standing.
 const slowest_pace = 0.2
 
+// People who are this near each other, along the street and across it, are walking abreast. A party
+// of five is 3.2 meters from end to end.
+const abreast = Vector { x: 3.5, y: 1.0 }
+
 // Someone is expected in the lane from `enters` until `leaves` seconds from now. They step into it
 // `entry_gap` ahead of where the bus's nose now is, and come no nearer to there than `least_gap`.
 type Crossing { enters: F64, leaves: F64, entry_gap: F64, least_gap: F64 }
 
+// Someone who's only just stepping forward has yet to show their pace.
+pub fn may_be_with_an_elder(walker: Sighting) -> Bool {
+  walker.has_elders_pace or (walker.is_on_pavement() and walker.velocity.length() < 1.0)
+}
+
 // The fastest that a rider will go, for the sake of the elders' parties that they can see.
-pub fn courteous_speed(rider: Rider, walkers: [Sighting], riders: [Rider]) -> F64 {
-  // It's never a scooter that slows, and never for anyone else.
-  claim if rider.vehicle == :scooter or every walker in walkers { walker.elder is none } {
+pub fn courteous_speed(rider: Rider, walkers: [Sighting]) -> F64 {
+  // It's never a scooter that slows, and never unless someone has shown an elder's pace.
+  claim if rider.vehicle == :scooter or every walker in walkers { not walker.has_elders_pace } {
     identical(result, rider.cruise)
   }
 
   var speed = rider.cruise
   if rider.vehicle != :bus { return speed }
-  for id, walker in walkers {
-    if walker.elder != id { continue }
-    party = walkers.filter(other => other.elder == id)
-    speed = min(speed, speed_for(rider, crossings_of(rider, party, riders)))
+  for walker in walkers {
+    if not walker.has_elders_pace { continue }
+    party = walkers.filter(other => is_with(walker, other))
+    speed = min(speed, speed_for(rider, crossings_of(rider, party)))
   }
 
   speed
+}
+
+// Whether the other looks like one of this walker's party, as the walker does too. On the pavement,
+// they might only be a newcomer who's hurrying up to the curb.
+fn is_with(walker: Sighting, other: Sighting) -> Bool {
+  gap = other.position - walker.position
+  gap.x.abs() < abreast.x
+    and gap.y.abs() < abreast.y
+    and other.velocity.y * walker.velocity.y >= 0.0
+    and (may_be_with_an_elder(other) or not other.is_on_pavement())
 }
 
 // If the bus would meet any of a party, it lets them all pass.
@@ -76,24 +96,16 @@ fn Crossing.approach_speed(self, bus: Rider) -> F64 {
   max(max(gentle, even), room / @leaves)
 }
 
-// The crossings that a party has yet to finish, ahead of the bus. Once part of it has reached the
-// lane, the bus also waits for a straggler who's held up. It doesn't if a bus may be what's holding
-// them up, or each would wait for the other for ever.
-fn crossings_of(bus: Rider, party: [Sighting], riders: [Rider]) -> List<Crossing> {
-  spans_lane = party.any(walker => walker.position.y <= bus.position.y + half_lane(bus))
-    and party.any(walker => walker.position.y >= bus.position.y - half_lane(bus))
-  waits_for_all =
-    spans_lane and not party.any(walker => riders.any(rider => is_beside_bus(rider, walker)))
-  party
-    .filter_map(walker => crossing_of(bus, walker, waits_for_all))
-    .filter(crossing => crossing.entry_gap > 0.0)
+// The crossings that a party has yet to finish, ahead of the bus.
+fn crossings_of(bus: Rider, party: [Sighting]) -> List<Crossing> {
+  party.filter_map(walker => crossing_of(bus, walker)).filter(crossing => crossing.entry_gap > 0.0)
 }
 
-fn crossing_of(bus: Rider, walker: Sighting, waits_for_all: Bool) -> Crossing? {
+fn crossing_of(bus: Rider, walker: Sighting) -> Crossing? {
   (aside, pace) = (walker.position.y - bus.position.y, walker.velocity.y.abs())
   gap = gap_in(bus, walker, 0.0)
   if pace < slowest_pace {
-    if aside.abs() > half_lane(bus) and not waits_for_all { return none }
+    if aside.abs() > half_lane(bus) { return none }
     return Crossing { enters: 0.0, leaves: F64.infinity(), entry_gap: gap, least_gap: gap }
   }
 
@@ -111,9 +123,4 @@ fn half_lane(bus: Rider) -> F64 { bus.vehicle.half_width + person_radius + 0.1 *
 // How far ahead of the place where the bus's nose now is a walker will be, in this time.
 fn gap_in(bus: Rider, walker: Sighting, seconds: F64) -> F64 {
   bus.distance_to(walker.expected_in(seconds)) - bus.vehicle.half_length - person_radius
-}
-
-fn is_beside_bus(rider: Rider, walker: Sighting) -> Bool {
-  rider.vehicle == :bus
-    and rider.distance_to(walker.position).abs() <= rider.vehicle.half_length + person_radius
 }

@@ -222,16 +222,21 @@ fn bus_at(x: F64) -> Rider {
   Rider { ..scooter_at(x, 6.8), vehicle: :bus, flow: :west, cruise: 4.0, speed: 4.0 }
 }
 
-fn with_elder(walker: Sighting) -> Sighting { Sighting { ..walker, elder: 0 } }
+fn with_elder(walker: Sighting) -> Sighting { Sighting { ..walker, has_elders_pace: true } }
 
-test "the bus waits for a straggler who's held up, but not for a stranger, or for one at its side" {
-  bus = Rider { ..bus_at(20.0), speed: 0.0 }
-  (elder, behind) = (with_elder(seen_at(14.0, 9.0, speed: 0.8)), seen_at(14.8, 5.0))
-  expect courteous_speed(bus, [elder, with_elder(behind)], [bus]) == 0.0
-  expect courteous_speed(bus, [elder, behind], [bus]) == 4.0
+test "the bus also stops short of whoever is walking beside an elder, but not of a passer-by" {
+  elder = with_elder(seen_at(6.0, 4.0, speed: 0.8))
+  speed_with = courteous_speed(bus_at(20.0), [elder, seen_at(8.4, 4.0, speed: 1.6)])
+  expect speed_with < courteous_speed(bus_at(20.0), [elder])
 
-  at_its_side = with_elder(seen_at(16.4, 5.4))
-  expect courteous_speed(bus, [elder, with_elder(behind), at_its_side], [bus]) == 4.0
+  other = each(seen_at(8.4, 4.0, speed: -1.05), seen_at(10.0, 4.0, speed: 1.05))
+  expect courteous_speed(bus_at(20.0), [elder, other]) == courteous_speed(bus_at(20.0), [elder])
+}
+
+test "the bus doesn't honk at someone who's just stepping forward, and would only meet its side" {
+  bus = Rider { ..bus_at(20.0), speed: 1.5 }
+  expect choose_pace(bus, [seen_at(15.4, 2.4, speed: 0.75)], []) is :ride(_)
+  expect choose_pace(bus, [seen_at(15.4, 2.4, speed: 1.05)], []) == :conflict(0)
 }
 
 test "an elder who's suddenly right in front of the bus is still a conflict" {

@@ -141,7 +141,7 @@ test "the evening that the address names plays as it always did, and changes no 
   tab.click("Step off the curb")
   play_plainly(tab, Round(2), 3500)
   wait(30s)
-  expect figures(tab)[0] == "885"
+  expect figures(tab)[0] == "905"
   expect hint(tab) == "Evening no. 2. 36 honks. Your best score is 1200."
   expect tab.stored(:local, "stars") == two_stars_on([:monday]) and goals(tab).is_empty()
   expect choices(tab) == ["Save", "The week", "Retry", "Another evening"] and fits(tab, 320, 480)

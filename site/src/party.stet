@@ -1,12 +1,8 @@
 // Who walks with whom. A walker is known by their position in the street's list, which never
 // changes, and a party is known by its leader.
-import ./trail { Sighting }
 import ./walker { Walker }
 
 const arms_length = 0.8
-
-// This is just in front of where people wait, so nobody's past it until they've been sent.
-const stepping_forward_depth = -0.7
 
 pub fn leader_of(walkers: [Walker], id: Int) -> Int {
   if walkers[id].mind.plan is :follow(leader, _) { leader } else { id }
@@ -121,35 +117,6 @@ pub fn has_stepped_off(walkers: [Walker], id: Int) -> Bool {
   claim result == is_past_the_curb(walkers, id)
 
   members_with(walkers, id).any(member => walkers[member].depth() > 0.0)
-}
-
-// A walker is seen to be with an elder just when one leads them, and they've stepped forward from
-// where people wait, 0.9 meters back from the curb.
-pub spec fn visible_elder(walkers: [Walker], id: Int) -> Int? {
-  walker = try walkers.get(id)
-  leader = leader_of(walkers, id)
-  is_led = walker.depth() > -0.7 and walkers.get(leader)?.mind.temper == :elder
-  if is_led { leader } else { none }
-}
-
-// What riders see of everyone: their trails, and who has stepped forward with an elder.
-pub fn sightings_of(walkers: [Walker]) -> List<Sighting> {
-  claim result.size == walkers.size
-  claim every id, walker in walkers {
-    identical(result[id], Sighting { ..walker.trail.sighting(), elder: result[id].elder })
-      and result[id].elder == visible_elder(walkers, id)
-  }
-
-  List.filled_by(walkers.size, id => {
-    Sighting { ..walkers[id].trail.sighting(), elder: elder_seen_with(walkers, id) }
-  })
-}
-
-// This goes by where a walker stands, and not by their plan, which would give away a route.
-fn elder_seen_with(walkers: [Walker], id: Int) -> Int? {
-  leader = leader_of(walkers, id)
-  is_forward = walkers[id].depth() > stepping_forward_depth
-  if is_forward and walkers[leader].mind.temper == :elder { leader } else { none }
 }
 
 pub type Refusal =

@@ -5,7 +5,7 @@ import ./day { Day, conditions_of }
 import ./honk { every_loss_is_heard }
 import ./party {
   are_together, has_set_out, is_waiting, keeps_parties_whole, leader_of, may_join, members_with,
-  nobody_sets_out, visible_elder,
+  nobody_sets_out,
 }
 import ./rider { Flow }
 import ./road { Side, ticks_a_second }
@@ -45,12 +45,6 @@ pub type Round {
       and looks_the_same(old @street.walkers, @street.walkers)
       and @ticks == old @ticks
       and identical(@rng, old @rng)
-  }
-  // A route never changes who's seen with an elder.
-  claim every pub method except [tick, join] {
-    every id in 0..@street.walkers.size {
-      visible_elder(@street.walkers, id) == visible_elder(old @street.walkers, id)
-    }
   }
   claim every pub method except [tick] { keeps_honks(old @street.walkers, @street.walkers) }
   claim every pub method { keeps_awards(old @street.walkers, @street.walkers) }

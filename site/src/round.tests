@@ -144,7 +144,7 @@ fn played_plainly(evening: Int, id: Int) -> (Int, List<Int>, Int?) {
 test "a horn that's already sounding sounds afresh when it costs a party its bonus" {
   (score, honk_ticks, loss) = played_plainly(2, 0)
   expect loss == 409 and honk_ticks.count(tick => tick == 409) == 1
-  expect score == 885 and honk_ticks.size == 36
+  expect score == 905 and honk_ticks.size == 36
 }
 
 test "a horn that began for someone on the pavement sounds afresh once they're in the road" {

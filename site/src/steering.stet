@@ -1,6 +1,6 @@
 // How a rider picks a line and a pace. These functions only propose, and traffic.stet has the last
 // word on where anyone goes. They're given sightings and never walkers, so they can't see a route.
-import ./courtesy { courteous_speed }
+import ./courtesy { courteous_speed, may_be_with_an_elder }
 import ./rider { Pace, Rider }
 import ./road { Side, person_radius }
 import ./trail { Sighting }
@@ -56,7 +56,7 @@ fn passing(rider: Rider, walker: Sighting) -> Passing {
 
   // The bus doesn't honk at an elder's party that would only meet its side, so just its nose
   // counts.
-  is_courteous = rider.vehicle == :bus and walker.elder is not none
+  is_courteous = rider.vehicle == :bus and may_be_with_an_elder(walker)
   beyond = if is_courteous { person_radius - rider.vehicle.half_length } else { reach }
   last = walker.expected_in(max(distance + beyond, 0.0) / closing).y
   Passing { seconds, low: min(first, last), high: max(first, last) }
@@ -111,7 +111,7 @@ pub fn choose_pace(rider: Rider, walkers: [Sighting], riders: [Rider]) -> Pace {
     :ride(_) => every walker in walkers { not must_stop_for(rider, walker) }
   }
 
-  var speed = courteous_speed(rider, walkers, riders)
+  var speed = courteous_speed(rider, walkers)
   for i, walker in walkers {
     // A rider who's already alongside keeps going, or each would wait for the other for ever.
     gap = gap_before(rider, walker)

@@ -6,7 +6,7 @@ import ./mind { keeps_to_the_plan, listening_left }
 import ./party {
   are_together, give_up_together, has_set_out, has_stepped_off, have_calm_leaders, is_gathering,
   is_past_the_curb, is_waiting, keeps_parties_whole, leader_if_joined, leader_of, line_up, may_join,
-  members_with, nobody_sets_out, sightings_of,
+  members_with, nobody_sets_out,
 }
 import ./rider { Rider }
 import ./road { are_apart, person_at, tick_seconds }
@@ -149,7 +149,7 @@ pub spec fn carries_on(before: Walker, after: Walker) -> Bool {
 pub fn Street.sightings(self) -> List<Sighting> {
   claim identical(result, @walkers.map(walker => walker.trail.sighting()))
 
-  sightings_of(@walkers)
+  @walkers.map(walker => walker.trail.sighting())
 }
 
 pub fn Street.welcome(edit self, take walker: Walker) {

@@ -93,16 +93,29 @@ test "a party needs a calm leader with hands to spare, on the same curb" {
   expect street.join(0, 5) fails Refusal.already_crossing
 }
 
-fn elders_seen(street: Street) -> List<Int?> { street.sightings().map(seen => seen.elder) }
+fn elders_paces(street: Street) -> List<Bool> {
+  street.sightings().map(seen => seen.has_elders_pace)
+}
 
-test "riders see who's with an elder once they step forward, and not when they're paired or sent" {
+test "riders see an elder's pace once a party has walked, and not when it's paired or sent" {
   var street = street_with([:freezer, :elder, :elder, :calm, :bolter, :elder])
   before = street.sightings()
   for (guest, host) in [(0, 1), (2, 1), (4, 3)] { street.join(guest, host) }
   for id in [1, 3] { street.send(id, []) }
-  expect street.sightings() == before and before.all(seen => seen.elder is none)
+  expect street.sightings() == before and not elders_paces(street).has(true)
   run(edit street, 4)
-  expect elders_seen(street) == [1, 1, 1, none, none, none]
+  expect elders_paces(street) == [true, true, true, false, false, false]
+}
+
+test "nobody in green shows an elder's pace by starting, zigzagging or stopping to listen" {
+  var street = street_with([:calm, :freezer])
+  street.join(1, 0)
+  street.send(0, List.filled_by(12, i => Side.north.point(12.0 - F64(i % 2) * 2.0, F64(i) + 0.2)))
+  for tick in 1..900 {
+    if tick % 200 == 0 { street.send(0, street.walkers[0].route_left()) }
+    street.tick(Demand { scooters: 0.0 })
+    expect not elders_paces(street).has(true)
+  }
 }
 
 test "steady walkers draw far fewer honks than nervous or corrected ones" {

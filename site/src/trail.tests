@@ -23,3 +23,20 @@ test "stopping or running raises doubt, which two steady seconds clear" {
   walk(edit trail, speed, 60)
   expect trail.sighting().doubt < 0.001
 }
+
+test "an elder's pace is 0.7 to 0.9 meters a second, kept up for 12 ticks" {
+  (speed, ticks) = (each(0.0, 0.69, 0.71, 0.8, 0.89, 0.91, 1.05), each(11, 12, 60))
+  var trail = Trail(Vector {})
+  walk(edit trail, speed, ticks)
+  expect trail.sighting().has_elders_pace == (0.7 < speed < 0.9 and ticks >= 12)
+}
+
+test "it's forgotten once they've stood still, or hurried, for over 1.2 seconds" {
+  speed = each(0.0, 1.6)
+  var trail = Trail(Vector {})
+  walk(edit trail, 0.8, 60)
+  walk(edit trail, speed, 36)
+  expect trail.sighting().has_elders_pace
+  walk(edit trail, speed, 1)
+  expect not trail.sighting().has_elders_pace
+}
