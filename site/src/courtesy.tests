@@ -1,5 +1,5 @@
 import ./autoplay { obvious_stroke, play }
-import ./helpers { scooter_at, seen_at }
+import ./helpers { run_to, scooter_at, seen_at }
 import ./mind { Temper }
 import ./party { leader_of }
 import ./rider { Flow }
@@ -76,6 +76,40 @@ test "the bus gives way in the far lane to an elder on a slant, who still reache
   watch.run_to(50)
   expect watch.slowed.first() is some(tick) and tick < 1048 - 30
   expect watch.honks.is_empty() and watch.round.street.walkers[3].award?.ran_errand == true
+}
+
+// Tuesday, as walker 8's party and walker 7 cross toward each other. All of them have to cross the
+// westbound bus's lane in front of it.
+fn expect_both_let_pass(guests: [Int], paired: Int, first_sent: Int, second_sent: Int) {
+  var watch = Watch {}
+  watch.run_to(paired)
+  for guest in guests { watch.round.join(guest, 8) }
+  for (id, tick) in [(8, first_sent), (7, second_sent)] {
+    run_to(edit watch.round, tick)
+    watch.round.send(id, [])
+  }
+
+  while watch.round.street.traffic.bus_to_watch(:west) is some(bus) {
+    for id in guests + [7, 8] {
+      walker = watch.round.street.walkers[id]
+      has_passed = walker.depth() > walker.home.depth_of(bus.position)
+      expect has_passed or walker.position().x + 0.32 < bus.body().left
+    }
+
+    watch.round.tick()
+    expect watch.round.ticks < 60 * 30
+    expect not watch.round.street.traffic.conflicts.any(honk => honk.rider.vehicle == :bus)
+  }
+
+  expect watch.round.ticks > 40 * 30
+}
+
+test "a bus that has stopped for one elder doesn't honk at another's party" {
+  expect_both_let_pass([1, 6], 26, 930, 940)
+}
+
+test "nor does it stand across the path of one of that party, and drive on" {
+  expect_both_let_pass([1, 6, 10, 14], 29, 880, 950)
 }
 
 test "the bus still bears down on someone in green, and honks" {
