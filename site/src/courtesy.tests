@@ -1,3 +1,4 @@
+import random { Rng }
 import ./autoplay { obvious_stroke, play }
 import ./helpers { run_to, scooter_at, seen_at }
 import ./mind { Temper }
@@ -186,6 +187,45 @@ test "the bus slows just when an elder would be in its lane as it went by, give 
     spare = max(enters - 2.06, -enters - 3.43)
     if not (0.0 < spare < 1.0) { expect bus_slows(street, flow, [], sent) == (spare <= 0.0) }
   }
+}
+
+// Two or three elders' parties of any size, at either curb of an empty street. Returns their
+// leaders.
+fn gather_parties(edit street: Street, edit rng: Rng) -> List<Int> {
+  var leaders = List<Int>()
+  for _ in 0..2 + rng.below(2) {
+    (home, x, leader) = (Side.all[rng.below(2)], 10.0 + 12.0 * rng.float(), street.walkers.size)
+    leaders.push(leader)
+    street.welcome(Walker(:elder, home, x))
+    for guest in 1..=rng.below(5) {
+      street.welcome(Walker(:freezer, home, x))
+      street.join(leader + guest, leader)
+    }
+  }
+
+  for _ in 0..120 { street.tick(Demand { scooters: 0.0 }) }
+  leaders
+}
+
+// The bus sets out in tick 300, and needs 194 more to reach the middle of the street.
+test "the bus is gentle and silent for any parties that it sees in time, and blocks none of them" {
+  set_time_limit(180s)
+  var rng = random.new(each(0..400)), street = Street(1), speed = 4.0
+  (flow, leaders) = (Flow.all[rng.below(2)], gather_parties(edit street, edit rng))
+  sent = leaders.map(_ => rng.below(350))
+  for tick in 0..1200 {
+    for i, leader in leaders {
+      if tick == sent[i] { street.send(leader, []) }
+    }
+
+    street.tick(Demand { scooters: 0.0, bus: if tick == 300 { flow } else { none } })
+    bus = street.traffic.riders.first() else continue
+    expect street.traffic.conflicts.is_empty() and speed - bus.speed < 2.01 / 30.0
+    expect street.walkers.all(walker => not walker.is_on_road() or walker.velocity().length() > 0.5)
+    speed = bus.speed
+  }
+
+  expect street.traffic.riders.is_empty() and street.awards().size == street.walkers.size
 }
 
 test "the bus does just the same for two routes, until the elder visibly takes one" {
