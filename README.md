@@ -15,7 +15,8 @@ It's written in Stet, whose pages are experimental. It has only been tried in Ch
 - **Drag someone who's crossing** to correct them. They stop to listen, and the riders see that. Someone in a panic takes the new line, and stops once the panic is over.
 - The fan in front of a walker shows where riders expect them to go. It turns wide and red when they can't tell.
 - Scooters need room, so don't send too many parties at once. The bus can't swerve at all, and arrows mark its lane.
-- The bus gives way to an elder, and to the party that an elder leads. If they're going to be in its lane when it gets there, it slows early and gently, stops short of them if it has to, and goes on once they've all passed. It doesn't slow for an elder who's waiting on the curb, who will be well clear by then, or who won't get there until it has gone by.
+- The bus gives way to an elder, and to the party that an elder leads. If they're going to be in its lane when it gets there, it slows early and gently, stops short of them if it has to, and goes on once they've all passed. It doesn't slow for an elder who's waiting on the curb, who will be well clear by then, or who won't get there until it has gone by. If waiting for one party would put it in another's way, it stops short of both.
+- A bus that has all but stopped, and isn't honking, doesn't pull away while anyone is still on the move in its lane, within 4.7 meters. That spares a party whose pace a scooter has broken, and it goes for everyone else too.
 - The bus can't see who's an elder, only how people walk. It takes anyone who has kept to between 0.7 and 0.9 meters a second for 0.4 seconds on end, within the last 1.6, to be in an elder's party. So it does whoever is walking beside them, within 3.5 meters along the street and 1 across it.
 - Someone who's blocked by one stopped vehicle, and is holding up another, usually just waits. They leave your line for a few steps only if they're almost at the blocker's nose, or if the two vehicles would wait for each other for ever.
 - Someone whose slant is blocked by a vehicle's nose walks straight past it, at their party's pace. They then head back to your line, no more steeply than a route may go, so they may miss their stall.
@@ -55,7 +56,7 @@ With the keys, ← and → choose someone, H pairs them, G sends them, P pauses 
 - In a heavy jam an announced bus may not come.
 - An elder's party has to walk for about 0.6 seconds before the bus can tell it from anyone else, and it can't again once they've stood, shuffled or hurried for 1.2. So it honks at an elder who stands in its lane, and doesn't wait for a follower who's stuck outside it. Someone else who happens to keep an elder's pace, as behind a slow scooter, is taken for one.
 - A correction, a late bend in its route or a scooter that holds it up can still surprise the bus into hard braking or a honk. A bus that has stopped for someone else still honks if the party then walks up to its bumper.
-- If it's too late to stop short of an elder's party that has yet to reach its lane, the bus goes first, without a honk.
+- If it's too late to stop short of an elder's party that has yet to reach its lane, the bus goes first, without a honk. If it then has to wait for another, it may stand in the first one's way or split it, and on rare occasions honks.
 - Scooters overtake a bus that's giving way, and may honk at the party as it comes out from in front of it.
 - Walkers don't block each other.
 - A rider may honk at a newcomer who's hurrying up to the curb, so a round in which nobody is sent can still have a honk.
@@ -86,8 +87,8 @@ The proofs hold on every day and in free evenings, with two gaps that they all s
 
 **The bus gives way to an elder, and never swerves.**
 - Proved: a bus never moves sideways.
-- Proved: this rule asks only a bus to slow, and only when it sees someone with an elder's pace. Scooters may still have to queue behind that bus.
-- Only tested: that the bus gives way at all, how gently, that it lets the whole party pass without a honk, and that it goes on afterward. Most of those tests have one party on a street with no scooters. With a second elder about, the bus can honk at a party or split it, as REVIEWS.md shows.
+- Proved: this rule asks only a bus to slow, and only when it sees someone with an elder's pace or is already below 1.5 meters a second. Scooters may still have to queue behind that bus.
+- Only tested: that the bus gives way at all, how gently, that it lets the whole party pass without a honk, and that it goes on afterward. Most of those tests have one to three parties on a street with no scooters.
 - Only tested: which trails show an elder's pace, that waiting people never do, who counts as walking beside them, and that a scooter treats an elder as it does anyone else.
 
 **Each walker scores once, on reaching the far curb.**

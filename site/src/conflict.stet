@@ -1,12 +1,9 @@
 // What a conflict is, and what a rider has to do about one. traffic.stet is proved against this.
-import ./rider { Flow, Rider }
+import ./rider { Flow, Rider, bumper_gap }
 import ./road { are_apart, person_at, tick_seconds }
 import ./steering { must_stop_for }
 import ./trail { Sighting }
 import ./vector { Vector }
-
-// This is farther than any vehicle goes in a tick.
-const bumper_gap = 0.35
 
 // `walker` is the position, among the sightings, of whoever was honked at. `rider` is as they were
 // just before they braked.

@@ -208,9 +208,8 @@ fn gather_parties(edit street: Street, edit rng: Rng) -> List<Int> {
 }
 
 // The bus sets out in tick 300, and needs 194 more to reach the middle of the street.
-test "the bus is gentle and silent for any parties that it sees in time, and blocks none of them" {
-  set_time_limit(180s)
-  var rng = random.new(each(0..400)), street = Street(1), speed = 4.0
+fn expect_all_let_pass(seed: Int) {
+  var rng = random.new(seed), street = Street(1), speed = 4.0
   (flow, leaders) = (Flow.all[rng.below(2)], gather_parties(edit street, edit rng))
   sent = leaders.map(_ => rng.below(350))
   for tick in 0..1200 {
@@ -226,6 +225,30 @@ test "the bus is gentle and silent for any parties that it sees in time, and blo
   }
 
   expect street.traffic.riders.is_empty() and street.awards().size == street.walkers.size
+}
+
+test "the bus is gentle and silent for any parties that it sees in time, and blocks none of them" {
+  set_time_limit(180s)
+  expect_all_let_pass(each(0..400))
+}
+
+test "it allows for the time that it takes to draw up, and for one wait that leads to another" {
+  expect_all_let_pass(each(940, 5737))
+}
+
+test "a bus that's waiting for one elder keeps its bumper out of the path of a late party" {
+  set_time_limit(120s)
+  (size, x, sent) = (each(1, 5), 12.5 + 0.1 * F64(each(0..10)), each(650, 690, 730, 760))
+  var street = street_with_party(:north, x, size)
+  street.welcome(Walker(:elder, :north, 12.0))
+  for tick in 300..1200 {
+    if tick == 595 { street.send(size, []) }
+    if tick == sent { street.send(0, []) }
+    street.tick(Demand { scooters: 0.0, bus: if tick == 450 { :west } else { none } })
+    expect street.traffic.conflicts.is_empty()
+  }
+
+  expect street.traffic.riders.is_empty()
 }
 
 test "the bus does just the same for two routes, until the elder visibly takes one" {
@@ -305,6 +328,18 @@ test "the bus also stops short of whoever is walking beside an elder, but not of
 
   other = each(seen_at(8.4, 4.0, speed: -1.05), seen_at(10.0, 4.0, speed: 1.05))
   expect courteous_speed(bus_at(20.0), [elder, other]) == courteous_speed(bus_at(20.0), [elder])
+}
+
+test "a bus that has drawn up waits for whoever is still moving in its lane, and for nobody else" {
+  bus = Rider { ..bus_at(20.0), speed: 0.0 }
+  straggler = each(seen_at(13.0, 6.8, speed: 0.4), seen_at(13.0, 6.8, doubt: 0.8))
+  expect courteous_speed(bus, [straggler]) == 0.0
+  expect courteous_speed(Rider { ..bus, horn: 9 }, [straggler]) == 4.0
+
+  // One stands still, one is past its lane, one is far ahead and one is behind it.
+  for (x, y, speed) in [(13.0, 6.8, 0.0), (13.0, 8.5, 0.4), (9.0, 6.8, 0.4), (25.0, 6.8, 0.4)] {
+    expect courteous_speed(bus, [seen_at(x, y, speed: speed)]) == 4.0
+  }
 }
 
 test "the bus doesn't honk at someone who's just stepping forward, and would only meet its side" {

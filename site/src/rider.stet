@@ -33,6 +33,9 @@ const hard_braking = 0.3
 
 pub const horn_ticks = 24
 
+// Anyone this near is at the bumper. It's farther than any vehicle goes in a tick.
+pub const bumper_gap = 0.35
+
 // A rider who sees a walker in their way has a conflict with them. The walker is given by their
 // position in the list of those that can be seen.
 pub type Pace = ride(speed: F64) | conflict(walker: Int)
