@@ -21,10 +21,14 @@ var listener = shortcuts.Listener()
 pub fn press(event: KeyEvent) {
   if game.phase is :title | :finished { return }
   heard = commands.filter(command => game.phase == :playing or command.id == :pause)
-  order = @listener.press(event, heard) else return
+  order = order_among(heard, event, edit @listener) else return
 
   // A held key would flick the pause card open and shut.
   if not (order == :pause and event.repeat) { obey(order) }
+}
+
+fn order_among(heard: [Command<Order>], event: KeyEvent, edit keys: shortcuts.Listener) -> Order? {
+  keys.press(event, heard)
 }
 
 fn obey(order: Order) {
