@@ -25,7 +25,7 @@ It's written in Stet, whose pages are experimental. It has only been tried in Ch
 - A honk costs nothing until one of the party has stepped off the curb, though it's in the round's count. A bonus is never lost in silence: a horn that's already sounding sounds afresh if it's the one that costs it.
 - After nightfall nobody new sets out, and those who have get 45 seconds to finish. The clock counts those down as "To finish".
 
-With the keys, ← and → choose someone, H pairs them, G sends them, P pauses and resumes, and M mutes. On a card, Tab moves between the buttons and Enter presses one.
+With the keys, ← and → choose someone, H pairs them, G sends them, P pauses and resumes, and M mutes. A key that types a character outside ASCII acts as the key in its place on a US keyboard, and any other goes by what it types. On a card, Tab moves between the buttons and Enter presses one.
 
 ### The week
 

@@ -28,7 +28,15 @@ pub fn press(event: KeyEvent) {
 }
 
 fn order_among(heard: [Command<Order>], event: KeyEvent, edit keys: shortcuts.Listener) -> Order? {
-  keys.press(event, heard)
+  keys.press(in_ascii(event), heard)
+}
+
+// A key that types something outside ASCII stands for the letter in its place on a US keyboard. No
+// command is on a digit or a sign, so those places need nothing.
+fn in_ascii(event: KeyEvent) -> KeyEvent {
+  if event.key.bytes.is_ascii() { return event }
+  letter = event.code.strip_prefix("Key") else return event
+  KeyEvent { ..event, key: if event.shift { letter } else { letter.lower_ascii() } }
 }
 
 fn obey(order: Order) {
