@@ -17,9 +17,9 @@ It's written in Stet, whose pages are experimental. It has only been tried in Ch
 - Scooters need room, so don't send too many parties at once. The bus can't swerve at all, and arrows mark its lane.
 - The bus gives way to an elder, and to the party that an elder leads. If they're going to be in its lane when it gets there, it slows early and gently, stops short of them if it has to, and goes on once they've all passed. It doesn't slow for an elder who's waiting on the curb, who will be well clear by then, or who won't get there until it has gone by. If waiting for one party would put it in another's way, it stops short of both.
 - A bus that has all but stopped, and isn't honking, doesn't pull away while anyone is still on the move in its lane, within 4.7 meters. That spares a party whose pace a scooter has broken, and it goes for everyone else too.
-- The bus can't see who's an elder, only how people walk. It takes anyone who has kept to between 0.7 and 0.9 meters a second for 0.4 seconds on end, within the last 1.6, to be in an elder's party. So it does whoever is walking beside them, within 3.5 meters along the street and 1 across it.
+- The bus can't see who's an elder, only how people walk. It takes anyone who has kept to between 0.7 and 0.9 meters a second for 0.4 seconds on end, within the last 1.6, to be in an elder's party. It counts in whoever is walking beside them, within 3.5 meters along the street and 1 across it.
 - Someone who's blocked by one stopped vehicle, and is holding up another, usually just waits. They leave your line for a few steps only if they're almost at the blocker's nose, or if the two vehicles would wait for each other for ever.
-- Someone whose slant is blocked by a vehicle's nose walks straight past it, at their party's pace. They then head back to your line, no more steeply than a route may go, so they may miss their stall.
+- Someone whose slant is blocked by a vehicle's nose walks straight past it, at their party's pace. They then head back to your line, going at most 2 meters along the street for each one across, so they may miss their stall.
 - Nobody walks backward in the road. A follower who has got ahead waits there for their leader, and goes on across if they're holding up a vehicle.
 - A walker scores 10 at the far curb, 10 more if nobody honked at their party, and 5 more for arriving at the stall in their bubble. Their points float behind them as they arrive, and move back if they'd touch someone else's.
 - A honk costs nothing until one of the party has stepped off the curb, though it's in the round's count. A bonus is never lost in silence: a horn that's already sounding sounds afresh if it's the one that costs it.
@@ -54,8 +54,8 @@ With the keys, ← and → choose someone, H pairs them, G sends them, P pauses 
 - A leader doesn't wait for a follower who's cut off. Once the leader is across, the follower can't be corrected.
 - Walking up to a vehicle's side isn't a conflict. The walker waits, and the rider neither brakes nor honks. In a pile-up, that wait can be over half a minute.
 - In a heavy jam an announced bus may not come.
-- An elder's party has to walk for about 0.6 seconds before the bus can tell it from anyone else, and it can't again once they've stood, shuffled or hurried for 1.2. So it honks at an elder who stands in its lane, and doesn't wait for a follower who's stuck outside it. Someone else who happens to keep an elder's pace, as behind a slow scooter, is taken for one.
-- A correction, a late bend in its route or a scooter that holds it up can still surprise the bus into hard braking or a honk. A bus that has stopped for someone else still honks if the party then walks up to its bumper.
+- An elder's party has to walk for about 0.6 seconds before the bus can tell it from anyone else, and the bus loses track of those who have stood, shuffled or hurried for over 1.2. So it honks at an elder who stands in its lane, and doesn't wait for a follower who's stuck outside it. Someone else who happens to keep an elder's pace, as behind a slow scooter, is taken for one.
+- A correction, a late bend in an elder's route or a scooter that holds their party up can still surprise the bus into hard braking or a honk. A bus that has stopped for someone else still honks if the party then walks up to its bumper.
 - If it's too late to stop short of an elder's party that has yet to reach its lane, the bus goes first, without a honk. If it then has to wait for another, it may stand in the first one's way or split it, and on rare occasions honks.
 - Scooters overtake a bus that's giving way, and may honk at the party as it comes out from in front of it.
 - Walkers don't block each other.
@@ -67,7 +67,7 @@ The street moves in ticks, 30 to a second. A walker's trail is the list of place
 
 The proofs hold on every day and in free evenings, with two gaps that they all share:
 - They cover the rules, mostly in `Street` and `Round`, and stop at the page that calls them. They don't rule out a crash.
-- Nothing proves that someone who's sent gets across, or stays near your line. A street where nothing moved would satisfy them. Tests play whole rounds and clear random jams, but REVIEWS.md has rounds in which an elder's party is pushed down the street and never arrives.
+- Nothing proves that someone who's sent gets across, or stays near your line. A street where nothing moved would satisfy them. Tests play whole rounds, and send parties of every size through random jams. There everyone arrives, nobody who's sent straight across strays over 3 meters, and nobody on a hand-drawn line crawls for half a second while their way is clear.
 
 **Riders go by a walker's visible recent motion, and never by your route.**
 - Proved: all that the traffic knows of the walkers is their trails, so the same trails give the same traffic, whoever left them. Otherwise it goes only by itself, the day and the clock. Drawing a route or pairing people changes none of those.
@@ -122,6 +122,8 @@ It's also proved that:
 - Each honk that's recorded for the picture adds one spark, within the picture's ends. Where it goes, and that it's painted, is only tested.
 
 The rest is only tested: who turns up on each day, how thick its traffic is, making a route from a line, when a bus comes and when it has gone by, when a round is over, dragging, the keys, the cards, the scoreboard, the drawing and the picture.
+
+The tests' browser has only a US keyboard, so other layouts are tested with made-up key events, short of the page itself.
 
 No test can listen, so tests check which notes the page gives its speaker: a horn for each honk, a chime for each arrival, and none when it's muted. Nothing checks that those notes become sound, which is the job of `wake` and `WebAudio` in sound.stet.
 

@@ -1,5 +1,7 @@
 # Reviews
 
+Both bugs below have since been fixed, as have questions 1, 2 and 4. The owner's answer to question 3 is that scooters may still take the bonus.
+
 ## 2027-01-08, at e23dfcc
 
 I found one bug. Walkers are numbered from 0, as they turn up, and a second is 30 ticks. Each case is a fresh round with no other moves.
