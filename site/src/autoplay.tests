@@ -1,9 +1,30 @@
-// Whole rounds, with random meddling on top of plain play, checked for what the proofs leave out.
+// Whole rounds of plain play, most with random meddling on top, checked for what the proofs leave
+// out.
 import random { Rng }
 import ./day { Day }
 import ./party { is_waiting, leader_of }
 import ./street { Street }
 import ./trail { Sighting }
+
+test "plain play from Wednesday to Friday ends with known figures, and nobody gives up" {
+  set_time_limit(120s)
+  (day, across, quietly, score, expected_honks) = each(
+    (Day.wednesday, 55, 17, 810, 55),
+    (Day.thursday, 55, 21, 855, 44),
+    (Day.friday, 55, 20, 815, 51),
+  )
+  var round = Round.on(day), honks = 0
+  while not round.is_over() {
+    play(edit round)
+    round.tick()
+    honks += round.street.honks.size
+  }
+
+  awards = round.street.awards()
+  expect awards.size == across and awards.count(award => award.is_quiet) == quietly
+  expect round.street.score() == score and honks == expected_honks
+  expect not round.street.walkers.any(walker => walker.has_given_up)
+}
 
 // Pairs any two of the latest arrivals, or scribbles a route for one, even off the canvas.
 fn meddle(edit round: Round, edit rng: Rng) {

@@ -103,6 +103,12 @@ test "saved stars that can't be read count as none" {
   expect week(tab) == first_visit
 }
 
+test "stepping off the curb starts Monday if the address's evening isn't a number" {
+  tab = open_title(address: "/?evening=abc")
+  tab.click("Step off the curb")
+  expect figures(tab) == ["0/500", "0/20", "0/15", "1:00"]
+}
+
 test "a free evening has no goals, whatever stars there are" {
   tab = open_title(passed: each(0, 5))
   tab.click("Free evening")

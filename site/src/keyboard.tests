@@ -1,3 +1,73 @@
+import test_tabs { wait }
+import ./autoplay { obvious_stroke }
+import ./helpers { run_to }
+import ./pages { drag_between, evening_2_at, figures, hex_at, hint, start_evening, wait_ticks }
+import ./round { Round }
+
+test "the arrows start at the north curb's first person, and go round both ways" with test_tabs {
+  first = "A walker who freezes alone. Press H to hold hands, or G to go."
+  last = "A calm walker. Press H to hold hands, or G to go."
+  tab = start_evening()
+  for (key, expected) in [("left", first), ("left", last), ("right", first)] {
+    tab.press(key)
+    expect hint(tab) == expected
+  }
+}
+
+test "M mutes and unmutes, and during a pause M, the arrows and G do nothing" with test_tabs {
+  tab = start_evening()
+  tab.press("m")
+  expect tab.is_visible("Unmute")
+  for key in ["p", "m", "right", "g", "p"] { tab.press(key) }
+  expect tab.is_visible("Unmute") and not tab.is_visible("Paused")
+  expect hint(tab) == "Drag someone in a straw hat across the road."
+  tab.press("m")
+  expect tab.is_visible("Mute") and not tab.is_visible("Unmute")
+}
+
+test "G sends a party to the stall of whichever of them turned up first" with test_tabs {
+  set_time_limit(120s)
+  var twin = Round(2)
+  run_to(edit twin, 15 * 30)
+  expect [2, 9].map(id => twin.street.walkers[id].errand) == [:bread, :tea]
+  twin.join(2, 9)
+  twin.send(9, obvious_stroke(twin.street.walkers, 9))
+
+  (tab, places) = evening_2_at(15 * 30)
+  drag_between(tab, places[2], places[9])
+  for _ in places {
+    if not hint(tab).starts_with("A party of 2.") { tab.press("right") }
+  }
+
+  tab.press("g")
+  run_to(edit twin, 39 * 30)
+  wait_ticks(24 * 30)
+
+  // Going for tea would score 45 too, so this also looks for the leader's hat at the bread stall.
+  leader = twin.street.walkers[9].position()
+  expect (leader.x - 16.0).abs() < 1.0 and hex_at(tab, leader) == "#b08f4d"
+  expect [2, 9].map(id => twin.street.walkers[id].points()) == [25, 20]
+  expect figures(tab)[..3] == ["45", "2", "2"]
+}
+
+test "nightfall calls off a choice, and the keys then choose and send nobody" with test_tabs {
+  set_time_limit(240s)
+  night = "Night has fallen. Those who have set out can finish."
+  (tab, places) = evening_2_at(117 * 30)
+  pages.send_straight(tab, places[0])
+  tab.press("right")
+  expect hint(tab).ends_with("G to go.")
+  wait_ticks(4 * 30)
+  expect hint(tab) == night
+  for key in ["right", "g"] {
+    tab.press(key)
+    expect hint(tab) == night
+  }
+
+  wait(20s)
+  expect hint(tab).starts_with("Evening no. 2.") and figures(tab) == ["25", "1", "1", "0:00"]
+}
+
 // A test's browser has only a US keyboard, so these make the events of other layouts by hand.
 fn order_on(event: KeyEvent) -> Order? {
   var keys = shortcuts.Listener()

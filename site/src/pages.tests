@@ -2,6 +2,7 @@
 import test_tabs { BrowserTab, TestColor, css, open_tab, role, wait }
 import ./autoplay
 import ./choice { next_waiting }
+import ./helpers { run_to }
 import ./party { is_waiting, leader_of }
 import ./round { Round }
 import ./vector { Vector }
@@ -82,6 +83,21 @@ pub fn fall_in_step(tab: BrowserTab) {
 
 // `ticks` is a multiple of 5.
 pub fn wait_ticks(ticks: Int) { wait(1s * ticks / 30) }
+
+// Evening 2 at a tick that's a multiple of 5, if nothing is done, and where each walker then is.
+pub fn evening_2_at(tick: Int) -> (BrowserTab, List<Vector>) {
+  var twin = Round(2)
+  run_to(edit twin, tick)
+  tab = open_evening(2, width: 640, height: 480)
+  fall_in_step(tab)
+  wait_ticks(tick - 10)
+  (tab, twin.street.walkers.map(walker => walker.position()))
+}
+
+// Drags whoever is waiting at this place a little way toward the far curb.
+pub fn send_straight(tab: BrowserTab, from: Vector) {
+  drag_between(tab, from, from + Vector { y: if from.y < 9.0 { 3.0 } else { -3.0 } })
+}
 
 // Does with the pointer and the keys whatever plain play does to `round`, which the tab is in step
 // with.
