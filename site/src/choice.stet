@@ -1,11 +1,10 @@
 // Picking people without a pointer.
-import ./party { leader_if_joined }
+import ./party { ids_of, leader_if_joined }
 import ./walker { Walker }
 
 // Steps through the waiting parties, along the north curb and then the south one.
 pub fn next_waiting(walkers: [Walker], current: Int?, step: Int) -> Int? {
-  var waiting =
-    List.filled_by(walkers.size, id => id).filter(id => walkers[id].is_waiting_to_lead())
+  var waiting = ids_of(walkers).filter(id => walkers[id].is_waiting_to_lead())
   waiting.sort_by(id => (Int(walkers[id].home), walkers[id].position().x.ordered_bits()))
   at = waiting.find_where(id => current == id) else return waiting.first()
   waiting[(at + step).floor_mod(waiting.size)]
@@ -14,7 +13,7 @@ pub fn next_waiting(walkers: [Walker], current: Int?, step: Int) -> Int? {
 // Finds the nearest walker whose party this one could join.
 pub fn nearest_host(walkers: [Walker], guest: Int) -> Int? {
   here = walkers[guest].position()
-  hosts = List.filled_by(walkers.size, id => id).filter(host => can_join(walkers, guest, host))
+  hosts = ids_of(walkers).filter(host => can_join(walkers, guest, host))
   hosts.min_by(host => walkers[host].position().distance_to(here).ordered_bits())
 }
 

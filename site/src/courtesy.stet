@@ -60,12 +60,12 @@ pub fn courteous_speed(rider: Rider, walkers: [Sighting]) -> F64 {
 // A scooter may hold a party up until its pace no longer shows. So a bus that has drawn up in
 // silence doesn't pull away while anyone is still on the move in its lane, just ahead.
 fn is_straggling(bus: Rider, walker: Sighting) -> Bool {
-  bus.speed < 1.5
+  bus.has_all_but_stopped()
     and bus.horn == 0
     and not walker.has_elders_pace
     and max(walker.velocity.length(), walker.doubt) >= slowest_pace
     and (walker.position.y - bus.position.y).abs() <= half_lane(bus)
-    and 0.0 < gap_in(bus, walker, 0.0) < standoff + abreast.x
+    and 0.0 < bus.gap_to(walker.position) < standoff + abreast.x
 }
 
 fn firmly_slower(bus: Rider) -> F64 { max(0.0, bus.speed - firm_braking * tick_seconds) }
@@ -170,7 +170,7 @@ fn crossings_of(bus: Rider, party: [Sighting]) -> List<Crossing> {
 
 fn crossing_of(bus: Rider, walker: Sighting) -> Crossing? {
   (aside, pace) = (walker.position.y - bus.position.y, walker.velocity.y.abs())
-  gap = gap_in(bus, walker, 0.0)
+  gap = bus.gap_to(walker.position)
   if pace < slowest_pace {
     if aside.abs() > half_lane(bus) { return none }
     return Crossing { enters: 0.0, leaves: F64.infinity(), entry_gap: gap, least_gap: gap }
@@ -180,8 +180,8 @@ fn crossing_of(bus: Rider, walker: Sighting) -> Crossing? {
   enters = max(0.0, (to_middle - half_lane(bus)) / pace)
   leaves = (to_middle + half_lane(bus)) / pace
   if leaves <= 0.0 { return none }
-  least_gap = min(gap, gap_in(bus, walker, leaves))
-  Crossing { enters, leaves, entry_gap: gap_in(bus, walker, enters), least_gap }
+  least_gap = min(gap, bus.gap_to(walker.expected_in(leaves)))
+  Crossing { enters, leaves, entry_gap: bus.gap_to(walker.expected_in(enters)), least_gap }
 }
 
 // How far the bus goes while it's across someone's path.
@@ -189,8 +189,3 @@ fn passing_length(bus: Rider) -> F64 { 2.0 * (bus.vehicle.half_length + person_r
 
 // The margin grows with speed, so that a stopped bus can edge past someone who stands by its lane.
 fn half_lane(bus: Rider) -> F64 { bus.vehicle.half_width + person_radius + 0.1 * bus.speed }
-
-// How far ahead of the place where the bus's nose now is a walker will be, in this time.
-fn gap_in(bus: Rider, walker: Sighting, seconds: F64) -> F64 {
-  bus.distance_to(walker.expected_in(seconds)) - bus.vehicle.half_length - person_radius
-}

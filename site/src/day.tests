@@ -1,7 +1,7 @@
 // Each day can be won outright, at the pace of a hand and without seeing the future.
 import ./autoplay { obvious_stroke }
 import ./choice { nearest_host }
-import ./party { members_with }
+import ./party { ids_of, members_with }
 import ./round { Round }
 import ./stars { Goal, Stars, outcome_of }
 import ./walker { Walker }
@@ -21,7 +21,7 @@ fn would_meet_a_bus(round: Round, walker: Walker) -> Bool {
 // Pairs someone nervous, or else sends a party that's full or can't wait, clear of the buses.
 fn make_a_move(edit round: Round) {
   walkers = copy round.street.walkers
-  leaders = List.filled_by(walkers.size, id => id).filter(id => walkers[id].is_waiting_to_lead())
+  leaders = ids_of(walkers).filter(id => walkers[id].is_waiting_to_lead())
   for guest in leaders.filter(id => not walkers[id].mind.temper.is_calm) {
     host = nearest_host(walkers, guest) else continue
     round.join(guest, host)

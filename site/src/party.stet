@@ -4,6 +4,8 @@ import ./walker { Walker }
 
 const arms_length = 0.8
 
+pub fn ids_of(walkers: [Walker]) -> List<Int> { List.filled_by(walkers.size, id => id) }
+
 pub fn leader_of(walkers: [Walker], id: Int) -> Int {
   if walkers[id].mind.plan is :follow(leader, _) { leader } else { id }
 }

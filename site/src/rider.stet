@@ -31,6 +31,12 @@ const throttle = 0.09
 const easing = 0.22
 const hard_braking = 0.3
 
+// Below this, a vehicle has all but stopped.
+const crawling_speed = 1.5
+
+// Such a vehicle is waiting for anyone who's this near, ahead of its nose and out from its side.
+const waiting_room = Vector { x: 1.5, y: 0.2 }
+
 pub const horn_ticks = 24
 
 // Anyone this near is at the bumper. It's farther than any vehicle goes in a tick.
@@ -67,11 +73,18 @@ pub fn Rider.velocity(self) -> Vector { Vector { x: @speed * @flow.sign, y: @dri
 // How far ahead a point is, along the street.
 pub fn Rider.distance_to(self, point: Vector) -> F64 { (point.x - @position.x) * @flow.sign }
 
+// The room between the vehicle's nose and a person, along the street. It's negative once the nose
+// has drawn level with them.
+pub fn Rider.gap_to(self, person: Vector) -> F64 {
+  @distance_to(person) - @vehicle.half_length - person_radius
+}
+
+pub fn Rider.has_all_but_stopped(self) -> Bool { @speed < crawling_speed }
+
 // Whether this rider has all but stopped, just short of someone who's in their path or nearly so.
 pub fn Rider.is_held_up_by(self, person: Vector) -> Bool {
-  gap_ahead = @distance_to(person) - @vehicle.half_length - person_radius
   gap_aside = (person.y - @position.y).abs() - @vehicle.half_width - person_radius
-  @speed < 1.5 and 0.0 < gap_ahead < 1.5 and gap_aside < 0.2
+  @has_all_but_stopped() and 0.0 < @gap_to(person) < waiting_room.x and gap_aside < waiting_room.y
 }
 
 pub fn Rider.has_left(self) -> Bool {

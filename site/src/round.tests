@@ -2,7 +2,7 @@ import ./autoplay
 import ./choice
 import ./exposure { Exposure }
 import ./helpers { run_to }
-import ./party { Refusal }
+import ./party { Refusal, ids_of }
 
 test "left alone, the curbs fill up and the round ends at two minutes with no score" {
   var round = Round(1)
@@ -241,7 +241,7 @@ test "a bus that would be due at nightfall isn't announced" {
 
 fn given_up(round: Round) -> List<Int> {
   walkers = round.street.walkers
-  List.filled_by(walkers.size, id => id).filter(id => walkers[id].has_given_up)
+  ids_of(walkers).filter(id => walkers[id].has_given_up)
 }
 
 test "on Wednesday the first six give up in tick 750, free their spots and walk back indoors" {

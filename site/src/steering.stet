@@ -101,7 +101,7 @@ fn gap_behind(rider: Rider, other: Rider) -> F64 {
 
 // The walker is ahead, it's too late to steer round them, and there's no room left to stop gently.
 pub spec fn must_stop_for(rider: Rider, walker: Sighting) -> Bool {
-  gap = gap_before(rider, walker)
+  gap = rider.gap_to(walker.position)
   0.0 < gap < sight and is_in_the_way(rider, walker) and gap < stopping_distance(rider, walker)
 }
 
@@ -114,7 +114,7 @@ pub fn choose_pace(rider: Rider, walkers: [Sighting], riders: [Rider]) -> Pace {
   var speed = courteous_speed(rider, walkers)
   for i, walker in walkers {
     // A rider who's already alongside keeps going, or each would wait for the other for ever.
-    gap = gap_before(rider, walker)
+    gap = rider.gap_to(walker.position)
     if not (0.0 < gap < sight) { continue }
     if is_startled_by(rider, walker) { speed = min(speed, rider.cruise * 0.7) }
     if not is_in_the_way(rider, walker) { continue }
@@ -129,16 +129,12 @@ pub fn choose_pace(rider: Rider, walkers: [Sighting], riders: [Rider]) -> Pace {
   :ride(speed)
 }
 
-fn gap_before(rider: Rider, walker: Sighting) -> F64 {
-  rider.distance_to(walker.position) - rider.vehicle.half_length - person_radius
-}
-
 // Whether it's too late to steer round someone. At speed, an unreadable walker counts as wider.
 fn is_in_the_way(rider: Rider, walker: Sighting) -> Bool {
   pass = passing(rider, walker)
   margin = if is_readable(walker) { 0.0 } else { 0.08 * rider.speed }
   width = rider.vehicle.half_width + person_radius + margin
-  is_edging_past = rider.speed < 1.5 and pass.gap_to(rider.position.y) >= width
+  is_edging_past = rider.has_all_but_stopped() and pass.gap_to(rider.position.y) >= width
   not is_edging_past and pass.gap_to(reached(rider, rider.aim, pass.seconds)) < width
 }
 
@@ -166,7 +162,7 @@ fn is_on_or_leaving_pavement(walker: Sighting, side: Side) -> Bool {
 // Whether a rider is bearing down on someone they can't read.
 pub fn is_startled_by(rider: Rider, walker: Sighting) -> Bool {
   not is_readable(walker)
-    and 0.0 < gap_before(rider, walker) < 6.0
+    and 0.0 < rider.gap_to(walker.position) < 6.0
     and (walker.position.y - rider.position.y).abs() < 2.0
 }
 

@@ -10,8 +10,9 @@ import ../trail { Sighting }
 import ../vector { Vector }
 import ../walker { Walker }
 import ./brush { Brush }
-import ./people { color_of, shown_at }
+import ./people { color_of }
 import ./scenery { symbol_of }
+import ./vehicles
 
 // A ring shows this much of the end of a party's patience.
 const ring_ticks = 8 * ticks_a_second
@@ -26,9 +27,9 @@ pub fn paint_ground_cues(brush: Brush, round: Round, lag: F64) {
 
   for id, walker in street.walkers {
     if walker.is_on_road() {
-      paint_expectation(brush, shown_at(walker, lag), walker.trail.sighting())
+      paint_expectation(brush, people.shown_at(walker, lag), walker.trail.sighting())
     } else if round.patience_left(id) is some(ticks) and ticks <= ring_ticks {
-      paint_patience(brush, walker, shown_at(walker, lag), F64(ticks) / F64(ring_ticks))
+      paint_patience(brush, walker, people.shown_at(walker, lag), F64(ticks) / F64(ring_ticks))
     }
   }
 }
@@ -83,7 +84,7 @@ fn paint_expectation(brush: Brush, at: Vector, sighting: Sighting) {
 pub fn paint_overhead_cues(brush: Brush, street: Street, seconds: F64, lag: F64) {
   sightings = street.sightings()
   for rider in street.traffic.riders {
-    at = rider.position - rider.velocity() * lag
+    at = vehicles.shown_at(rider, lag)
     if rider.horn > 0 {
       paint_horn(brush, rider, at, seconds)
     } else if sightings.any(walker => is_startled_by(rider, walker)) {
@@ -91,7 +92,7 @@ pub fn paint_overhead_cues(brush: Brush, street: Street, seconds: F64, lag: F64)
     }
   }
 
-  for walker in street.walkers { paint_thought(brush, walker, shown_at(walker, lag)) }
+  for walker in street.walkers { paint_thought(brush, walker, people.shown_at(walker, lag)) }
 }
 
 fn paint_horn(brush: Brush, rider: Rider, at: Vector, seconds: F64) {

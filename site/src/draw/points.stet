@@ -1,7 +1,7 @@
 // The points that float behind whoever has just arrived.
 import ../award { Award }
 import ../camera { Camera }
-import ../party { leader_of }
+import ../party { ids_of, leader_of }
 import ../road { Body, are_apart, road_width, street_length }
 import ../vector { Vector }
 import ../walker { Walker }
@@ -56,7 +56,7 @@ fn figures_of(walkers: [Walker], camera: Camera, lag: F64) -> List<Figure> {
 // A later party's figures make way for an earlier one's. Within a party they go along the street,
 // so that they don't swap places from one frame to the next.
 fn in_order_of_arrival(walkers: [Walker]) -> List<Int> {
-  List.filled_by(walkers.size, id => id).sorted_by(id => {
+  ids_of(walkers).sorted_by(id => {
     lead = walkers[leader_of(walkers, id)].depth()
     ((-lead).ordered_bits(), walkers[id].position().x.ordered_bits())
   })

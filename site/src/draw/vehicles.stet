@@ -14,6 +14,8 @@ const helmets: List<Text> = ["#d8d4cf", "#b5524a", "#6d8fc0", "#1d1c24"]
 const shadow = "rgb(8 6 20 / 0.3)"
 
 // `lag` is how many seconds before the latest tick to show them, which keeps motion smooth.
+pub fn shown_at(rider: Rider, lag: F64) -> Vector { rider.position - rider.velocity() * lag }
+
 pub fn paint_vehicles(brush: Brush, riders: [Rider], dusk: F64, lag: F64) {
   in_view = riders.filter(rider => -5.0 < rider.position.x < street_length + 5.0)
   beam = brush.pen.create_linear_gradient(0, 0, 3.6, 0)
@@ -39,7 +41,7 @@ pub fn paint_vehicles(brush: Brush, riders: [Rider], dusk: F64, lag: F64) {
 
 fn at_rider(brush: Brush, rider: Rider, lag: F64, paint: fn()) {
   heading = Vector { x: (rider.speed + 2.5) * rider.flow.sign, y: rider.drift }
-  brush.placed(rider.position - rider.velocity() * lag, heading.angle(), paint)
+  brush.placed(shown_at(rider, lag), heading.angle(), paint)
 }
 
 fn paint_beam(brush: Brush, rider: Rider, beam: CanvasGradient) {
