@@ -8,9 +8,9 @@ import ./party {
   is_past_the_curb, is_waiting, keeps_parties_whole, leader_if_joined, leader_of, line_up, may_join,
   members_with, nobody_sets_out,
 }
-import ./rider { Rider }
 import ./road { are_apart, person_at, tick_seconds }
 import ./route { route_along }
+import ./stepping { choose_step }
 import ./traffic { Demand, Traffic, all_react }
 import ./trail { Sighting, is_one_step_on }
 import ./vector { Vector }
@@ -342,77 +342,10 @@ fn Street.walk_everyone(edit self) {
 fn Street.walk(edit self, id: Int) {
   claim identical(@traffic, old @traffic)
 
-  to = @making_way(id) else @safe_step(id)
+  to = choose_step(@walkers, id, @traffic)
   fright = @fright_of(@walkers[id])
   @walkers[id].step_to(to)
   @walkers[id].mind.feel(fright)
-}
-
-// A walker who can't go on a slant walks straight past the vehicle's nose, since it's waiting for
-// them. One who's blocked by its side waits for it to pass.
-fn Street.safe_step(self, id: Int) -> Vector {
-  claim identical(result, @walkers[id].position()) or @traffic.is_clear_of(person_at(result))
-
-  (walker, leader) = (@walkers[id], @walkers[leader_of(@walkers, id)])
-  wanted = @wanted_step(id)
-  if @traffic.is_clear_of(person_at(wanted)) { return wanted }
-  straight = walker.step_toward(Vector { y: walker.home.forward }, leader)
-  can_pass = walker.is_on_road() and @traffic.is_clear_of(person_at(straight))
-  if can_pass { straight } else { walker.position() }
-}
-
-// Someone who's holding up a vehicle gets out of its way. They edge along the street if they're
-// blocked and that helps, and a follower who'd be waiting for their leader goes on across its path.
-fn Street.making_way(self, id: Int) -> Vector? {
-  claim if result is some(place) { @traffic.is_clear_of(person_at(place)) }
-
-  (walker, leader) = (@walkers[id], @walkers[leader_of(@walkers, id)])
-  if not walker.is_on_road() or leader.mind.mood != :steady { return none }
-  held_up = @held_up_by(walker)
-  if held_up.is_empty() { return none }
-  direction = if @blocker_of(walker) is some(blocker) {
-    waiting = try held_up.first_where(rider => @is_worth_edging(walker, blocker, rider))
-    Vector { x: waiting.flow.sign }
-  } else if @blocker_of(leader) is not none or walker.depth() > leader.depth() + 0.2 {
-    Vector { y: walker.home.forward }
-  } else {
-    return none
-  }
-
-  to = walker.step_toward(direction, leader)
-  if person_at(to).is_in_view() and @traffic.is_clear_of(person_at(to)) { to } else { none }
-}
-
-// Two vehicles that face each other could each wait for ever for someone whom the other is
-// blocking. Two that go the same way can't, since each waits only for what's farther ahead. So
-// anyone else edges only if they're a step from the blocker's nose, or they'd be herded down the
-// street.
-fn Street.is_worth_edging(self, walker: Walker, blocker: Rider, waiting: Rider) -> Bool {
-  if blocker.flow == waiting.flow {
-    return blocker.distance_to(walker.position()) > blocker.vehicle.half_length - 0.5
-  }
-
-  @walkers.any(other => {
-    @blocker_of(other)?.flow == waiting.flow
-      and @held_up_by(other).any(rider => rider.flow == blocker.flow)
-  })
-}
-
-fn Street.held_up_by(self, walker: Walker) -> List<Rider> {
-  @traffic.riders.filter(rider => rider.is_held_up_by(walker.position()))
-}
-
-// The vehicle that's standing across a walker's way.
-fn Street.blocker_of(self, walker: Walker) -> Rider? {
-  ahead = person_at(walker.position() + Vector { y: 0.1 * walker.home.forward })
-  @traffic.riders.first_where(rider => rider.speed < 0.2 and not are_apart(rider.body(), ahead))
-}
-
-fn Street.wanted_step(self, id: Int) -> Vector {
-  walker = @walkers[id]
-  is_setting_out = walker.mind.plan is :cross(_) and walker.depth() < -0.4
-  if is_setting_out and is_gathering(@walkers, id) { return walker.position() }
-  walker.next_step(@walkers[leader_of(@walkers, id)])
 }
 
 fn Street.fright_of(self, walker: Walker) -> F64 {
