@@ -1,7 +1,50 @@
-// Which of a tick's conflicts are honks: the ones that are heard, counted and left in the picture.
+// What a tick's conflicts come to: whom they count against, and which of them are honks, the ones
+// that are heard, counted and left in the picture.
+import ./changes { keeps_awards, looks_the_same, nobody_gives_up }
 import ./conflict { Conflict }
 import ./party { are_together, has_stepped_off, is_past_the_curb, leader_of, members_with }
 import ./walker { Walker }
+
+// Whether a honk at `target` counts against this walker.
+spec fn counts_against(walkers: [Walker], target: Int, id: Int) -> Bool {
+  are_together(walkers, target, id) and is_past_the_curb(walkers, id)
+}
+
+// A walker has been honked at just when they already had been, or one of these conflicts counts.
+pub spec fn records_honks(before: [Walker], after: [Walker], conflicts: [Conflict]) -> Bool {
+  after.size == before.size and every id, walker in before {
+    after[id].was_honked_at
+      == (walker.was_honked_at
+        or any conflict in conflicts { counts_against(before, conflict.walker, id) })
+  }
+}
+
+spec fn only_honks_differ(before: [Walker], after: [Walker]) -> Bool {
+  keeps_awards(before, after)
+    and looks_the_same(before, after)
+    and nobody_gives_up(before, after)
+    and every id, walker in before {
+      identical(after[id].mind, walker.mind) and after[id].award == walker.award
+    }
+}
+
+pub fn hear_horns(edit walkers: [Walker], conflicts: [Conflict]) {
+  claim only_honks_differ(old walkers, walkers)
+  claim records_honks(old walkers, walkers, conflicts)
+
+  for conflict in conflicts { rattle(edit walkers, conflict.walker) }
+}
+
+// A honk at one walker spoils the quiet of their whole party, once any of them is past the curb.
+fn rattle(edit walkers: [Walker], id: Int) {
+  claim only_honks_differ(old walkers, walkers)
+  claim every other, walker in old walkers {
+    walkers[other].was_honked_at == (walker.was_honked_at or counts_against(old walkers, id, other))
+  }
+
+  if not has_stepped_off(walkers, id) { return }
+  for member in members_with(walkers, id) { walkers[member].was_honked_at = true }
+}
 
 // Whether this walker had the quiet bonus still to win, and has now lost it.
 spec fn loses_bonus(before: [Walker], after: [Walker], id: Int) -> Bool {

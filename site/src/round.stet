@@ -1,18 +1,19 @@
 // One evening on the street: its clock, who turns up when, and how it ends.
 import random { Rng }
+import ./changes {
+  carries_on, keeps_awards, keeps_honks, keeps_trails, leaves_one_footprint, looks_the_same,
+  nobody_gives_up, takes_the_route,
+}
 import ./crowd { newcomer }
 import ./day { Day, conditions_of }
-import ./honk { every_loss_is_heard }
+import ./honk { every_loss_is_heard, records_honks }
 import ./party {
   are_together, has_set_out, is_waiting, keeps_parties_whole, leader_of, may_join, members_with,
   nobody_sets_out,
 }
 import ./rider { Flow }
 import ./road { Side, ticks_a_second }
-import ./street {
-  Street, carries_on, keeps_awards, keeps_honks, keeps_trails, leaves_one_footprint, looks_the_same,
-  nobody_gives_up, records_honks, takes_the_route,
-}
+import ./street { Street }
 import ./traffic { Demand }
 import ./vector { Vector }
 import ./walker { Walker }

@@ -1,18 +1,21 @@
 // The walkers and the traffic together. The game's rules are claimed here, and again in round.stet.
 import ./award { Award }
+import ./changes {
+  carries_on, keeps_awards, keeps_honks, keeps_trails, leaves_one_footprint, looks_the_same,
+  nobody_gives_up, takes_the_route,
+}
 import ./conflict { Conflict, are_real }
-import ./honk { adds_no_needless_honk, every_loss_is_heard, honks_among }
-import ./mind { keeps_to_the_plan, listening_left }
+import ./honk { adds_no_needless_honk, every_loss_is_heard, hear_horns, honks_among, records_honks }
 import ./party {
-  are_together, give_up_together, has_set_out, has_stepped_off, have_calm_leaders, is_gathering,
-  is_past_the_curb, is_waiting, keeps_parties_whole, leader_if_joined, leader_of, line_up, may_join,
-  members_with, nobody_sets_out,
+  are_together, give_up_together, has_set_out, have_calm_leaders, is_gathering, is_past_the_curb,
+  is_waiting, keeps_parties_whole, leader_if_joined, leader_of, line_up, may_join, members_with,
+  nobody_sets_out,
 }
 import ./road { are_apart, person_at, tick_seconds }
 import ./route { route_along }
 import ./stepping { choose_step }
 import ./traffic { Demand, Traffic, all_react }
-import ./trail { Sighting, is_one_step_on }
+import ./trail { Sighting }
 import ./vector { Vector }
 import ./walker { Walker, scores_fairly }
 
@@ -81,69 +84,6 @@ pub fn Street.score(self) -> Int {
   claim result == @walkers.sum(walker => walker.points())
 
   @walkers.sum(walker => walker.points())
-}
-
-// Everyone is still there, as the same person, and whoever had scored has the same award.
-pub spec fn keeps_awards(before: [Walker], after: [Walker]) -> Bool {
-  after.size >= before.size and every i, walker in before {
-    after[i].home == walker.home
-      and after[i].errand == walker.errand
-      and after[i].turned_up == walker.turned_up
-      and after[i].mind.temper == walker.mind.temper
-      and (walker.award is none or after[i].award == walker.award)
-  }
-}
-
-pub spec fn keeps_honks(before: [Walker], after: [Walker]) -> Bool {
-  after.size >= before.size
-    and every i, walker in before { after[i].was_honked_at == walker.was_honked_at }
-}
-
-// Nobody gives up, and nobody who had comes back.
-pub spec fn nobody_gives_up(before: [Walker], after: [Walker]) -> Bool {
-  after.size >= before.size
-    and every i, walker in before { after[i].has_given_up == walker.has_given_up }
-}
-
-// Whether a honk at `target` counts against this walker.
-spec fn counts_against(walkers: [Walker], target: Int, id: Int) -> Bool {
-  are_together(walkers, target, id) and is_past_the_curb(walkers, id)
-}
-
-// A walker has been honked at just when they already had been, or one of these conflicts counts.
-pub spec fn records_honks(before: [Walker], after: [Walker], conflicts: [Conflict]) -> Bool {
-  after.size == before.size and every id, walker in before {
-    after[id].was_honked_at
-      == (walker.was_honked_at
-        or any conflict in conflicts { counts_against(before, conflict.walker, id) })
-  }
-}
-
-pub spec fn keeps_trails(before: [Walker], after: [Walker]) -> Bool {
-  after.size >= before.size
-    and every i, walker in before { identical(after[i].trail, walker.trail) }
-}
-
-pub spec fn looks_the_same(before: [Walker], after: [Walker]) -> Bool {
-  after.size == before.size and keeps_trails(before, after)
-}
-
-// Even standing still leaves a footprint, so that riders see a stop.
-pub spec fn leaves_one_footprint(before: Walker, after: Walker) -> Bool {
-  if before.is_indoors() {
-    identical(after.trail, before.trail)
-  } else {
-    is_one_step_on(before.trail, after.trail)
-      or (before.award is not none and identical(after.trail, before.trail))
-  }
-}
-
-pub spec fn carries_on(before: Walker, after: Walker) -> Bool {
-  if before.is_indoors() {
-    identical(after.mind, before.mind)
-  } else {
-    keeps_to_the_plan(before.mind, after.mind)
-  }
 }
 
 pub fn Street.sightings(self) -> List<Sighting> {
@@ -220,22 +160,6 @@ pub fn Street.join(edit self, guest: Int, host: Int) {
   }
 }
 
-// A leader who isn't across sets out along the stroke. If they already had, the correction costs
-// them 24 ticks of listening.
-pub spec fn takes_the_route(
-  before: [Walker],
-  after: [Walker],
-  leader: Int,
-  stroke: [Vector],
-) -> Bool {
-  after.get(leader) is some(walker)
-    and if walker.award is none {
-      walker.mind.plan is :cross(route)
-        and identical(route, route_along(walker.home, walker.position(), stroke))
-        and (listening_left(walker.mind) == 24 or not has_set_out(before, leader))
-    }
-}
-
 // Gives a walker's party a route, or a new one.
 pub fn Street.send(edit self, id: Int, stroke: [Vector]) {
   // Drawing a route changes nothing about the traffic, and nothing that a rider can see.
@@ -298,33 +222,8 @@ pub fn Street.tick(edit self, demand: Demand) {
 
   @traffic = @traffic.advanced(@sightings(), demand)
   @honks = honks_among(@traffic.conflicts, @walkers)
-  @hear_horns()
+  hear_horns(edit @walkers, @traffic.conflicts)
   @walk_everyone()
-}
-
-spec fn only_honks_differ(before: [Walker], after: [Walker]) -> Bool {
-  keeps_awards(before, after) and looks_the_same(before, after) and every id, walker in before {
-    identical(after[id].mind, walker.mind) and after[id].award == walker.award
-  }
-}
-
-fn Street.hear_horns(edit self) {
-  claim only_honks_differ(old @walkers, @walkers)
-  claim records_honks(old @walkers, @walkers, @traffic.conflicts)
-
-  for conflict in copy @traffic.conflicts { @rattle(conflict.walker) }
-}
-
-// A honk at one walker spoils the quiet of their whole party, once any of them is past the curb.
-fn Street.rattle(edit self, id: Int) {
-  claim only_honks_differ(old @walkers, @walkers)
-  claim every other, walker in old @walkers {
-    @walkers[other].was_honked_at
-      == (walker.was_honked_at or counts_against(old @walkers, id, other))
-  }
-
-  if not has_stepped_off(@walkers, id) { return }
-  for member in members_with(@walkers, id) { @walkers[member].was_honked_at = true }
 }
 
 fn Street.walk_everyone(edit self) {

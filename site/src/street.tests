@@ -137,19 +137,6 @@ test "even a correction to the same route makes riders doubt a walker" {
   expect street.sightings()[0].doubt > 0.5
 }
 
-test "a honk counts against a whole party, but not before one of them is past the curb" {
-  var street = street_with([:calm, :freezer, :calm])
-  street.join(1, 0)
-  street.rattle(1)
-  street.send(0, [])
-  street.walkers[0].step_to(Vector { x: 10.0, y: 3.0 })
-  street.rattle(1)
-  expect not street.walkers.any(walker => walker.was_honked_at)
-  street.walkers[0].step_to(Vector { x: 10.0, y: 3.01 })
-  street.rattle(1)
-  expect street.walkers.map(walker => walker.was_honked_at) == [true, true, false]
-}
-
 // Someone who's on their way across, and has got this far.
 fn crossing_at(x: F64, y: F64, home: Side = :north, temper: Temper = :calm) -> Walker {
   var walker = Walker(temper, home, x)
