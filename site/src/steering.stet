@@ -1,6 +1,6 @@
 // How a rider picks a line and a pace. These functions only propose, and traffic.stet has the last
 // word on where anyone goes. They're given sightings and never walkers, so they can't see a route.
-import ./courtesy { courteous_speed, may_be_with_an_elder }
+import ./courtesy { clearing_distance, courteous_speed }
 import ./rider { Pace, Rider }
 import ./road { Side, person_radius }
 import ./trail { Sighting }
@@ -53,12 +53,7 @@ fn passing(rider: Rider, walker: Sighting) -> Passing {
   distance = rider.distance_to(walker.position)
   seconds = max(distance - reach, 0.0) / closing
   first = walker.expected_in(seconds).y
-
-  // The bus doesn't honk at an elder's party that would only meet its side, so just its nose
-  // counts.
-  is_courteous = rider.vehicle == :bus and may_be_with_an_elder(walker)
-  beyond = if is_courteous { person_radius - rider.vehicle.half_length } else { reach }
-  last = walker.expected_in(max(distance + beyond, 0.0) / closing).y
+  last = walker.expected_in(max(distance + clearing_distance(rider, walker), 0.0) / closing).y
   Passing { seconds, low: min(first, last), high: max(first, last) }
 }
 
