@@ -22,7 +22,6 @@ pub const errand_points = 5
 pub data Award { is_quiet: Bool, ran_errand: Bool }
 
 pub fn Award.points(self) -> Int {
-  claim 10 <= result <= 25
   claim result == 10 + (if @is_quiet { 10 } else { 0 }) + (if @ran_errand { 5 } else { 0 })
 
   var points = crossing_points

@@ -215,14 +215,14 @@ pub fn Round.tick(edit self) {
     @welcome(Side.all[@ticks / arrival_ticks % 2])
   }
 
-  // A newcomer is in nobody's party. This step keeps the proof quick.
+  // A newcomer is in nobody's party, so a honk counts against the same people as before.
   prove every id in 0..(old @street.walkers).size {
     every other in 0..@street.walkers.size {
       are_together(@street.walkers, other, id) == are_together(old @street.walkers, other, id)
     }
   }
 
-  // So does this one.
+  // These walkers are the `present` that the claim about the traffic asks for.
   prove adds_at_most_a_newcomer(old @street.walkers, @street.walkers)
 
   @street.tick(demand_at(@day, @ticks))

@@ -113,12 +113,12 @@ pub fn Street.join(edit self, guest: Int, host: Int) {
   leader = leader_if_joined(@walkers, guest, host)
   members = members_with(@walkers, guest) + members_with(@walkers, host)
 
-  // This step keeps the proof quick.
+  // Both parties are still waiting, so nobody who has set out gets a new leader.
   prove not has_set_out(@walkers, guest)
     and not has_set_out(@walkers, host)
     and @walkers[leader].mind.plan is :wait(_)
 
-  // So does this one.
+  // They're all from the leader's curb, as followers have to be.
   prove every id in members { @walkers[id].home == @walkers[leader].home }
 
   row = line_up(@walkers, leader, members)

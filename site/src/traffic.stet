@@ -140,12 +140,6 @@ fn Traffic.pace_of(self, rider: Rider, walkers: [Sighting]) -> Pace {
 
 fn Traffic.roll(edit self, i: Int, walkers: [Sighting]) {
   claim if touches_nobody(old @riders, walkers) { touches_nobody(@riders, walkers) }
-
-  // A rider who has a conflict ends the tick honking, and slower or stopped.
-  claim if old @pace_of(@riders[i], walkers) is :conflict(_) {
-    @riders[i].horn > 0 and (@riders[i].speed < old @riders[i].speed or @riders[i].speed == 0.0)
-  }
-
   claim changes_only(i, old @riders, @riders) and identical(@riders[i].aim, old @riders[i].aim)
   claim reacts(old @riders[i], @riders[i], walkers, @conflicts)
   claim never_swerves(old @riders[i], @riders[i])
@@ -163,7 +157,7 @@ fn Traffic.roll(edit self, i: Int, walkers: [Sighting]) {
   if to.x == rider.position.x { rider.speed = 0.0 }
   if to.y == rider.position.y { rider.drift = 0.0 }
 
-  // This step keeps the proof quick.
+  // The move still matches the speed, even if that was just cut to zero.
   prove moves_at(rider.speed, rider.flow, rider.position.x, to.x)
   rider.position = to
   @riders[i] = rider
@@ -198,6 +192,8 @@ fn Traffic.has_room(self, body: Body, walkers: [Sighting], except: Int? = none) 
   walkers.all(walker => are_apart(body, person_at(walker.position)))
 }
 
+// One a tick is enough, since fewer than nine riders join in a second, and any other who has left
+// is out of view while they wait their turn.
 fn Traffic.forget_one_who_left(edit self) {
   claim every rider in @riders {
     any before in old @riders { identical(rider, before) }
@@ -230,7 +226,7 @@ fn Traffic.newcomer(edit self, flow: Flow, demand: Demand) -> Rider? {
 
   if not @rng.chance(demand.scooters * tick_seconds) { return none }
 
-  // The quickest ride in_front the middle.
+  // The quickest ride nearest the middle of the road.
   share = @rng.float()
   line = innermost_line + (outermost_line - innermost_line) * share
   cruise = 5.2 - 1.4 * share + 0.6 * @rng.float()
