@@ -1,4 +1,5 @@
 import test_tabs
+import ./helpers { run_to }
 import ./pages { drag_between, evening_2_at, hint, send_straight, wait_ticks }
 
 test "the advice moves on as the player learns, and warns of the first bus" {
@@ -7,9 +8,9 @@ test "the advice moves on as the player learns, and warns of the first bus" {
   calm = round.street.walkers.find_where(walker => walker.mind.temper.is_calm) else panic("none")
   round.send(calm, [])
   expect about_round(round).starts_with("Drag a nervous person")
-  for _ in 0..20 * 30 { round.tick() }
+  run_to(edit round, 20 * 30)
   expect about_round(round).starts_with("A bus is coming")
-  for _ in 0..20 * 30 { round.tick() }
+  run_to(edit round, 40 * 30)
   expect about_round(round).starts_with("Drag a nervous person")
 }
 

@@ -1,6 +1,8 @@
 import random { Rng }
 import ./autoplay { obvious_stroke, play }
-import ./helpers { run_to, scooter_at, seen_at }
+import ./helpers {
+  bus_at, crossing_at, nobody_new, only_a_bus, run_for, run_to, scooter_at, seen_at,
+}
 import ./mind { Temper }
 import ./party { leader_of }
 import ./rider { Flow }
@@ -8,7 +10,6 @@ import ./road { Side }
 import ./round { Round }
 import ./steering { choose_line, choose_pace }
 import ./street { Street }
-import ./traffic { Demand }
 import ./vector { Vector }
 import ./walker { Walker }
 
@@ -24,8 +25,8 @@ fn Watch.is_bus_slow(self) -> Bool {
   @round.street.traffic.riders.any(rider => rider.vehicle == :bus and rider.speed < 4.0)
 }
 
-fn Watch.run_to(edit self, seconds: Int) {
-  while @round.ticks < seconds * 30 {
+fn Watch.run_to(edit self, last_tick: Int) {
+  while @round.ticks < last_tick {
     (was_slow, warned) = (@is_bus_slow(), Flow.all.filter(flow => @round.warns_of_bus(flow)))
     @round.tick()
     tick = @round.ticks
@@ -38,16 +39,16 @@ fn Watch.run_to(edit self, seconds: Int) {
 fn Watch.points(self, id: Int) -> Int { @round.street.walkers[id].points() }
 
 // Tuesday just before its second bus, after one walker was sent straight across.
-fn after_sending(id: Int, seconds: Int) -> Watch {
+fn after_sending(id: Int, tick: Int) -> Watch {
   var watch = Watch {}
-  watch.run_to(seconds)
+  watch.run_to(tick)
   watch.round.send(id, [])
-  watch.run_to(51)
+  watch.run_to(51 * 30)
   watch
 }
 
 test "the westbound bus slows early for an elder, never honks, and goes on" {
-  watch = after_sending(7, 29)
+  watch = after_sending(7, 29 * 30)
   expect watch.slowed.first() is some(tick) and tick < 1004 - 30
   expect watch.honks.is_empty() and watch.points(7) >= 10
   expect watch.warnings_ended is [tick] and tick < 45 * 30
@@ -55,26 +56,26 @@ test "the westbound bus slows early for an elder, never honks, and goes on" {
 
 test "the eastbound bus lets an elder's whole party pass" {
   var watch = Watch {}
-  watch.run_to(20)
+  watch.run_to(20 * 30)
   for guest in [1, 6, 10] { watch.round.join(guest, 8) }
-  watch.run_to(53)
+  watch.run_to(53 * 30)
   watch.round.send(8, [])
   while watch.round.warns_of_bus(:east) {
-    watch.run_to(watch.round.ticks / 30 + 1)
+    watch.run_to(watch.round.ticks + 30)
     bus = watch.round.street.traffic.bus_to_watch(:east) else continue
     party = [1, 6, 8, 10].map(id => watch.round.street.walkers[id].position())
     expect party.all(at => at.x > bus.body().right or at.y < bus.body().top)
   }
 
-  watch.run_to(75)
+  watch.run_to(75 * 30)
   expect watch.honks.is_empty() and [1, 6, 8, 10].all(id => watch.points(id) >= 20)
 }
 
 test "the bus gives way in the far lane to an elder on a slant, who still reaches their stall" {
   var watch = Watch {}
-  watch.run_to(24)
+  watch.run_to(24 * 30)
   watch.round.send(3, obvious_stroke(watch.round.street.walkers, 3))
-  watch.run_to(50)
+  watch.run_to(50 * 30)
   expect watch.slowed.first() is some(tick) and tick < 1048 - 30
   expect watch.honks.is_empty() and watch.round.street.walkers[3].award?.ran_errand == true
 }
@@ -82,50 +83,50 @@ test "the bus gives way in the far lane to an elder on a slant, who still reache
 // Tuesday, as walker 8's party and walker 7 cross toward each other. All of them have to cross the
 // westbound bus's lane in front of it.
 fn expect_both_let_pass(guests: [Int], paired: Int, first_sent: Int, second_sent: Int) {
-  var watch = Watch {}
-  watch.run_to(paired)
-  for guest in guests { watch.round.join(guest, 8) }
+  var round = Round.on(:tuesday)
+  run_to(edit round, paired)
+  for guest in guests { round.join(guest, 8) }
   for (id, tick) in [(8, first_sent), (7, second_sent)] {
-    run_to(edit watch.round, tick)
-    watch.round.send(id, [])
+    run_to(edit round, tick)
+    round.send(id, [])
   }
 
-  while watch.round.street.traffic.bus_to_watch(:west) is some(bus) {
+  while round.street.traffic.bus_to_watch(:west) is some(bus) {
     for id in guests + [7, 8] {
-      walker = watch.round.street.walkers[id]
+      walker = round.street.walkers[id]
       has_passed = walker.depth() > walker.home.depth_of(bus.position)
       expect has_passed or walker.position().x + 0.32 < bus.body().left
     }
 
-    watch.round.tick()
-    expect watch.round.ticks < 60 * 30
-    expect not watch.round.street.traffic.conflicts.any(honk => honk.rider.vehicle == :bus)
+    round.tick()
+    expect round.ticks < 60 * 30
+    expect not round.street.traffic.conflicts.any(honk => honk.rider.vehicle == :bus)
   }
 
-  expect watch.round.ticks > 40 * 30
+  expect round.ticks > 40 * 30
 }
 
 test "a bus that has stopped for one elder doesn't honk at another's party" {
-  expect_both_let_pass([1, 6], 26, 930, 940)
+  expect_both_let_pass([1, 6], 780, 930, 940)
 }
 
 test "nor does it stand across the path of one of that party, and drive on" {
-  expect_both_let_pass([1, 6, 10, 14], 29, 880, 950)
+  expect_both_let_pass([1, 6, 10, 14], 870, 880, 950)
 }
 
 test "the bus still bears down on someone in green, and honks" {
-  watch = after_sending(2, 31)
+  watch = after_sending(2, 31 * 30)
   expect watch.slowed.first() == 1061 and watch.honks.first() == 1061 and watch.points(2) == 10
 }
 
 test "the bus doesn't slow for an elder who'll be well clear, or who'll get there after it" {
-  watch = after_sending(7, each(22, 34))
+  watch = after_sending(7, each(22, 34) * 30)
   expect watch.slowed.is_empty() and watch.warnings_ended == [1097] and watch.points(7) == 20
 }
 
 test "no bus slows for elders who wait on the curbs" {
   var watch = Watch {}
-  watch.run_to(90)
+  watch.run_to(90 * 30)
   expect watch.round.street.walkers.count(walker => walker.mind.temper == :elder) == 3
   expect watch.slowed.is_empty() and watch.warnings_ended == [1097, 1901, 2662]
 }
@@ -139,7 +140,7 @@ fn street_with_party(home: Side, x: F64, size: Int) -> Street {
     street.join(guest, 0)
   }
 
-  for _ in 0..120 { street.tick(Demand { scooters: 0.0 }) }
+  run_for(edit street, 120, nobody_new)
   street
 }
 
@@ -148,7 +149,7 @@ fn bus_slows(take street: Street, flow: Flow, stroke: [Vector], sent: Int) -> Bo
   var speed = 4.0, has_slowed = false, ticks_since_passed = 0
   for tick in 0..1400 {
     if tick == sent { street.send(0, stroke) }
-    street.tick(Demand { scooters: 0.0, bus: if tick == 450 { flow } else { none } })
+    street.tick(only_a_bus(flow, is_due: tick == 450))
     expect street.traffic.conflicts.is_empty()
     bus = street.traffic.riders.first() else continue
     expect bus.position.y == flow.line(2.2) and speed - bus.speed < 2.01 / 30.0
@@ -203,7 +204,7 @@ fn gather_parties(edit street: Street, edit rng: Rng) -> List<Int> {
     }
   }
 
-  for _ in 0..120 { street.tick(Demand { scooters: 0.0 }) }
+  run_for(edit street, 120, nobody_new)
   leaders
 }
 
@@ -217,7 +218,7 @@ fn expect_all_let_pass(seed: Int) {
       if tick == sent[i] { street.send(leader, []) }
     }
 
-    street.tick(Demand { scooters: 0.0, bus: if tick == 300 { flow } else { none } })
+    street.tick(only_a_bus(flow, is_due: tick == 300))
     bus = street.traffic.riders.first() else continue
     expect street.traffic.conflicts.is_empty() and speed - bus.speed < 2.01 / 30.0
     expect street.walkers.all(walker => not walker.is_on_road() or walker.velocity().length() > 0.5)
@@ -244,7 +245,7 @@ test "a bus that's waiting for one elder keeps its bumper out of the path of a l
   for tick in 300..1200 {
     if tick == 595 { street.send(size, []) }
     if tick == sent { street.send(0, []) }
-    street.tick(Demand { scooters: 0.0, bus: if tick == 450 { :west } else { none } })
+    street.tick(only_a_bus(:west, is_due: tick == 450))
     expect street.traffic.conflicts.is_empty()
   }
 
@@ -258,8 +259,8 @@ test "the bus does just the same for two routes, until the elder visibly takes o
   straight.send(0, [bend])
   turning.send(0, [bend, Vector { x: 4.0, y: 11.0 }])
   while straight.walkers[0].position() == turning.walkers[0].position() {
-    straight.tick(Demand { scooters: 0.0, bus: :west })
-    turning.tick(Demand { scooters: 0.0, bus: :west })
+    straight.tick(only_a_bus(:west))
+    turning.tick(only_a_bus(:west))
     expect straight.traffic.riders == turning.traffic.riders
   }
 
@@ -268,14 +269,12 @@ test "the bus does just the same for two routes, until the elder visibly takes o
 
 // The bus's speed after each tick, and the ticks of its honks, while someone stands in its lane.
 fn bus_meets_one_standing(temper: Temper) -> (List<F64>, List<Int>) {
-  var walker = Walker(temper, :north, 16.0), street = Street(1)
-  walker.mind.cross([])
-  for _ in 0..60 { walker.step_to(Vector { x: 16.0, y: 6.8 }) }
-  street.welcome(walker)
+  var street = Street(1)
+  street.welcome(crossing_at(16.0, 6.8, temper: temper))
   var speeds = List<F64>(), honks = List<Int>()
   for tick in 0..400 {
     street.send(0, [])
-    street.tick(Demand { scooters: 0.0, bus: if tick == 60 { :west } else { none } })
+    street.tick(only_a_bus(:west, is_due: tick == 60))
     speeds.push(street.traffic.riders.first()?.speed else 4.0)
     if not street.honks.is_empty() { honks.push(tick) }
   }
@@ -314,24 +313,22 @@ test "in thirty evenings of plain play, the bus costs at most ten elders' partie
   expect List.filled_by(30, i => bonuses_lost_to_buses(i + 1)).sum() <= 10
 }
 
-// A westbound bus at full speed. Its nose is 3.8 meters ahead of `x`.
-fn bus_at(x: F64) -> Rider {
-  Rider { ..scooter_at(x, 6.8), vehicle: :bus, flow: :west, cruise: 4.0, speed: 4.0 }
-}
+// A bus at its full speed, in its own lane.
+const westbound = Rider { ..bus_at(20.0, 6.8, speed: 4.0), flow: :west, cruise: 4.0 }
 
 fn with_elder(walker: Sighting) -> Sighting { Sighting { ..walker, has_elders_pace: true } }
 
 test "the bus also stops short of whoever is walking beside an elder, but not of a passer-by" {
   elder = with_elder(seen_at(6.0, 4.0, speed: 0.8))
-  speed_with = courteous_speed(bus_at(20.0), [elder, seen_at(8.4, 4.0, speed: 1.6)])
-  expect speed_with < courteous_speed(bus_at(20.0), [elder])
+  speed_with = courteous_speed(westbound, [elder, seen_at(8.4, 4.0, speed: 1.6)])
+  expect speed_with < courteous_speed(westbound, [elder])
 
   other = each(seen_at(8.4, 4.0, speed: -1.05), seen_at(10.0, 4.0, speed: 1.05))
-  expect courteous_speed(bus_at(20.0), [elder, other]) == courteous_speed(bus_at(20.0), [elder])
+  expect courteous_speed(westbound, [elder, other]) == courteous_speed(westbound, [elder])
 }
 
 test "a bus that has drawn up waits for whoever is still moving in its lane, and for nobody else" {
-  bus = Rider { ..bus_at(20.0), speed: 0.0 }
+  bus = Rider { ..westbound, speed: 0.0 }
   straggler = each(seen_at(13.0, 6.8, speed: 0.4), seen_at(13.0, 6.8, doubt: 0.8))
   expect courteous_speed(bus, [straggler]) == 0.0
   expect courteous_speed(Rider { ..bus, horn: 9 }, [straggler]) == 4.0
@@ -343,14 +340,14 @@ test "a bus that has drawn up waits for whoever is still moving in its lane, and
 }
 
 test "the bus doesn't honk at someone who's just stepping forward, and would only meet its side" {
-  bus = Rider { ..bus_at(20.0), speed: 1.5 }
+  bus = Rider { ..westbound, speed: 1.5 }
   expect choose_pace(bus, [seen_at(15.4, 2.4, speed: 0.75)], []) is :ride(_)
   expect choose_pace(bus, [seen_at(15.4, 2.4, speed: 1.05)], []) == :conflict(0)
 }
 
 test "an elder who's suddenly right in front of the bus is still a conflict" {
   walker = with_elder(seen_at(15.0, 6.8, speed: each(0.0, 0.8)))
-  expect choose_pace(bus_at(20.0), [walker], []) == :conflict(0)
+  expect choose_pace(westbound, [walker], []) == :conflict(0)
 }
 
 test "a scooter treats an elder as it does anyone else" {

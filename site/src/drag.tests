@@ -1,4 +1,5 @@
 import ./autoplay
+import ./helpers { run_to }
 
 // Drags the first walker, who's on the north curb, through these offsets from where they stand.
 fn dragged(round: Round, offsets: [(F64, F64)]) -> Drag {
@@ -22,7 +23,7 @@ test "a drag sends someone only if it ends beyond the curb" {
 test "someone who's crossing is corrected by a drag ahead, and not by a tap or a drag back" {
   var round = Round(1)
   round.send(0, [])
-  for _ in 0..150 { round.tick() }
+  run_to(edit round, 150)
   expect dragged(round, [(1.0, 3.0)]).intent(round) == :correct
   expect dragged(round, [(0.1, 0.2)]).intent(round) == :nothing
   expect dragged(round, [(0.0, -3.0)]).intent(round) == :nothing

@@ -1,15 +1,8 @@
-import ./mind { Temper }
-import ./street { Street }
-import ./traffic { Demand }
+import ./helpers { street_with }
 import ./vector { Vector }
 
 test "a honk counts against a whole party, but not before one of them is past the curb" {
-  var street = Street(1)
-  for i, temper in [Temper.calm, Temper.freezer, Temper.calm] {
-    street.welcome(Walker(temper, :north, 10.0 + 3.0 * F64(i)))
-  }
-
-  for _ in 0..8 * 30 { street.tick(Demand { scooters: 2.6 }) }
+  var street = street_with([:calm, :freezer, :calm])
   street.join(1, 0)
   var walkers = copy street.walkers
   rattle(edit walkers, 1)

@@ -1,7 +1,7 @@
 import ./autoplay
 import ./choice
 import ./exposure { Exposure }
-import ./helpers { run_to }
+import ./helpers { run_for, run_to, run_to_end }
 import ./party { Refusal, ids_of }
 
 test "left alone, the curbs fill up and the round ends at two minutes with no score" {
@@ -26,11 +26,11 @@ test "left alone, the curbs fill up and the round ends at two minutes with no sc
 
 test "whoever set out before nightfall gets to finish, and nobody sets out after it" {
   var round = Round(1)
-  for _ in 0..3599 { round.tick() }
+  run_to(edit round, 3599)
   round.send(0, [])
   round.tick()
   round.send(1, [])
-  while not round.is_over() { round.tick() }
+  run_to_end(edit round)
   expect round.street.walkers[0].award is not none and is_waiting(round.street.walkers, 1)
 }
 
@@ -113,7 +113,7 @@ fn places(round: Round) -> List<Vector> { round.street.walkers.map(walker => wal
 
 test "a honk at a party that's still on its own pavement is counted, and costs nothing" {
   var round = Round(30), exposure = Exposure(), horn_ticks = List<Int>()
-  for _ in 0..90 { round.tick() }
+  run_to(edit round, 90)
   for guest in [3, 5] { round.join(guest, 1) }
   round.send(1, [])
   while not round.is_over() {
@@ -182,7 +182,7 @@ test "a day has its evening's crowd, and its share of the scooters from before t
     (Day.friday, 15, 1.25),
   )
   var street = Street(evening)
-  for _ in 0..360 { street.tick(Demand { scooters: 2.4 * share }) }
+  run_for(edit street, 360, Demand { scooters: 2.4 * share })
   round = Round.on(day)
   expect round.street.traffic.riders.map(rider => rider.id)
     == street.traffic.riders.map(rider => rider.id)
@@ -273,7 +273,7 @@ test "left alone, people give up from Wednesday on, but not at nightfall or afte
     (Day.friday, 50),
   )
   var round = Round.on(day)
-  while not round.is_over() { round.tick() }
+  run_to_end(edit round)
   expect given_up(round).size == count
   if count > 0 {
     expect round.ticks == 3600 and round.street.walkers.size == 57
@@ -319,7 +319,7 @@ test "a party lasts as long as its latest arrival, and then can't be sent, joine
 test "a party that's sent in its last tick doesn't give up, and scores" {
   var round = with_a_late_partner()
   round.send(each(0, 7), [])
-  while not round.is_over() { round.tick() }
+  run_to_end(edit round)
   for id in [0, 7] {
     expect not given_up(round).has(id) and round.street.walkers[id].points() >= 10
   }

@@ -1,24 +1,10 @@
 import random { Rng }
-import ./helpers { scooter_at }
+import ./helpers { bus_at, crossing_at, nobody_new, run_for, rush, scooter_at, street_with }
 import ./mind { Temper }
 import ./party { Refusal }
 import ./rider { Flow, Rider }
 import ./road { Side }
 import ./steering { is_startled_by }
-
-const rush = Demand { scooters: 2.6 }
-
-fn run(edit street: Street, seconds: Int, demand: Demand = rush) {
-  for _ in 0..seconds * 30 { street.tick(demand) }
-}
-
-// A busy street, with these people waiting 3 meters apart on the north curb.
-fn street_with(tempers: [Temper], seed: Int = 1) -> Street {
-  var street = Street(seed)
-  for i, temper in tempers { street.welcome(Walker(temper, :north, 10.0 + 3.0 * F64(i))) }
-  run(edit street, 8)
-  street
-}
 
 // Counts the honks in 100 crossings by one party, whose route is corrected this often.
 fn honks_at(tempers: [Temper], ticks_between_corrections: Int = 9999) -> Int {
@@ -52,8 +38,8 @@ test "riders do just the same for two routes, until the walkers visibly part way
   }
 
   expect straight.walkers[0].position().y > 7.5
-  run(edit straight, 4)
-  run(edit turning, 4)
+  run_for(edit straight, 4 * 30, rush)
+  run_for(edit turning, 4 * 30, rush)
   expect straight.traffic.riders != turning.traffic.riders
 }
 
@@ -62,16 +48,16 @@ test "a party that's sent at once gathers first, crosses abreast and scores once
   street.join(0, 2)
   street.join(2, 1)
   street.send(0, [])
-  run(edit street, 7, demand: Demand { scooters: 0.0 })
+  run_for(edit street, 7 * 30, nobody_new)
   expect street.walkers.map(walker => walker.position().x.round_to(1)) == [15.2, 16.8, 16.0]
   expect street.walkers.all(walker => walker.depth().is_near(street.walkers[2].depth(), 0.1))
   expect street.score() == 0
 
-  run(edit street, 9)
+  run_for(edit street, 9 * 30, rush)
   score = street.score()
   expect street.walkers.all(walker => walker.award is not none)
   street.send(0, [Vector { x: 3.0, y: 3.0 }])
-  run(edit street, 9)
+  run_for(edit street, 9 * 30, rush)
   expect street.score() == score and street.walkers.all(walker => walker.is_indoors())
 }
 
@@ -103,7 +89,7 @@ test "riders see an elder's pace once a party has walked, and not when it's pair
   for (guest, host) in [(0, 1), (2, 1), (4, 3)] { street.join(guest, host) }
   for id in [1, 3] { street.send(id, []) }
   expect street.sightings() == before and not elders_paces(street).has(true)
-  run(edit street, 4)
+  run_for(edit street, 4 * 30, rush)
   expect elders_paces(street) == [true, true, true, false, false, false]
 }
 
@@ -113,7 +99,7 @@ test "nobody in green shows an elder's pace by starting, zigzagging or stopping 
   street.send(0, List.filled_by(12, i => Side.north.point(12.0 - F64(i % 2) * 2.0, F64(i) + 0.2)))
   for tick in 1..900 {
     if tick % 200 == 0 { street.send(0, street.walkers[0].route_left()) }
-    street.tick(Demand { scooters: 0.0 })
+    street.tick(nobody_new)
     expect not elders_paces(street).has(true)
   }
 }
@@ -130,28 +116,20 @@ test "steady walkers draw far fewer honks than nervous or corrected ones" {
 test "even a correction to the same route makes riders doubt a walker" {
   var street = street_with([each(Temper.calm, Temper.elder)])
   street.send(0, [])
-  run(edit street, 6)
+  run_for(edit street, 6 * 30, rush)
   expect street.sightings()[0].doubt < 0.05
   street.send(0, [])
-  run(edit street, 1)
+  run_for(edit street, 30, rush)
   expect street.sightings()[0].doubt > 0.5
-}
-
-// Someone who's on their way across, and has got this far.
-fn crossing_at(x: F64, y: F64, home: Side = :north, temper: Temper = :calm) -> Walker {
-  var walker = Walker(temper, home, x)
-  walker.mind.cross([])
-  for _ in 0..60 { walker.step_to(Vector { x, y }) }
-  walker
 }
 
 test "a horn that's still sounding for one walker counts against the next one that it stops for" {
   var street = Street(1)
-  street.traffic.admit(Rider { ..scooter_at(5.0, 11.0), vehicle: :bus, speed: 0.0 }, [])
+  street.traffic.admit(bus_at(5.0, 11.0, speed: 0.0), [])
 
   // One is just leaving the bus's path, one is about to enter it, and one is well past it.
   for (x, y) in [(9.3, 12.0), (9.3, 9.0), (20.0, 13.0)] { street.welcome(crossing_at(x, y)) }
-  run(edit street, 12, demand: Demand { scooters: 0.0 })
+  run_for(edit street, 12 * 30, nobody_new)
   expect street.walkers.map(walker => walker.points()) == [10, 10, 20]
 }
 
@@ -168,9 +146,9 @@ fn pair_between_scooters(horns: (Int, Int)) -> Street {
 test "of two horns at a party, one sounds afresh if neither starts, and then no more" {
   (horns, heard) = each(((9, 9), 1), ((9, 0), 1), ((0, 9), 1), ((0, 0), 2))
   var street = pair_between_scooters(horns)
-  street.tick(Demand { scooters: 0.0 })
+  street.tick(nobody_new)
   expect street.honks.size == heard and street.walkers.all(walker => walker.was_honked_at)
-  street.tick(Demand { scooters: 0.0 })
+  street.tick(nobody_new)
   expect street.traffic.conflicts.size == 2 and street.honks.is_empty()
 }
 
@@ -178,7 +156,7 @@ test "a horn that goes on at someone who's already across doesn't sound afresh" 
   var street = Street(1)
   street.traffic.admit(Rider { ..scooter_at(5.0, 14.6), speed: 0.0, horn: 9 }, [])
   street.welcome(crossing_at(6.4, 15.0))
-  street.tick(Demand { scooters: 0.0 })
+  street.tick(nobody_new)
   expect street.traffic.conflicts.size == 1 and street.honks.is_empty() and street.score() == 20
 }
 
@@ -186,9 +164,9 @@ test "a correction doesn't win back the quiet bonus" {
   var street = Street(1)
   street.traffic.admit(scooter_at(5.0, 11.0), [])
   street.welcome(crossing_at(6.4, 11.0))
-  run(edit street, 2, demand: Demand { scooters: 0.0 })
+  run_for(edit street, 2 * 30, nobody_new)
   street.send(0, [])
-  run(edit street, 6, demand: Demand { scooters: 0.0 })
+  run_for(edit street, 6 * 30, nobody_new)
   expect street.score() == 10
 }
 
@@ -196,9 +174,9 @@ test "dragging a follower in the road turns the whole party" {
   var street = street_with([:calm, :bolter])
   street.join(1, 0)
   street.send(0, [])
-  run(edit street, 5, demand: Demand { scooters: 0.0 })
+  run_for(edit street, 5 * 30, nobody_new)
   street.send(1, [Vector { x: 20.0, y: 13.0 }])
-  run(edit street, 20, demand: Demand { scooters: 0.0 })
+  run_for(edit street, 20 * 30, nobody_new)
   expect street.walkers.all(walker => walker.award is not none)
   expect street.walkers[0].position().x.is_near(20.0, 0.3)
   expect street.walkers[1].position().x.is_near(street.walkers[0].position().x + 0.8, 0.01)
@@ -210,13 +188,13 @@ test "a follower who's cut off by a bus stays steady, and gets across after the 
   street.welcome(Walker(each(Temper.freezer, Temper.bolter), :north, 9.0))
   street.join(1, 0)
   street.send(0, [])
-  while street.walkers[0].position().y < 9.5 { street.tick(Demand { scooters: 0.0 }) }
+  while street.walkers[0].position().y < 9.5 { street.tick(nobody_new) }
 
   // The leader passes in front of its nose, and the follower meets its side.
-  street.traffic.admit(Rider { ..scooter_at(5.7, 11.0), vehicle: :bus, speed: 0.0 }, [])
+  street.traffic.admit(bus_at(5.7, 11.0, speed: 0.0), [])
   var farthest_behind = 0.0
   for _ in 0..450 {
-    street.tick(Demand { scooters: 0.0 })
+    street.tick(nobody_new)
     farthest_behind = max(farthest_behind, street.walkers[0].depth() - street.walkers[1].depth())
     expect street.walkers[1].mind.mood == :steady
   }
@@ -232,7 +210,7 @@ test "two scooters don't wait for ever, each for a walker whom the other is bloc
   // Each scooter has one walker at its nose, and one at its side to stop it from paddling away.
   for (x, y) in [(13.68, 8.93), (15.0, 7.8)] { street.welcome(crossing_at(x, y)) }
   for (x, y) in [(15.6, 9.06), (14.5, 10.19)] { street.welcome(crossing_at(x, y, home: :south)) }
-  run(edit street, 20, demand: Demand { scooters: 0.0 })
+  run_for(edit street, 20 * 30, nobody_new)
   expect street.awards().size == 4 and street.traffic.riders.is_empty()
 }
 
@@ -242,9 +220,9 @@ fn strew_vehicles(edit street: Street, edit rng: Rng, bus_chance: F64) {
     flow = Flow.all[id % 2]
     is_bus = id < 2 and rng.chance(bus_chance)
     line = if is_bus { 2.2 } else { 0.4 + 1.5 * rng.float().powi(2) }
-    var rider = scooter_at(12.0 + 8.0 * rng.float(), flow.line(line), id: 1000 + id)
-    if is_bus { rider.vehicle = :bus }
-    street.traffic.admit(Rider { ..rider, flow, speed: 0.0 }, street.sightings())
+    (x, y) = (12.0 + 8.0 * rng.float(), flow.line(line))
+    rider = if is_bus { bus_at(x, y) } else { scooter_at(x, y) }
+    street.traffic.admit(Rider { ..rider, id: 1000 + id, flow, speed: 0.0 }, street.sightings())
   }
 }
 
@@ -274,7 +252,7 @@ fn expect_jam_to_clear(seed: Int, temper: Temper = :calm, bus_chance: F64 = 0.3)
   strew_vehicles(edit street, edit rng, bus_chance)
   strew_walkers(edit street, edit rng, temper)
   for _ in 0..45 {
-    if street.awards().size < street.walkers.size { run(edit street, 1) }
+    if street.awards().size < street.walkers.size { run_for(edit street, 30, rush) }
     for walker in street.walkers { expect (walker.position().x - 16.0).abs() < 7.0 }
   }
 
@@ -312,7 +290,7 @@ fn strew_parties(edit street: Street, edit rng: Rng) {
 fn parties_in_a_jam(edit rng: Rng) -> Street {
   var street = Street(rng.below(1000))
   strew_parties(edit street, edit rng)
-  run(edit street, 3, demand: Demand { scooters: 0.0 })
+  run_for(edit street, 3 * 30, nobody_new)
   strew_vehicles(edit street, edit rng, 0.6)
   street
 }
@@ -399,23 +377,23 @@ test "someone whose slant is blocked by a vehicle's nose walks past it at their 
   (temper, pace) = each((Temper.calm, 1.05), (Temper.elder, 0.8))
   (slant, points) = (each(0.3, 1.0, 2.0), each(1, 15, 80))
   var street = Street(1)
-  street.traffic.admit(Rider { ..scooter_at(10.0, 11.2), vehicle: :bus, speed: 0.0 }, [])
+  street.traffic.admit(bus_at(10.0, 11.2, speed: 0.0), [])
   street.welcome(crossing_at(14.125, 9.9, temper: temper))
   leg = Vector { x: -slant, y: 1.0 } * (5.4 / F64(points))
   street.send(0, List.filled_by(points, i => Vector { x: 14.125, y: 9.9 } + leg * F64(i + 1)))
-  run(edit street, 2, demand: Demand { scooters: 0.0 })
+  run_for(edit street, 2 * 30, nobody_new)
   before = street.walkers[0].depth()
-  run(edit street, 1, demand: Demand { scooters: 0.0 })
+  run_for(edit street, 30, nobody_new)
   expect (street.walkers[0].depth() - before).is_near(pace, 0.05)
 }
 
 test "someone who has stopped to listen stays put, even in front of a bus" {
   var street = Street(1)
-  street.traffic.admit(Rider { ..scooter_at(5.0, 11.0), vehicle: :bus, speed: 0.0 }, [])
+  street.traffic.admit(bus_at(5.0, 11.0, speed: 0.0), [])
   street.welcome(crossing_at(9.3, 11.0))
   for _ in 0..90 {
     street.send(0, [])
-    street.tick(Demand { scooters: 0.0 })
+    street.tick(nobody_new)
   }
 
   expect street.walkers[0].position() == Vector { x: 9.3, y: 11.0 }
@@ -433,8 +411,8 @@ fn correction_surprises(street: Street) -> Bool {
   var corrected = copy street, left_alone = copy street
   corrected.send(0, street.walkers[0].route_left())
   for _ in 0..180 {
-    corrected.tick(Demand { scooters: 0.0 })
-    left_alone.tick(Demand { scooters: 0.0 })
+    corrected.tick(nobody_new)
+    left_alone.tick(nobody_new)
     if is_startling(corrected) and not is_startling(left_alone) { return true }
   }
 
@@ -445,14 +423,14 @@ test "a correction surprises riders in the first and the last meter of the road"
   depth = each(0.4, 11.3)
   var street = street_with([:calm])
   street.send(0, [])
-  while street.walkers[0].depth() < depth { street.tick(Demand { scooters: 0.0 }) }
+  while street.walkers[0].depth() < depth { street.tick(nobody_new) }
   expect correction_surprises(street)
 }
 
 test "a correction that's made during a panic isn't free" {
   var street = street_with([each(Temper.freezer, Temper.bolter)])
   street.send(0, [])
-  while not street.walkers[0].mind.mood.is_panic { street.tick(Demand { scooters: 0.0 }) }
+  while not street.walkers[0].mind.mood.is_panic { street.tick(nobody_new) }
   expect correction_surprises(street)
 }
 
@@ -461,12 +439,12 @@ test "every correction surprises riders, whoever it's for and wherever they are 
   (temper, home, along) = (each(Temper.all), each(Side.all), each(0.0, 26.0))
   var street = Street(1)
   street.welcome(Walker(temper, home, 3.0))
-  run(edit street, 4, demand: Demand { scooters: 0.0 })
+  run_for(edit street, 4 * 30, nobody_new)
   street.send(0, [home.point(3.0 + along, 12.3)])
 
   // Beyond this, a walker is on the far curb before they can stop.
   while street.walkers[0].depth() < 11.9 {
     if street.walkers[0].is_on_road() { expect correction_surprises(street) }
-    for _ in 0..3 { street.tick(Demand { scooters: 0.0 }) }
+    run_for(edit street, 3, nobody_new)
   }
 }

@@ -1,6 +1,4 @@
-import ./helpers { scooter_at, seen_at }
-
-const nobody_new = Demand { scooters: 0.0 }
+import ./helpers { bus_at, nobody_new, scooter_at, seen_at }
 
 fn horns_begun(traffic: Traffic) -> List<Conflict> {
   traffic.conflicts.filter(conflict => conflict.rider.horn == 0)
@@ -39,7 +37,7 @@ test "a scooter that's surprised brakes, honks once, and goes on when the way is
 }
 
 test "a bus stops and honks where a scooter would go round" {
-  var traffic = with_only(Rider { ..scooter_at(0.0, 12.0), vehicle: :bus })
+  var traffic = with_only(bus_at(0.0, 12.0))
   expect run(edit traffic, 200, [seen_at(15.0, 12.0)]) == 1
   expect traffic.riders[0].position.y == 12.0 and traffic.riders[0].position.x < 10.88
 }
