@@ -1,7 +1,8 @@
 import test_tabs { css, open_tab, wait }
+import ./helpers { run_to }
 import ./pages {
-  bakery, bolter, calm, drag_between, figures, freezer, hex_at, hint, hold, pixel_of, point_at,
-  start_evening,
+  bakery, bolter, calm, color_at, drag_between, evening_under_way, figures, freezer, hex_at, hint,
+  hold, hold_up_the_first_bus, open_evening, pixel_of, point_at, save_picture, send_straight,
 }
 import ./round { Round }
 import ./vector { Vector }
@@ -25,7 +26,7 @@ test "the traffic is moving as soon as the page opens" {
 test "a walker who's dragged to their stall scores once, on arriving, on a wide or a tall screen" {
   set_time_limit(120s)
   (width, height) = each((1280, 800), (390, 800))
-  tab = start_evening(width: width, height: height)
+  tab = evening_under_way(2, width: width, height: height)
   expect figures(tab) == ["0", "0", "0", "2:00"] and hint(tab) == first_hint
   drag_between(tab, calm, bakery)
   wait(11s)
@@ -40,7 +41,7 @@ test "a walker who's dragged to their stall scores once, on arriving, on a wide 
 
 test "nervous people who hold a calm hand cross quietly, and each of them scores" {
   set_time_limit(120s)
-  tab = start_evening()
+  tab = evening_under_way(2)
   drag_between(tab, freezer, calm)
   drag_between(tab, bolter, calm)
   drag_between(tab, calm, bakery)
@@ -53,7 +54,7 @@ fn green_figures(tab: test_tabs.BrowserTab) -> List<List<Vector>> {
   var groups = List<List<Vector>>()
   for i in 0..50 * 25 {
     spot = Vector { x: 14.0 + 0.08 * F64(i % 50), y: 12.7 + 0.08 * F64(i / 50) }
-    color = pages.color_at(tab, spot)
+    color = color_at(tab, spot)
     if color.g < 170 or color.g < color.r + 50 { continue }
     touched = groups.filter(group => group.any(other => other.distance_to(spot) < 0.33))
     groups.retain(group => not touched.has(group))
@@ -65,7 +66,7 @@ fn green_figures(tab: test_tabs.BrowserTab) -> List<List<Vector>> {
 
 test "a party's points float apart as it arrives, on a wide or a tall screen" {
   set_time_limit(180s)
-  tab = start_evening(width: each(1280, 390))
+  tab = evening_under_way(2, width: each(1280, 390))
   drag_between(tab, freezer, calm)
   drag_between(tab, bolter, calm)
   drag_between(tab, calm, bakery)
@@ -76,15 +77,15 @@ test "a party's points float apart as it arrives, on a wide or a tall screen" {
 
 test "a nervous person who's sent alone panics, is honked at, and still arrives" {
   set_time_limit(120s)
-  tab = start_evening()
-  drag_between(tab, bolter, bolter + Vector { y: 3.0 })
+  tab = evening_under_way(2)
+  send_straight(tab, bolter)
   expect test_tabs.becomes_true(9s, () => hint(tab).starts_with("Someone has panicked!"))
   wait(10s)
   expect figures(tab)[..3] == ["10", "1", "0"]
 }
 
 test "two nervous people can't be paired, and the page says why for a while" {
-  tab = start_evening()
+  tab = evening_under_way(2)
   drag_between(tab, freezer, bolter)
   expect hint(tab).starts_with("Two nervous people")
   wait(4s)
@@ -92,7 +93,7 @@ test "two nervous people can't be paired, and the page says why for a while" {
 }
 
 test "a route is shown as it's drawn, and dragging back to the pavement calls it off" {
-  tab = start_evening()
+  tab = evening_under_way(2)
   hold(tab, calm, bakery)
   wait(250ms)
   expect hex_at(tab, (calm + bakery) / 2.0) == "#ffffff"
@@ -104,8 +105,8 @@ test "a route is shown as it's drawn, and dragging back to the pavement calls it
 
 test "a correction takes a walker somewhere else" {
   set_time_limit(120s)
-  tab = start_evening()
-  drag_between(tab, calm, calm + Vector { y: 3.0 })
+  tab = evening_under_way(2)
+  send_straight(tab, calm)
   wait(4s)
   hold(tab, calm + Vector { y: 4.0 }, Vector { x: 23.0, y: 15.0 })
   expect hint(tab).starts_with("Let go to correct them.")
@@ -117,7 +118,7 @@ test "a correction takes a walker somewhere else" {
 }
 
 test "a second finger can't end a drag, and an interrupted one sends nobody" {
-  tab = start_evening()
+  tab = evening_under_way(2)
   (from, to) = (pixel_of(tab, calm), pixel_of(tab, bakery))
   tab.finger_down(css("canvas"), from.x, from.y)
   tab.finger_move(css("canvas"), to.x, to.y)
@@ -129,7 +130,7 @@ test "a second finger can't end a drag, and an interrupted one sends nobody" {
 }
 
 test "the scoreboard and its buttons fit on a narrow phone" {
-  tab = start_evening(width: each(320, 360), height: 568)
+  tab = evening_under_way(2, width: each(320, 360), height: 568)
   expect not tab.overflows_horizontally(css("html"))
 }
 
@@ -139,9 +140,9 @@ fn clock(tab: test_tabs.BrowserTab) -> Text {
 
 test "after nightfall the clock counts down the time to finish, and fits a narrow phone" {
   set_time_limit(180s)
-  tab = start_evening(width: 320, height: 568)
+  tab = evening_under_way(2, width: 320, height: 568)
   wait(117s)
-  drag_between(tab, calm, calm + Vector { y: 3.0 })
+  send_straight(tab, calm)
   expect clock(tab) == "Daylight 0:03"
   wait(5s)
   expect clock(tab) == "To finish 0:43"
@@ -154,7 +155,7 @@ test "after nightfall the clock counts down the time to finish, and fits a narro
 }
 
 test "pausing stops the clock" {
-  tab = start_evening()
+  tab = evening_under_way(2)
   tab.click("Pause")
   wait(5s)
   tab.click("Keep going")
@@ -169,7 +170,7 @@ fn is_in_view(tab: test_tabs.BrowserTab, target: Str, card: Str) -> Bool {
 }
 
 test "on a low screen the pause card opens at its top, and P or Enter resumes" {
-  tab = start_evening(width: 800, height: 360)
+  tab = evening_under_way(2, width: 800, height: 360)
   tab.press("p")
   wait(2s)
   expect is_in_view(tab, "h2", ".pause-card") and is_in_view(tab, "li:first-child", ".pause-card")
@@ -205,7 +206,7 @@ test "a day that's reached with the keys scrolls clear of the title's buttons" {
 }
 
 test "P both pauses and resumes, once for each press, however long it's held" {
-  tab = start_evening()
+  tab = evening_under_way(2)
   for is_paused in [true, false, true, false] {
     tab.key_down("p")
     for _ in 0..3 {
@@ -242,13 +243,13 @@ test "a rider who honks is shown honking" {
   (id, honked_at) = (round.street.honks[0].rider.id, round.ticks)
 
   // The label is over the place where the rider has got to half a second later.
-  for _ in 0..15 { round.tick() }
+  run_to(edit round, honked_at + 15)
   rider = round.street.traffic.riders.first_where(other => other.id == id) else panic("gone")
   label = rider.position + Vector { y: -0.98 }
 
   tab = open_tab("/?evening=2")
   tab.click("Step off the curb")
-  drag_between(tab, bolter, bolter + Vector { y: 3.0 })
+  send_straight(tab, bolter)
   wait(1s * (honked_at - 6) / 30)
   expect hex_at(tab, label) != "#ff8a70"
   wait(700ms)
@@ -259,27 +260,21 @@ fn brightness(color: test_tabs.TestColor) -> Int { color.r + color.g + color.b }
 
 test "a round ends in a picture of its crossings, which can be saved, and the best score is kept" {
   set_time_limit(180s)
-  tab = start_evening(width: 960, height: 600)
-  drag_between(tab, calm, calm + Vector { y: 3.0 })
-  drag_between(tab, bolter, bolter + Vector { y: 3.0 })
+  tab = evening_under_way(2, width: 960, height: 600)
+  send_straight(tab, calm)
+  send_straight(tab, bolter)
   wait(121s)
   expect figures(tab) == ["25", "2", "0", "0:00"]
   expect hint(tab) == "Evening no. 2. 2 honks. Your best score is 25."
   expect tab.name_of(css("canvas")) == "A long exposure of the traffic parting around 2 crossings"
 
   // The strip beside the curb is lit only where someone crossed it.
-  unlit = brightness(pages.color_at(tab, Vector { x: 20.0, y: 3.25 }))
+  unlit = brightness(color_at(tab, Vector { x: 20.0, y: 3.25 }))
   for x in [calm.x, bolter.x] {
-    expect brightness(pages.color_at(tab, Vector { x, y: 3.25 })) > unlit + 40
+    expect brightness(color_at(tab, Vector { x, y: 3.25 })) > unlit + 40
   }
 
-  tab.click("Save")
-
-  // The browser encodes the picture in real time, which a screenshot takes and a wait doesn't.
-  for _ in 0..100 {
-    if tab.downloads().is_empty() { tab.screenshot("ending") }
-  }
-
+  save_picture(tab)
   file = tab.downloads()[0]
   expect file.name == "walk-slowly-evening-2.png" and file.body[1..4] == "PNG".bytes
 
@@ -292,7 +287,7 @@ test "a round ends in a picture of its crossings, which can be saved, and the be
 }
 
 test "muting is remembered" {
-  tab = start_evening()
+  tab = evening_under_way(2)
   tab.click("Mute")
   tab.reload()
   tab.click("Step off the curb")
@@ -302,7 +297,7 @@ test "muting is remembered" {
 
 test "a party can be made and sent with the keys alone" {
   set_time_limit(120s)
-  tab = start_evening()
+  tab = evening_under_way(2)
   tab.press("g")
   expect hint(tab) == first_hint
   for key in ["right", "right", "left"] { tab.press(key) }
@@ -316,7 +311,7 @@ test "a party can be made and sent with the keys alone" {
 }
 
 test "a drag that's called off by Escape, or by a pause, sends nobody" {
-  tab = start_evening()
+  tab = evening_under_way(2)
   hold(tab, calm, bakery)
   if each(true, false) { tab.press("p") }
   tab.press("escape")
@@ -326,12 +321,12 @@ test "a drag that's called off by Escape, or by a pause, sends nobody" {
 
 test "random use never breaks the page" {
   set_time_limit(120s)
-  start_evening(width: 640, height: 480).run_random_steps(25)
+  evening_under_way(2, width: 640, height: 480).run_random_steps(25)
 }
 
 test "the first bus is announced at the east end of the westbound lane" {
   set_time_limit(120s)
-  tab = start_evening()
+  tab = evening_under_way(2)
   label = Vector { x: 30.2, y: 6.5 }
   expect hex_at(tab, label) != "#ffc53d"
   wait(19s)
@@ -340,29 +335,21 @@ test "the first bus is announced at the east end of the westbound lane" {
 
 test "the second bus is announced even while the first is still held up" {
   set_time_limit(180s)
-  tab = start_evening(width: 960, height: 600)
-  wait(26s)
-  drag_between(tab, calm, calm + Vector { y: 3.0 })
-  wait(4500ms)
+  tab = evening_under_way(2, width: 960, height: 600)
 
-  // Corrections keep the walker in the first bus's lane until the second is 6 seconds off.
-  in_lane = Vector { x: calm.x, y: 6.8 }
-  for _ in 0..31 {
-    drag_between(tab, in_lane, in_lane + Vector { y: 4.0 })
-    wait(500ms)
-  }
-
+  // This lasts until the second bus is 6 seconds off.
+  hold_up_the_first_bus(tab, 31)
   expect hex_at(tab, Vector { x: 1.8, y: 10.9 }) == "#ffc53d"
 }
 
 // Whether one of a route's green dots lies between two points.
 fn has_dot(tab: test_tabs.BrowserTab, from: Vector, to: Vector) -> Bool {
-  colors = List.filled_by(12, i => pages.color_at(tab, from + (to - from) * (F64(i) / 12.0)))
+  colors = List.filled_by(12, i => color_at(tab, from + (to - from) * (F64(i) / 12.0)))
   colors.any(color => color.g > color.r + 40)
 }
 
 test "a route that's been given stays dotted on the road, with its bend" {
-  tab = start_evening()
+  tab = evening_under_way(2)
   hold(tab, calm, calm + Vector { x: 5.0, y: 5.0 })
   point_at(tab, calm + Vector { y: 13.2 })
   tab.pointer_up()
@@ -376,15 +363,15 @@ test "a route that's been given stays dotted on the road, with its bend" {
 // The spots are clear of the walker's own halo, and of the dots of their route.
 fn tints_round(tab: test_tabs.BrowserTab, at: Vector) -> List<Text> {
   [Vector { x: -0.75 }, Vector { x: 0.1, y: 0.85 }, Vector { x: 0.75 }].map(offset => {
-    color = pages.color_at(tab, at + offset)
+    color = color_at(tab, at + offset)
     if color.g > color.r + 30 { "green" } else if color.r > color.g + 30 { "red" } else { "none" }
   })
 }
 
 test "a steady walker's fan is narrow and green, and a correction makes it wide and red" {
   set_time_limit(120s)
-  tab = pages.open_evening(2)
-  drag_between(tab, calm, calm + Vector { y: 3.0 })
+  tab = open_evening(2)
+  send_straight(tab, calm)
   wait(5s)
   at = Vector { x: calm.x, y: 7.3 }
   expect tints_round(tab, at) == ["none", "green", "none"]

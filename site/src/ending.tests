@@ -1,7 +1,7 @@
 // The sparks in the picture.
 import test_tabs { BrowserTab, wait }
 import ./autoplay
-import ./pages { bolter, calm, color_at, drag_between, hint, open_evening, send_everyone }
+import ./pages { bolter, calm, color_at, hint, open_evening, send_everyone, send_straight }
 import ./round { Round }
 import ./vector { Vector }
 
@@ -32,7 +32,7 @@ test "the picture has a spark at the place of each honk, muted or not" {
 
   tab = open_evening(2)
   if each(false, true) { tab.click("Mute") }
-  for walker in [calm, bolter] { drag_between(tab, walker, walker + Vector { y: 3.0 }) }
+  for walker in [calm, bolter] { send_straight(tab, walker) }
   wait(121s)
   expect places.size == 2 and hint(tab).starts_with("Evening no. 2. 2 honks.")
   for place in places {

@@ -1,8 +1,9 @@
 // The week, as it's played on the page.
 import test_tabs { BrowserTab, css, open_tab, wait }
+import ./helpers { places_in, run_to }
 import ./pages {
   color_at, drag_between, fall_in_step, figures, hex_at, hint, hold, play_plainly, point_at,
-  wait_ticks,
+  save_picture, send_everyone, wait_ticks,
 }
 import ./walker { Walker }
 
@@ -70,12 +71,7 @@ test "on a first visit only Monday is open, and stepping off the curb starts it"
   expect goals(tab) == ["☆ Across missed", "☆ Quietly missed", "☆ Score missed"]
   expect choices(tab) == ["Save", "The week", "Retry"] and tab.is_focused("Retry")
 
-  // The browser encodes the picture in real time, which a screenshot takes and a wait doesn't.
-  tab.click("Save")
-  for _ in 0..100 {
-    if tab.downloads().is_empty() { tab.screenshot("monday") }
-  }
-
+  save_picture(tab)
   expect tab.downloads()[0].name == "walk-slowly-monday.png"
   tab.click("The week")
   expect week(tab) == first_visit and tab.is_focused("Step off the curb")
@@ -202,7 +198,7 @@ test "a round that has reached every goal earns nothing if it's abandoned" {
 
 // Sends everyone off alone, soon after they turn up, until the round is over.
 fn rush(tab: BrowserTab) {
-  pages.send_everyone(tab)
+  send_everyone(tab)
   while goals(tab).is_empty() {
     wait(2s)
     for key in ["right", "g"] { tab.press(key) }
@@ -261,11 +257,11 @@ test "Friday's second star finishes the week, and counts one that this tab hadn'
 // Wednesday at tick 10, and where people are standing in it by tick 180 if nothing is done.
 fn open_wednesday() -> (BrowserTab, List<Vector>) {
   var twin = Round.on(:wednesday)
-  for _ in 0..180 { twin.tick() }
+  run_to(edit twin, 180)
   tab = open_title(passed: 2, width: 960, height: 600)
   tab.click("Step off the curb")
   fall_in_step(tab)
-  (tab, twin.street.walkers.map(walker => walker.position()))
+  (tab, places_in(twin))
 }
 
 // Whether someone's ring is there on a slant ahead of them, and on a slant behind.
@@ -305,11 +301,11 @@ test "those who have given up are faded, and those who are still waiting aren't"
   set_time_limit(180s)
   (tab, places) = open_wednesday()
   var twin = Round.on(:wednesday)
-  for _ in 0..745 { twin.tick() }
+  run_to(edit twin, 745)
   wait_ticks(735)
   expect twin.street.walkers.all(walker => is_solid(tab, walker))
 
-  for _ in 0..20 { twin.tick() }
+  run_to(edit twin, 765)
   wait_ticks(20)
   for id, walker in twin.street.walkers { expect is_solid(tab, walker) == (id >= 6) }
 
@@ -325,7 +321,7 @@ test "no scooter covers the words Bus soon, though some ride under them" {
   set_time_limit(180s)
   (tab, _) = open_wednesday()
   var twin = Round.on(:wednesday), frames_with_a_scooter = 0
-  for _ in 0..570 { twin.tick() }
+  run_to(edit twin, 570)
   wait_ticks(560)
 
   // The label is 2.8 meters by 0.8, and these spots are on its letters or just round them.
@@ -340,7 +336,7 @@ test "no scooter covers the words Bus soon, though some ride under them" {
       frames_with_a_scooter += 1
     }
 
-    for _ in 0..5 { twin.tick() }
+    run_to(edit twin, twin.ticks + 5)
     wait_ticks(5)
   }
 
@@ -357,7 +353,7 @@ test "a drag is called off when its party gives up, but not if it's let go in ti
 
   // By now, in tick 885, they've lined up where one of them stood.
   var twin = Round.on(:wednesday)
-  for _ in 0..180 { twin.tick() }
+  run_to(edit twin, 180)
   twin.join(0, 7)
   at = places[leader_of(twin.street.walkers, 0)]
   hold(tab, at, at + Vector { y: 4.0 })

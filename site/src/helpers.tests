@@ -48,6 +48,10 @@ pub fn street_with(tempers: [Temper], seed: Int = 1) -> Street {
   street
 }
 
+pub fn places_in(round: Round) -> List<Vector> {
+  round.street.walkers.map(walker => walker.position())
+}
+
 pub fn run_for(edit street: Street, ticks: Int, demand: Demand) {
   for _ in 0..ticks { street.tick(demand) }
 }

@@ -1,13 +1,15 @@
 import test_tabs { wait }
 import ./autoplay { obvious_stroke }
 import ./helpers { run_to }
-import ./pages { drag_between, evening_2_at, figures, hex_at, hint, start_evening, wait_ticks }
+import ./pages {
+  drag_between, evening_2_at, evening_under_way, figures, hex_at, hint, send_straight, wait_ticks,
+}
 import ./round { Round }
 
 test "the arrows start at the north curb's first person, and go round both ways" with test_tabs {
   first = "A walker who freezes alone. Press H to hold hands, or G to go."
   last = "A calm walker. Press H to hold hands, or G to go."
-  tab = start_evening()
+  tab = evening_under_way(2)
   for (key, expected) in [("left", first), ("left", last), ("right", first)] {
     tab.press(key)
     expect hint(tab) == expected
@@ -15,7 +17,7 @@ test "the arrows start at the north curb's first person, and go round both ways"
 }
 
 test "M mutes and unmutes, and during a pause M, the arrows and G do nothing" with test_tabs {
-  tab = start_evening()
+  tab = evening_under_way(2)
   tab.press("m")
   expect tab.is_visible("Unmute")
   for key in ["p", "m", "right", "g", "p"] { tab.press(key) }
@@ -54,7 +56,7 @@ test "nightfall calls off a choice, and the keys then choose and send nobody" wi
   set_time_limit(240s)
   night = "Night has fallen. Those who have set out can finish."
   (tab, places) = evening_2_at(117 * 30)
-  pages.send_straight(tab, places[0])
+  send_straight(tab, places[0])
   tab.press("right")
   expect hint(tab).ends_with("G to go.")
   wait_ticks(4 * 30)
@@ -68,7 +70,7 @@ test "nightfall calls off a choice, and the keys then choose and send nobody" wi
   expect hint(tab).starts_with("Evening no. 2.") and figures(tab) == ["25", "1", "1", "0:00"]
 }
 
-// A test's browser has only a US keyboard, so these make the events of other layouts by hand.
+// A test's browser has only a US keyboard, so the rest make the events of other layouts by hand.
 fn order_on(event: KeyEvent) -> Order? {
   var keys = shortcuts.Listener()
   order_among(commands, event, edit keys)

@@ -2,7 +2,7 @@
 import test_tabs { BrowserTab, TestColor, css, open_tab, role, wait }
 import ./autoplay
 import ./choice { next_waiting }
-import ./helpers { run_to }
+import ./helpers { places_in, run_to }
 import ./party { is_waiting, leader_of }
 import ./round { Round }
 import ./vector { Vector }
@@ -22,8 +22,9 @@ pub fn open_evening(number: Int, width: Int = 1280, height: Int = 800) -> Browse
   tab
 }
 
-pub fn start_evening(width: Int = 1280, height: Int = 800) -> BrowserTab {
-  tab = open_evening(2, width: width, height: height)
+// The same, a quarter of a second later, when the street has moved for one frame.
+pub fn evening_under_way(number: Int, width: Int = 1280, height: Int = 800) -> BrowserTab {
+  tab = open_evening(number, width: width, height: height)
   wait(250ms)
   tab
 }
@@ -50,6 +51,11 @@ pub fn drag_between(tab: BrowserTab, from: Vector, to: Vector) {
   tab.pointer_up()
 }
 
+// Drags whoever is waiting at this place a little way toward the far curb.
+pub fn send_straight(tab: BrowserTab, from: Vector) {
+  drag_between(tab, from, from + Vector { y: if from.y < 9.0 { 3.0 } else { -3.0 } })
+}
+
 pub fn color_at(tab: BrowserTab, point: Vector) -> TestColor {
   pixel = pixel_of(tab, point)
   tab.color_at(css("canvas"), pixel.x, pixel.y)
@@ -72,6 +78,27 @@ pub fn send_everyone(tab: BrowserTab) {
   }
 }
 
+// In evening 2, sends `calm` into the first bus's lane. Corrections, two to a second, then keep
+// them there.
+pub fn hold_up_the_first_bus(tab: BrowserTab, corrections: Int) {
+  wait(26s)
+  send_straight(tab, calm)
+  wait(4500ms)
+  in_lane = Vector { x: calm.x, y: 6.8 }
+  for _ in 0..corrections {
+    drag_between(tab, in_lane, in_lane + Vector { y: 4.0 })
+    wait(500ms)
+  }
+}
+
+// The browser encodes the picture in real time, which a screenshot takes and a wait doesn't.
+pub fn save_picture(tab: BrowserTab) {
+  tab.click("Save")
+  for _ in 0..100 {
+    if tab.downloads().is_empty() { tab.screenshot("ending") }
+  }
+}
+
 // Takes a round that has just begun to tick 10. From there, each `wait_ticks` is exact. The page's
 // clock is left half a tick short, so that rounding can't change how many have passed.
 pub fn fall_in_step(tab: BrowserTab) {
@@ -91,12 +118,7 @@ pub fn evening_2_at(tick: Int) -> (BrowserTab, List<Vector>) {
   tab = open_evening(2, width: 640, height: 480)
   fall_in_step(tab)
   wait_ticks(tick - 10)
-  (tab, twin.street.walkers.map(walker => walker.position()))
-}
-
-// Drags whoever is waiting at this place a little way toward the far curb.
-pub fn send_straight(tab: BrowserTab, from: Vector) {
-  drag_between(tab, from, from + Vector { y: if from.y < 9.0 { 3.0 } else { -3.0 } })
+  (tab, places_in(twin))
 }
 
 // Does with the pointer and the keys whatever plain play does to `round`, which the tab is in step
@@ -131,7 +153,7 @@ pub fn play_plainly(tab: BrowserTab, take round: Round, last_tick: Int) {
   fall_in_step(tab)
   while round.ticks < last_tick {
     wait_ticks(if round.ticks == 0 { 90 } else { 100 })
-    for _ in 0..100 { round.tick() }
+    run_to(edit round, round.ticks + 100)
     copy_plain_move(tab, edit round)
   }
 }

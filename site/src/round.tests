@@ -1,7 +1,7 @@
 import ./autoplay
 import ./choice
 import ./exposure { Exposure }
-import ./helpers { run_for, run_to, run_to_end }
+import ./helpers { places_in, run_for, run_to, run_to_end }
 import ./party { Refusal, ids_of }
 
 test "left alone, the curbs fill up and the round ends at two minutes with no score" {
@@ -94,7 +94,7 @@ test "a round's traffic and crowd are the same for any two routes, until the wal
     winding.send(id, [walker.home.point(x, 5.0)] + bends)
   }
 
-  while places(straight) == places(winding) {
+  while places_in(straight) == places_in(winding) {
     straight.tick()
     winding.tick()
     expect straight.street.traffic.riders == winding.street.traffic.riders
@@ -108,8 +108,6 @@ test "a round's traffic and crowd are the same for any two routes, until the wal
 
   expect straight.street.traffic.riders != winding.street.traffic.riders
 }
-
-fn places(round: Round) -> List<Vector> { round.street.walkers.map(walker => walker.position()) }
 
 test "a honk at a party that's still on its own pavement is counted, and costs nothing" {
   var round = Round(30), exposure = Exposure(), horn_ticks = List<Int>()
@@ -186,7 +184,7 @@ test "a day has its evening's crowd, and its share of the scooters from before t
   round = Round.on(day)
   expect round.street.traffic.riders.map(rider => rider.id)
     == street.traffic.riders.map(rider => rider.id)
-  expect places(round) == places(Round(evening))
+  expect places_in(round) == places_in(Round(evening))
   expect demand_at(day, round.seconds_left() * 30).scooters == 3.4 * share
 }
 

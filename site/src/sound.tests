@@ -1,7 +1,8 @@
 // What the page gives its speaker to play.
 import test_tabs { wait }
-import ./pages { bolter, calm, drag_between, hint, open_evening, send_everyone }
-import ./vector { Vector }
+import ./pages {
+  bolter, calm, hint, hold_up_the_first_bus, open_evening, send_everyone, send_straight,
+}
 
 data Silence {}
 
@@ -20,7 +21,7 @@ test "each honk and each arrival is heard, unless the game is muted" {
   is_silent = each(false, true)
   tab = open_evening(2)
   if is_silent { tab.click("Mute") }
-  for walker in [calm, bolter] { drag_between(tab, walker, walker + Vector { y: 3.0 }) }
+  for walker in [calm, bolter] { send_straight(tab, walker) }
   wait(121s)
   expect hint(tab).starts_with("Evening no. 2. 2 honks.")
   if is_silent {
@@ -48,16 +49,6 @@ test "a horn that sounds afresh is heard and counted like any other" {
 test "a bus's horn is heard, and is long and low" {
   set_time_limit(120s)
   tab = open_evening(2, width: 640, height: 480)
-  wait(26s)
-  drag_between(tab, calm, calm + Vector { y: 3.0 })
-  wait(4500ms)
-
-  // Corrections keep the walker in its lane until it gets there.
-  in_lane = Vector { x: calm.x, y: 6.8 }
-  for _ in 0..16 {
-    drag_between(tab, in_lane, in_lane + Vector { y: 4.0 })
-    wait(500ms)
-  }
-
+  hold_up_the_first_bus(tab, 16)
   expect notes_of(:sawtooth).count(note => note.frequency < 200.0 and note.seconds == 1.0) == 2
 }
