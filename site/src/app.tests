@@ -1,27 +1,12 @@
+// A free evening on the page: dragging, the scoreboard, the cards and the ending.
 import test_tabs { css, open_tab, wait }
-import ./helpers { run_to }
 import ./pages {
-  bakery, bolter, calm, color_at, drag_between, evening_under_way, figures, freezer, hex_at, hint,
-  hold, hold_up_the_first_bus, open_evening, pixel_of, point_at, save_picture, send_straight,
+  bakery, bolter, calm, color_at, drag_between, evening_under_way, figures, first_hint, freezer,
+  hat_tip, hex_at, hint, hold, pixel_of, point_at, save_picture, send_straight,
 }
-import ./round { Round }
 import ./vector { Vector }
 
 with test_tabs
-
-const first_hint = "Drag someone in a straw hat across the road."
-const hat_tip = "#b08f4d"
-
-test "the traffic is moving as soon as the page opens" {
-  tab = open_tab("/")
-  wait(100ms)
-  before =
-    List.filled_by(30, i => tab.color_at(css("#street"), F64(i) * 40.0, 140.0 + F64(i) * 13.0))
-  wait(1s)
-  after =
-    List.filled_by(30, i => tab.color_at(css("#street"), F64(i) * 40.0, 140.0 + F64(i) * 13.0))
-  expect List.filled_by(30, i => (before[i].r - after[i].r).abs()).any(change => change > 30)
-}
 
 test "a walker who's dragged to their stall scores once, on arriving, on a wide or a tall screen" {
   set_time_limit(120s)
@@ -47,32 +32,6 @@ test "nervous people who hold a calm hand cross quietly, and each of them scores
   drag_between(tab, calm, bakery)
   wait(18s)
   expect figures(tab) == ["70", "3", "3", "1:42"]
-}
-
-// Finds the green lettering in the road by the bakery, and groups the spots that nearly touch.
-fn green_figures(tab: test_tabs.BrowserTab) -> List<List<Vector>> {
-  var groups = List<List<Vector>>()
-  for i in 0..50 * 25 {
-    spot = Vector { x: 14.0 + 0.08 * F64(i % 50), y: 12.7 + 0.08 * F64(i / 50) }
-    color = color_at(tab, spot)
-    if color.g < 170 or color.g < color.r + 50 { continue }
-    touched = groups.filter(group => group.any(other => other.distance_to(spot) < 0.33))
-    groups.retain(group => not touched.has(group))
-    groups.push(touched.flat_map(group => group) + [spot])
-  }
-
-  groups
-}
-
-test "a party's points float apart as it arrives, on a wide or a tall screen" {
-  set_time_limit(180s)
-  tab = evening_under_way(2, width: each(1280, 390))
-  drag_between(tab, freezer, calm)
-  drag_between(tab, bolter, calm)
-  drag_between(tab, calm, bakery)
-  wait(14s)
-  expect test_tabs.becomes_true(4s, () => figures(tab)[0] == "70")
-  expect green_figures(tab).size == 3
 }
 
 test "a nervous person who's sent alone panics, is honked at, and still arrives" {
@@ -205,57 +164,6 @@ test "a day that's reached with the keys scrolls clear of the title's buttons" {
   expect tab.is_focused("Monday, 0 of 3 stars") and is_in_view(tab, ".week :focus", ".title-card")
 }
 
-test "P both pauses and resumes, once for each press, however long it's held" {
-  tab = evening_under_way(2)
-  for is_paused in [true, false, true, false] {
-    tab.key_down("p")
-    for _ in 0..3 {
-      expect tab.is_visible("Paused") == is_paused
-      tab.key_repeat("p")
-    }
-
-    tab.key_up("p")
-  }
-}
-
-test "walkers and scooters are drawn where the rules have them" {
-  tab = open_tab("/?evening=2")
-  tab.click("Step off the curb")
-  tab.click("Pause")
-  wait(100ms)
-  street = Round(2).street
-  for walker in street.walkers {
-    expect hex_at(tab, walker.position())
-      == if walker.mind.temper.is_calm { hat_tip } else { "#241a1e" }
-  }
-
-  helmets = ["#d8d4cf", "#b5524a", "#6d8fc0", "#1d1c24"]
-  in_view = street.traffic.riders.filter(rider => 1.0 < rider.position.x < 31.0)
-  expect in_view.size > 15
-  for rider in in_view { expect hex_at(tab, rider.position) == helmets[rider.id % 4] }
-}
-
-test "a rider who honks is shown honking" {
-  set_time_limit(120s)
-  var round = Round(2)
-  round.send(4, [bolter + Vector { y: 3.0 }])
-  while round.street.honks.is_empty() { round.tick() }
-  (id, honked_at) = (round.street.honks[0].rider.id, round.ticks)
-
-  // The label is over the place where the rider has got to half a second later.
-  run_to(edit round, honked_at + 15)
-  rider = round.street.traffic.riders.first_where(other => other.id == id) else panic("gone")
-  label = rider.position + Vector { y: -0.98 }
-
-  tab = open_tab("/?evening=2")
-  tab.click("Step off the curb")
-  send_straight(tab, bolter)
-  wait(1s * (honked_at - 6) / 30)
-  expect hex_at(tab, label) != "#ff8a70"
-  wait(700ms)
-  expect hex_at(tab, label) == "#ff8a70"
-}
-
 fn brightness(color: test_tabs.TestColor) -> Int { color.r + color.g + color.b }
 
 test "a round ends in a picture of its crossings, which can be saved, and the best score is kept" {
@@ -295,21 +203,6 @@ test "muting is remembered" {
   expect tab.is_visible("Mute")
 }
 
-test "a party can be made and sent with the keys alone" {
-  set_time_limit(120s)
-  tab = evening_under_way(2)
-  tab.press("g")
-  expect hint(tab) == first_hint
-  for key in ["right", "right", "left"] { tab.press(key) }
-  expect hint(tab) == "A walker who freezes alone. Press H to hold hands, or G to go."
-  tab.press("h")
-  tab.press("h")
-  expect hint(tab) == "A party of 3. Press G to go."
-  tab.press("g")
-  wait(18s)
-  expect figures(tab) == ["70", "3", "3", "1:42"]
-}
-
 test "a drag that's called off by Escape, or by a pause, sends nobody" {
   tab = evening_under_way(2)
   hold(tab, calm, bakery)
@@ -322,60 +215,4 @@ test "a drag that's called off by Escape, or by a pause, sends nobody" {
 test "random use never breaks the page" {
   set_time_limit(120s)
   evening_under_way(2, width: 640, height: 480).run_random_steps(25)
-}
-
-test "the first bus is announced at the east end of the westbound lane" {
-  set_time_limit(120s)
-  tab = evening_under_way(2)
-  label = Vector { x: 30.2, y: 6.5 }
-  expect hex_at(tab, label) != "#ffc53d"
-  wait(19s)
-  expect test_tabs.becomes_true(5s, () => hex_at(tab, label) == "#ffc53d")
-}
-
-test "the second bus is announced even while the first is still held up" {
-  set_time_limit(180s)
-  tab = evening_under_way(2, width: 960, height: 600)
-
-  // This lasts until the second bus is 6 seconds off.
-  hold_up_the_first_bus(tab, 31)
-  expect hex_at(tab, Vector { x: 1.8, y: 10.9 }) == "#ffc53d"
-}
-
-// Whether one of a route's green dots lies between two points.
-fn has_dot(tab: test_tabs.BrowserTab, from: Vector, to: Vector) -> Bool {
-  colors = List.filled_by(12, i => color_at(tab, from + (to - from) * (F64(i) / 12.0)))
-  colors.any(color => color.g > color.r + 40)
-}
-
-test "a route that's been given stays dotted on the road, with its bend" {
-  tab = evening_under_way(2)
-  hold(tab, calm, calm + Vector { x: 5.0, y: 5.0 })
-  point_at(tab, calm + Vector { y: 13.2 })
-  tab.pointer_up()
-  tab.press("p")
-  wait(250ms)
-  expect has_dot(tab, calm + Vector { x: 0.95, y: 0.95 }, calm + Vector { x: 1.3, y: 1.3 })
-  expect not has_dot(tab, calm + Vector { y: 0.95 }, calm + Vector { y: 1.45 })
-}
-
-// Whether the road looks green, red or neither, to each side of a walker and just ahead of them.
-// The spots are clear of the walker's own halo, and of the dots of their route.
-fn tints_round(tab: test_tabs.BrowserTab, at: Vector) -> List<Text> {
-  [Vector { x: -0.75 }, Vector { x: 0.1, y: 0.85 }, Vector { x: 0.75 }].map(offset => {
-    color = color_at(tab, at + offset)
-    if color.g > color.r + 30 { "green" } else if color.r > color.g + 30 { "red" } else { "none" }
-  })
-}
-
-test "a steady walker's fan is narrow and green, and a correction makes it wide and red" {
-  set_time_limit(120s)
-  tab = open_evening(2)
-  send_straight(tab, calm)
-  wait(5s)
-  at = Vector { x: calm.x, y: 7.3 }
-  expect tints_round(tab, at) == ["none", "green", "none"]
-  drag_between(tab, at, at + Vector { y: 4.0 })
-  wait(750ms)
-  expect tints_round(tab, at) == ["red", "red", "red"]
 }

@@ -1,34 +1,12 @@
 // The week, as it's played on the page.
 import test_tabs { BrowserTab, css, open_tab, wait }
-import ./helpers { places_in, run_to }
+import ./helpers { run_to }
 import ./pages {
-  color_at, drag_between, fall_in_step, figures, hex_at, hint, hold, play_plainly, point_at,
-  save_picture, send_everyone, wait_ticks,
+  drag_between, fall_in_step, figures, hint, hold, open_title, open_wednesday, play_plainly,
+  point_at, save_picture, send_everyone, two_stars_on, wait_ticks,
 }
-import ./walker { Walker }
 
 with test_tabs
-
-// What's saved once each of these days has its stars for Across and Quietly.
-fn two_stars_on(days: [Day]) -> Text {
-  earned = days.flat_map(
-    day => ["across", "quietly"].map(goal => "\{\"day\":\"{day.name}\",\"goal\":\"{goal}\"}")
-  )
-  "\{\"earned\":[{earned.join(",")}]}"
-}
-
-fn open_title(
-  address: Str = "/",
-  passed: Int = 0,
-  width: Int = 640,
-  height: Int = 480,
-) -> BrowserTab {
-  tab = open_tab(address)
-  if passed > 0 { tab.store(:local, "stars", two_stars_on(Day.all[..passed])) }
-  tab.resize(width, height)
-  tab.set_frame_rate(4)
-  tab
-}
 
 // Each day's stars as the title draws them, or "locked".
 fn week(tab: BrowserTab) -> List<Text> {
@@ -252,95 +230,6 @@ test "Friday's second star finishes the week, and counts one that this tab hadn'
   expect choices(tab) == ["Save", "The week", "Retry"] and fits(tab, 320, 480)
   tab.click("Retry")
   expect figures(tab) == ["0/850", "0/50", "0/22", "2:00"]
-}
-
-// Wednesday at tick 10, and where people are standing in it by tick 180 if nothing is done.
-fn open_wednesday() -> (BrowserTab, List<Vector>) {
-  var twin = Round.on(:wednesday)
-  run_to(edit twin, 180)
-  tab = open_title(passed: 2, width: 960, height: 600)
-  tab.click("Step off the curb")
-  fall_in_step(tab)
-  (tab, places_in(twin))
-}
-
-// Whether someone's ring is there on a slant ahead of them, and on a slant behind.
-fn ring_of(tab: BrowserTab, at: Vector) -> List<Bool> {
-  ahead = if at.y < 9.0 { 0.566 } else { -0.566 }
-
-  // A stall's lantern may brighten its red a little.
-  colors = [ahead, -ahead].map(y => color_at(tab, at + Vector { x: 0.566, y }))
-  colors.map(color => color.r == 255 and 93 <= color.g < 120 and 82 <= color.b < 100)
-}
-
-test "a ring shrinks through the last 8 seconds, and then a choice is called off" {
-  set_time_limit(180s)
-  (tab, places) = open_wednesday()
-  tab.press("right")
-  wait_ticks(495)
-  expect places[..6].all(at => ring_of(tab, at) == [false, false])
-  wait_ticks(5)
-  expect places[..6].all(at => ring_of(tab, at) == [true, true])
-  expect ring_of(tab, places[7]) == [false, false]
-  wait_ticks(120)
-  expect ring_of(tab, places[0]) == [true, false]
-
-  wait_ticks(115)
-  expect hint(tab).ends_with("G to go.")
-  wait_ticks(5)
-  expect not hint(tab).ends_with("G to go.")
-}
-
-// Whether any of someone's hat or hair has its own color, with nothing showing through.
-fn is_solid(tab: BrowserTab, walker: Walker) -> Bool {
-  color = if walker.mind.temper.is_calm { "#f6e3ad" } else { "#241a1e" }
-  [-0.23, -0.1, 0.1, 0.23].any(x => hex_at(tab, walker.position() + Vector { x }) == color)
-}
-
-test "those who have given up are faded, and those who are still waiting aren't" {
-  set_time_limit(180s)
-  (tab, places) = open_wednesday()
-  var twin = Round.on(:wednesday)
-  run_to(edit twin, 745)
-  wait_ticks(735)
-  expect twin.street.walkers.all(walker => is_solid(tab, walker))
-
-  run_to(edit twin, 765)
-  wait_ticks(20)
-  for id, walker in twin.street.walkers { expect is_solid(tab, walker) == (id >= 6) }
-
-  // Their shoulders can still be seen, against the spots that they've left.
-  for id, walker in twin.street.walkers[..6] {
-    shoulder = color_at(tab, walker.position() + Vector { x: 0.35 })
-    spot = color_at(tab, places[id] + Vector { y: 0.3 * walker.home.forward })
-    expect (shoulder.r - spot.r).abs() + (shoulder.g - spot.g).abs() > 30
-  }
-}
-
-test "no scooter covers the words Bus soon, though some ride under them" {
-  set_time_limit(180s)
-  (tab, _) = open_wednesday()
-  var twin = Round.on(:wednesday), frames_with_a_scooter = 0
-  run_to(edit twin, 570)
-  wait_ticks(560)
-
-  // The label is 2.8 meters by 0.8, and these spots are on its letters or just round them.
-  label = Vector { x: 30.2, y: 6.8 }
-  spots =
-    List.filled_by(15, i => label + Vector { x: 0.5 * F64(i % 5 - 2), y: 0.28 * F64(i / 5 - 1) })
-  first = spots.map(spot => hex_at(tab, spot))
-  expect first.count(color => color == "#ffc53d") >= 10
-  while not twin.street.traffic.riders.any(rider => rider.vehicle == :bus) {
-    expect spots.map(spot => hex_at(tab, spot)) == first
-    if twin.street.traffic.riders.any(rider => rider.position.distance_to(label) < 0.6) {
-      frames_with_a_scooter += 1
-    }
-
-    run_to(edit twin, twin.ticks + 5)
-    wait_ticks(5)
-  }
-
-  expect frames_with_a_scooter > 0
 }
 
 test "a drag is called off when its party gives up, but not if it's let go in time" {

@@ -2,9 +2,38 @@ import test_tabs { wait }
 import ./autoplay { obvious_stroke }
 import ./helpers { run_to }
 import ./pages {
-  drag_between, evening_2_at, evening_under_way, figures, hex_at, hint, send_straight, wait_ticks,
+  drag_between, evening_2_at, evening_under_way, figures, first_hint, hat_tip, hex_at, hint,
+  send_straight, wait_ticks,
 }
 import ./round { Round }
+
+test "a party can be made and sent with the keys alone" with test_tabs {
+  set_time_limit(120s)
+  tab = evening_under_way(2)
+  tab.press("g")
+  expect hint(tab) == first_hint
+  for key in ["right", "right", "left"] { tab.press(key) }
+  expect hint(tab) == "A walker who freezes alone. Press H to hold hands, or G to go."
+  tab.press("h")
+  tab.press("h")
+  expect hint(tab) == "A party of 3. Press G to go."
+  tab.press("g")
+  wait(18s)
+  expect figures(tab) == ["70", "3", "3", "1:42"]
+}
+
+test "P both pauses and resumes, once for each press, however long it's held" with test_tabs {
+  tab = evening_under_way(2)
+  for is_paused in [true, false, true, false] {
+    tab.key_down("p")
+    for _ in 0..3 {
+      expect tab.is_visible("Paused") == is_paused
+      tab.key_repeat("p")
+    }
+
+    tab.key_up("p")
+  }
+}
 
 test "the arrows start at the north curb's first person, and go round both ways" with test_tabs {
   first = "A walker who freezes alone. Press H to hold hands, or G to go."
@@ -22,7 +51,7 @@ test "M mutes and unmutes, and during a pause M, the arrows and G do nothing" wi
   expect tab.is_visible("Unmute")
   for key in ["p", "m", "right", "g", "p"] { tab.press(key) }
   expect tab.is_visible("Unmute") and not tab.is_visible("Paused")
-  expect hint(tab) == "Drag someone in a straw hat across the road."
+  expect hint(tab) == first_hint
   tab.press("m")
   expect tab.is_visible("Mute") and not tab.is_visible("Unmute")
 }
@@ -47,7 +76,7 @@ test "G sends a party to the stall of whichever of them turned up first" with te
 
   // Going for tea would score 45 too, so this also looks for the leader's hat at the bread stall.
   leader = twin.street.walkers[9].position()
-  expect (leader.x - 16.0).abs() < 1.0 and hex_at(tab, leader) == "#b08f4d"
+  expect (leader.x - 16.0).abs() < 1.0 and hex_at(tab, leader) == hat_tip
   expect [2, 9].map(id => twin.street.walkers[id].points()) == [25, 20]
   expect figures(tab)[..3] == ["45", "2", "2"]
 }

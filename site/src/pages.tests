@@ -2,6 +2,7 @@
 import test_tabs { BrowserTab, TestColor, css, open_tab, role, wait }
 import ./autoplay
 import ./choice { next_waiting }
+import ./day { Day }
 import ./helpers { places_in, run_to }
 import ./party { is_waiting, leader_of }
 import ./round { Round }
@@ -12,6 +13,32 @@ pub const calm = Vector { x: 17.9, y: 2.1 }
 pub const freezer = Vector { x: 6.5, y: 2.1 }
 pub const bolter = Vector { x: 10.3, y: 2.1 }
 pub const bakery = Vector { x: 16.0, y: 15.3 }
+
+pub const first_hint = "Drag someone in a straw hat across the road."
+
+// The color at the very middle of a straw hat.
+pub const hat_tip = "#b08f4d"
+
+// What's saved once each of these days has its stars for Across and Quietly.
+pub fn two_stars_on(days: [Day]) -> Text {
+  earned = days.flat_map(
+    day => ["across", "quietly"].map(goal => "\{\"day\":\"{day.name}\",\"goal\":\"{goal}\"}")
+  )
+  "\{\"earned\":[{earned.join(",")}]}"
+}
+
+pub fn open_title(
+  address: Str = "/",
+  passed: Int = 0,
+  width: Int = 640,
+  height: Int = 480,
+) -> BrowserTab {
+  tab = open_tab(address)
+  if passed > 0 { tab.store(:local, "stars", two_stars_on(Day.all[..passed])) }
+  tab.resize(width, height)
+  tab.set_frame_rate(4)
+  tab
+}
 
 // The round has begun, and has yet to have its first tick.
 pub fn open_evening(number: Int, width: Int = 1280, height: Int = 800) -> BrowserTab {
@@ -118,6 +145,16 @@ pub fn evening_2_at(tick: Int) -> (BrowserTab, List<Vector>) {
   tab = open_evening(2, width: 640, height: 480)
   fall_in_step(tab)
   wait_ticks(tick - 10)
+  (tab, places_in(twin))
+}
+
+// Wednesday at tick 10, and where people are standing in it by tick 180 if nothing is done.
+pub fn open_wednesday() -> (BrowserTab, List<Vector>) {
+  var twin = Round.on(:wednesday)
+  run_to(edit twin, 180)
+  tab = open_title(passed: 2, width: 960, height: 600)
+  tab.click("Step off the curb")
+  fall_in_step(tab)
   (tab, places_in(twin))
 }
 
