@@ -97,7 +97,7 @@ test "however a round is played, all who set out walk across, and the nervous pa
   expect_rules_kept(Round(seed), seed, least_across: 30)
 }
 
-test "so they do on every day of the week, where those who give up stay out of the road" {
+test "on every day of the week all who set out walk across, and those who give up stay out" {
   set_time_limit(180s)
   expect_rules_kept(Round.on(each(Day.all)), each(0..2), least_across: 20)
 }

@@ -110,7 +110,7 @@ test "a bus that has stopped for one elder doesn't honk at another's party" {
   expect_both_let_pass([1, 6], 780, 930, 940)
 }
 
-test "nor does it stand across the path of one of that party, and drive on" {
+test "a bus that has stopped for one elder doesn't split another's party and drive on" {
   expect_both_let_pass([1, 6, 10, 14], 870, 880, 950)
 }
 
@@ -233,7 +233,7 @@ test "the bus is gentle and silent for any parties that it sees in time, and blo
   expect_all_let_pass(each(0..400))
 }
 
-test "it allows for the time that it takes to draw up, and for one wait that leads to another" {
+test "the bus allows for the time that it takes to draw up, and for a wait that leads to another" {
   expect_all_let_pass(each(940, 5737))
 }
 

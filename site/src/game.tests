@@ -114,7 +114,7 @@ test "plain play on Monday earns three stars, which outlast a reload and a worse
   expect week(tab)[0] == "★★★" and tab.stored(:local, "best-score") == "40"
 }
 
-test "the evening that the address names plays as it always did, and changes no star" {
+test "the address can name evening 2, where plain play scores 905 and changes no star" {
   set_time_limit(240s)
   tab = open_title(address: "/?evening=2", passed: 1)
   tab.store(:local, "best-score", "1200")

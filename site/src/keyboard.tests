@@ -141,7 +141,7 @@ test "a key that types anything outside ASCII acts as the US key in its place, w
   }
 }
 
-test "any other key goes by what it types, wherever it is" {
+test "a key that types ASCII, or has a name such as Escape, goes by that wherever it is" {
   (key, order) = each(
     ("h", some(Order.pair)),
     ("G", some(Order.send)),

@@ -88,7 +88,7 @@ test "an elder's party that meets a crawling scooter crosses within a few steps 
   if sent == 90 { expect round.street.score() == 100 }
 }
 
-test "so does one that's caught in a jam that others have made" {
+test "an elder's party that's caught in a jam that others have made still gets across" {
   var round = Round.on(:tuesday)
   run_to(edit round, 240)
   for guest in [6, 1, 5] { round.join(guest, 3) }
@@ -120,7 +120,7 @@ test "a pair on a slant walks past a stopped bus's nose, however the line was dr
   expect are_across(round, [8, 10])
 }
 
-test "so do those who have first waited at its side for others to pass" {
+test "people on slants who have waited at a bus's side get past its nose, and arrive" {
   set_time_limit(120s)
   moves = each(1, 15, 40, 80)
   var round = Round.on(:thursday)
@@ -186,7 +186,7 @@ test "any jam clears within overtime, and takes nobody far out of their way" {
   expect_jam_to_clear(each(0..150))
 }
 
-test "so does a jam of elders' parties, with buses that give way to them" {
+test "a jam of elders' parties, with buses that give way to them, clears within overtime" {
   set_time_limit(120s)
   expect_jam_to_clear(each(0..100), temper: :elder, bus_chance: 0.9)
 }

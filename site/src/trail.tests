@@ -31,7 +31,7 @@ test "an elder's pace is 0.7 to 0.9 meters a second, kept up for 12 ticks" {
   expect trail.sighting().has_elders_pace == (0.7 < speed < 0.9 and ticks >= 12)
 }
 
-test "it's forgotten once they've stood still, or hurried, for over 1.2 seconds" {
+test "an elder's pace is forgotten after over 1.2 seconds of standing still or hurrying" {
   speed = each(0.0, 1.6)
   var trail = Trail(Vector {})
   walk(edit trail, 0.8, 60)
