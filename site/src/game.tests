@@ -55,6 +55,19 @@ test "on a first visit only Monday is open, and stepping off the curb starts it"
   expect week(tab) == first_visit and tab.is_focused("Step off the curb")
 }
 
+test "the first crossing in README.md scores 50, whether it's made early or late" {
+  set_time_limit(120s)
+  tab = open_title()
+  tab.click("Step off the curb")
+  wait(each(1s, 10s, 30s))
+  (yellow, hat) = (Vector { x: 25.5, y: 2.1 }, Vector { x: 29.3, y: 2.1 })
+  drag_between(tab, yellow, hat)
+  wait(2s)
+  drag_between(tab, hat, Vector { x: 26.5, y: 17.4 })
+  wait(14s)
+  expect figures(tab)[..2] == ["50/500", "2/20"]
+}
+
 test "stepping off the curb starts the latest open day, and keys or a click start any other" {
   tab = open_title(passed: 3)
   expect week(tab) == ["★★☆", "★★☆", "★★☆", "☆☆☆", "locked"]
